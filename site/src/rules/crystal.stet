@@ -1,0 +1,136 @@
+// The crystal, and where it may grow.
+import ./grid { Column, Side, Spot }
+
+// The seed is silver, and each player has one of the other two.
+pub type Sheen = silver | gold | azure
+
+pub data Cube { spot: Spot, sheen: Sheen }
+
+// Why a column can't take another cube.
+pub type Obstacle = detached | not_on_edge | terrace_full
+
+// The silver crystal that a game starts from.
+pub table Seed | terraces: Int {
+  small        | 3
+  large        | 4
+}
+
+// Each column is a stack of cubes, listed upward from the floor of its terrace.
+pub type Crystal { stacks: List<List<Sheen>> }
+  claim @stacks.size == grid.width * grid.width
+
+// Each terrace starts a level above the one inside it, so the crystal flares like a funnel.
+fn floor(column: Column) -> Int { max(column.terrace() - 1, 0) }
+
+// The rim outgrows the center: terrace n can rise n levels above the seed's slope.
+fn ceiling(column: Column) -> Int { 2 * column.terrace() }
+
+pub fn Crystal.new(seed: Seed) -> Crystal {
+  Crystal { stacks: grid.all_columns().map(column => seed_stack(column.terrace(), seed)) }
+}
+
+// The seed's walls are two cubes thick, so that each terrace shares faces with the next.
+fn seed_stack(terrace: Int, seed: Seed) -> List<Sheen> {
+  if terrace == 0 { [:silver] } else if terrace <= seed.terraces { [:silver, :silver] } else { [] }
+}
+
+pub fn Crystal.sheen_at(self, spot: Spot) -> Sheen? {
+  column = try spot.column()
+  if spot.level < floor(column) { return none }
+  @stacks[column.index()].get(spot.level - floor(column))
+}
+
+pub fn Crystal.has(self, spot: Spot) -> Bool { @sheen_at(spot) is not none }
+
+// Where this column's next cube would go.
+pub fn Crystal.next_spot(self, column: Column) -> Spot {
+  column.at(floor(column) + @stacks[column.index()].size)
+}
+
+pub spec fn Crystal.is_uncovered(self, spot: Spot, sheen: Sheen) -> Bool {
+  @sheen_at(spot) == sheen and every above: Spot {
+    if above.x == spot.x and above.y == spot.y and above.level > spot.level { not @has(above) }
+  }
+}
+
+// The column's uncovered cube, or none if the column is empty.
+pub fn Crystal.top(self, column: Column) -> Cube? {
+  claim if result is some(cube) {
+    cube.spot.column() == column and @is_uncovered(cube.spot, cube.sheen)
+  }
+
+  stack = @stacks[column.index()]
+  Cube { sheen: try stack.last(), spot: column.at(floor(column) + stack.size - 1) }
+}
+
+pub fn Crystal.cubes(self) -> List<Cube> {
+  var cubes = List<Cube>()
+  for column in grid.all_columns() {
+    for height, sheen in @stacks[column.index()] {
+      cubes.push(Cube { spot: column.at(floor(column) + height), sheen })
+    }
+  }
+
+  cubes
+}
+
+// The rim rule: a new cube grows from a face that has an exposed edge. That's the face that it
+// stands on or, if it overhangs, one that it clings to. This is none if the column may grow.
+pub fn Crystal.obstacle(self, column: Column) -> Obstacle? {
+  spot = @next_spot(column)
+  if spot.level > ceiling(column) { return :terrace_full }
+  if @has(spot.beside(:bottom)) {
+    return if @has_edge_toward(spot, :bottom) { none } else { :not_on_edge }
+  }
+
+  if Side.all.any(side => @has_edge_toward(spot, side)) { return none }
+  if Side.all.any(side => @has(spot.beside(side))) { :not_on_edge } else { :detached }
+}
+
+// An edge is exposed where two bare faces of one cube meet. Here one of them faces the empty spot.
+fn Crystal.has_edge_toward(self, spot: Spot, side: Side) -> Bool {
+  host = spot.beside(side)
+  @has(host) and Side.all.any(other => other.meets(side) and not @has(host.beside(other)))
+}
+
+spec fn share_a_face(a: Spot, b: Spot) -> Bool {
+  (a.x - b.x).abs() + (a.y - b.y).abs() + (a.level - b.level).abs() == 1
+}
+
+spec fn share_only_an_edge(a: Spot, b: Spot) -> Bool {
+  (across, along, up) = ((a.x - b.x).abs(), (a.y - b.y).abs(), (a.level - b.level).abs())
+  across + along + up == 2 and max(across, max(along, up)) == 1
+}
+
+// The rim rule again, in terms of nothing but coordinates. `air` is diagonally across one of the
+// host's edges from the spot, so that edge is exposed.
+pub spec fn Crystal.meets_rim_rule(self, spot: Spot) -> Bool {
+  spot.level <= 2 * max(spot.x.abs(), spot.y.abs()) and any host: Spot {
+    @has(host)
+      and share_a_face(host, spot)
+      and (host.level < spot.level or not @has(spot.beside(:bottom)))
+      and any air: Spot {
+        not @has(air) and share_a_face(air, host) and share_only_an_edge(air, spot)
+      }
+  }
+}
+
+// This is the only way that a crystal changes.
+pub fn Crystal.grow(edit self, column: Column, sheen: Sheen) fails Obstacle {
+  spec before = old self
+  spec spot = before.next_spot(column)
+
+  claim succeeds == before.meets_rim_rule(spot)
+
+  // No cube floats, and none replaces another.
+  claim if succeeds {
+    any host: Spot { before.has(host) and share_a_face(host, spot) }
+  }
+
+  claim if succeeds { not before.has(spot) and @sheen_at(spot) == sheen }
+  claim every other: Spot { other == spot or @sheen_at(other) == before.sheen_at(other) }
+  claim if fails { identical(self, before) }
+
+  if @obstacle(column) is some(obstacle) { fail obstacle }
+  @stacks[column.index()].push(sheen)
+}
