@@ -63,6 +63,25 @@ pub fn Crystal.top(self, column: Column) -> Cube? {
   Cube { sheen: try stack.last(), spot: column.at(floor(column) + stack.size - 1) }
 }
 
+pub fn Crystal.uncovered(self, sheen: Sheen) -> List<Spot> {
+  claim every spot: Spot { result.has(spot) == @is_uncovered(spot, sheen) }
+
+  columns = grid.all_columns()
+  var spots = List<Spot>()
+  for done, column in columns {
+    invariant every spot in spots { @is_uncovered(spot, sheen) }
+    invariant every spot: Spot {
+      if @is_uncovered(spot, sheen) and spot.column() is some(its) and columns[..done].has(its) {
+        spots.has(spot)
+      }
+    }
+
+    if @top(column) is some(cube) and cube.sheen == sheen { spots.push(cube.spot) }
+  }
+
+  spots
+}
+
 pub fn Crystal.cubes(self) -> List<Cube> {
   var cubes = List<Cube>()
   for column in grid.all_columns() {

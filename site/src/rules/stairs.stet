@@ -1,0 +1,75 @@
+// Staircases, and the search for a longest one.
+import ./crystal { Crystal, Sheen }
+import ./grid { Spot }
+
+// A step goes up exactly one level, to any of the eight columns around it.
+pub fn climbs(from: Spot, to: Spot) -> Bool {
+  to.level == from.level + 1 and max((to.x - from.x).abs(), (to.y - from.y).abs()) == 1
+}
+
+spec fn is_step(from: Spot, to: Spot) -> Bool {
+  to.level - from.level == 1
+    and -1 <= to.x - from.x <= 1
+    and -1 <= to.y - from.y <= 1
+    and (to.x != from.x or to.y != from.y)
+}
+
+pub spec fn is_staircase(steps: [Spot], crystal: Crystal, sheen: Sheen) -> Bool {
+  (every step in steps { crystal.is_uncovered(step, sheen) })
+    and every i in 1..steps.size { is_step(steps[i - 1], steps[i]) }
+}
+
+// Whether `a` is longer than `b`, or as long and ends at least as high.
+pub spec fn matches_or_beats(a: [Spot], b: [Spot]) -> Bool {
+  b.size == 0
+    or a.size > b.size
+    or (a.size == b.size and a[a.size - 1].level >= b[b.size - 1].level)
+}
+
+// A longest staircase of this sheen, from its foot up. Of several, it's one that ends highest.
+pub fn longest(crystal: Crystal, sheen: Sheen) -> List<Spot> {
+  claim is_staircase(result, crystal, sheen)
+  claim every other: List<Spot> {
+    if is_staircase(other, crystal, sheen) { matches_or_beats(result, other) }
+  }
+
+  treads = crystal.uncovered(sheen)
+  if treads.is_empty() { [] } else { longest_from(treads, treads) }
+}
+
+// The treads that are one step up from any of `feet`.
+pub fn one_step_up(feet: [Spot], treads: [Spot]) -> List<Spot> {
+  claim every tread: Spot {
+    result.has(tread) == (treads.has(tread) and any foot in feet { is_step(foot, tread) })
+  }
+
+  treads.filter(tread => feet.any(foot => climbs(foot, tread)))
+}
+
+spec fn rises_from(steps: [Spot], feet: [Spot], treads: [Spot]) -> Bool {
+  steps.size > 0
+    and feet.has(steps[0])
+    and every i in 1..steps.size { treads.has(steps[i]) and is_step(steps[i - 1], steps[i]) }
+}
+
+// Climbs from all the feet at once until no step is left, and then traces one way back down.
+fn longest_from(feet: [Spot], treads: [Spot]) -> List<Spot> {
+  proved require feet.size > 0
+  claim rises_from(result, feet, treads)
+  claim every other: List<Spot> {
+    if rises_from(other, feet, treads) { matches_or_beats(result, other) }
+  }
+
+  next = one_step_up(feet, treads)
+  if next.is_empty() {
+    return [feet.max_by(foot => foot.level) else panic("there's a foot")]
+  }
+
+  rest = longest_from(next, treads)
+  prove every other: List<Spot> {
+    if rises_from(other, feet, treads) and other.size > 1 { rises_from(other[1..], next, treads) }
+  }
+
+  first = feet.first_where(foot => climbs(foot, rest[0])) else panic("a foot led there")
+  [first] + rest
+}
