@@ -1,0 +1,136 @@
+// Turns, caps and who wins.
+import ./crystal { Crystal, Obstacle, Seed, Sheen }
+import ./grid { Column, Spot }
+import ./stairs
+
+pub const cubes_each = 24
+
+// If caps were free, each player would just cover the other's last cube, and nobody would climb.
+pub const caps_each = 3
+
+// Nobody may cap with their last few cubes, so there's always time to answer a cap.
+pub const cooling_cubes = 3
+
+pub table Player | sheen: Sheen | title: Str {
+  gold           | :gold        | "Gold"
+  azure          | :azure       | "Azure"
+}
+
+pub fn Player.rival(self) -> Player {
+  if self == :gold { :azure } else { :gold }
+}
+
+// A cap is a cube that covers one of the rival's.
+pub data Move { player: Player, spot: Spot, is_cap: Bool }
+
+pub type Refusal = blocked(Obstacle) | no_cubes_left | no_caps_left | cooling
+
+pub type Outcome = longer(Player) | higher(Player) | draw
+
+pub type Game { pub readonly crystal: Crystal, pub readonly moves: List<Move> = [] }
+  claim @moves.size <= 2 * cubes_each
+  claim every i in 0..@moves.size { (@moves[i].player == :gold) == (i % 2 == 0) }
+  claim every player: Player {
+    @moves.count(move => move.is_cap and move.player == player) <= caps_each
+  }
+  claim every i in 0..@moves.size { not @moves[i].is_cap or i < 2 * (cubes_each - cooling_cubes) }
+
+pub fn Game.new(seed: Seed) -> Game { Game { crystal: Crystal(seed) } }
+
+// Plays these columns in order, as far as the first that isn't legal.
+pub fn replay(seed: Seed, columns: [Column]) -> Game {
+  var game = Game(seed)
+  for column in columns {
+    game.play(column) catch _ { break }
+  }
+
+  game
+}
+
+pub fn Game.turn(self) -> Player {
+  if @moves.size % 2 == 0 { :gold } else { :azure }
+}
+
+pub fn Game.cubes_left(self, player: Player) -> Int {
+  cubes_each - @moves.count(move => move.player == player)
+}
+
+pub fn Game.caps_left(self, player: Player) -> Int {
+  caps_each - @moves.count(move => move.is_cap and move.player == player)
+}
+
+pub fn Game.moves_left(self) -> Int { 2 * cubes_each - @moves.size }
+
+pub fn Game.is_cooling(self) -> Bool { @moves_left() <= 2 * cooling_cubes }
+
+pub fn Game.is_cap(self, column: Column) -> Bool {
+  claim result
+    == (@crystal.sheen_at(@crystal.next_spot(column).beside(:bottom)) == @turn().rival().sheen)
+
+  @crystal.top(column)?.sheen == @turn().rival().sheen
+}
+
+// Why the player whose turn it is can't add to this column, or none if they can.
+pub fn Game.refusal(self, column: Column) -> Refusal? {
+  if @moves_left() == 0 { return :no_cubes_left }
+  if @crystal.obstacle(column) is some(obstacle) { return :blocked(obstacle) }
+  if not @is_cap(column) { return none }
+  if @is_cooling() { return :cooling }
+  if @caps_left(@turn()) == 0 { :no_caps_left } else { none }
+}
+
+pub fn Game.legal_columns(self) -> List<Column> {
+  claim every column: Column { result.has(column) == (@refusal(column) is none) }
+
+  grid.all_columns().filter(column => @refusal(column) is none)
+}
+
+pub fn Game.play(edit self, column: Column) fails Refusal {
+  spec before = old self
+  spec spot = before.crystal.next_spot(column)
+
+  claim succeeds == (before.refusal(column) is none)
+  claim if fails { identical(self, before) }
+  claim if succeeds { before.crystal.meets_rim_rule(spot) }
+  claim if succeeds { @crystal.sheen_at(spot) == before.turn().sheen }
+  claim if succeeds {
+    @moves == before.moves + [Move { player: before.turn(), spot, is_cap: before.is_cap(column) }]
+  }
+
+  claim every other: Spot {
+    other == spot or @crystal.sheen_at(other) == before.crystal.sheen_at(other)
+  }
+
+  if @refusal(column) is some(refusal) { fail refusal }
+  move = Move { player: @turn(), spot: @crystal.next_spot(column), is_cap: @is_cap(column) }
+  @crystal.grow(column, move.player.sheen) catch obstacle { fail Refusal.blocked(obstacle) }
+  @moves.push(move)
+}
+
+// The game as it would be after this move, or none if that isn't legal.
+pub fn Game.after(self, column: Column) -> Game? {
+  var next = copy self
+  next.play(column) catch _ { return none }
+  next
+}
+
+pub fn Game.staircase(self, player: Player) -> List<Spot> { stairs.longest(@crystal, player.sheen) }
+
+// This is none for as long as there's a move to make.
+pub fn Game.outcome(self) -> Outcome? {
+  if @legal_columns().is_empty() { judge(@staircase(:gold), @staircase(:azure)) } else { none }
+}
+
+fn judge(gold: [Spot], azure: [Spot]) -> Outcome {
+  claim (result == :longer(:gold)) == (gold.size > azure.size)
+  claim (result == :longer(:azure)) == (azure.size > gold.size)
+
+  if gold.size != azure.size {
+    return :longer(if gold.size > azure.size { :gold } else { :azure })
+  }
+
+  if summit(gold) == summit(azure) { return :draw }
+  :higher(if summit(gold) > summit(azure) { :gold } else { :azure })
+}
+
+pub fn summit(staircase: [Spot]) -> Int { staircase.last()?.level else 0 }

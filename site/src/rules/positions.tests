@@ -1,0 +1,21 @@
+// Games for other tests to start from.
+import random
+import ./crystal { Seed }
+import ./game { Game }
+import ./grid { Column, Offset }
+
+pub fn played(moves: [(Offset, Offset)]) -> Game {
+  var position = Game(:small)
+  for (x, y) in moves { position.play(Column { x, y }) }
+
+  position
+}
+
+pub fn played_at_random(seed: Seed, luck: Int, move_count: Int) -> Game {
+  var rng = random.new(luck), position = Game(seed)
+  for _ in 0..move_count {
+    position.play(rng.choice(position.legal_columns()) else panic("there's always room to grow"))
+  }
+
+  position
+}
