@@ -1,0 +1,58 @@
+// Where the crystal is seen from, and where that puts things on the canvas.
+import ../rules/grid { Side, Spot }
+
+// A point of the lattice, in cube widths, with z going up. Cubes are centered on whole numbers.
+pub data Vector { x: F64, y: F64, z: F64 }
+
+// A point of the canvas, in CSS pixels.
+pub data Point { x: F64, y: F64 }
+
+// Both angles are in degrees. A tilt of 90 looks straight down.
+pub data Camera { yaw: F64 = 36.0, tilt: F64 = 56.0 }
+
+// A ball around the crystal's axis that has to stay in view. A ball fits however it's turned.
+pub data Bounds { level: F64, radius: F64 }
+
+// A camera that has been fitted to a canvas. It has no perspective.
+pub data Lens { right: Vector, up: Vector, toward_eye: Vector, origin: Point, scale: F64 }
+
+pub fn center(spot: Spot) -> Vector {
+  Vector { x: F64(spot.x), y: F64(spot.y), z: F64(spot.level) }
+}
+
+pub fn normal(side: Side) -> Vector {
+  Vector { x: F64(side.dx), y: F64(side.dy), z: F64(side.rise) }
+}
+
+pub fn Vector.dot(self, other: Vector) -> F64 { @x * other.x + @y * other.y + @z * other.z }
+
+pub fn Vector.toward(self, side: Side, distance: F64) -> Vector {
+  way = normal(side)
+  Vector { x: @x + way.x * distance, y: @y + way.y * distance, z: @z + way.z * distance }
+}
+
+// The point that's this share of the way to another.
+pub fn Point.mix(self, other: Point, share: F64) -> Point {
+  Point { x: @x + (other.x - @x) * share, y: @y + (other.y - @y) * share }
+}
+
+pub fn Camera.lens(self, bounds: Bounds, width: F64, height: F64) -> Lens {
+  (yaw, tilt) = (@yaw.to_radians(), @tilt.to_radians())
+  scale = min(width, height) / (2.0 * bounds.radius)
+  Lens {
+    right: Vector { x: yaw.cos(), y: -yaw.sin(), z: 0.0 },
+    up: Vector { x: -yaw.sin() * tilt.sin(), y: -yaw.cos() * tilt.sin(), z: tilt.cos() },
+    toward_eye: Vector { x: yaw.sin() * tilt.cos(), y: yaw.cos() * tilt.cos(), z: tilt.sin() },
+    origin: Point { x: width / 2.0, y: height / 2.0 + bounds.level * tilt.cos() * scale },
+    scale,
+  }
+}
+
+pub fn Lens.project(self, at: Vector) -> Point {
+  Point { x: @origin.x + at.dot(@right) * @scale, y: @origin.y - at.dot(@up) * @scale }
+}
+
+// Where the middle of a cube's top face is drawn.
+pub fn Lens.top_of(self, spot: Spot) -> Point { @project(center(spot).toward(:top, 0.5)) }
+
+pub fn Lens.sees(self, side: Side) -> Bool { normal(side).dot(@toward_eye) > 0.001 }

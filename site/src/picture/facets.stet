@@ -1,0 +1,65 @@
+// Paints the faces of cubes.
+import browser
+import ./camera { Lens, Point }
+import ./light
+import ./mesh { Face, Fold }
+
+pub fn paint(pen: CanvasRenderingContext2D, face: Face, lens: Lens) {
+  corners = mesh.corners(face.spot, face.side)
+  points = corners.map(corner => lens.project(corner))
+  near = light.color_at(face, corners[0], lens)
+  far = light.color_at(face, corners[2], lens)
+  film = pen.create_linear_gradient(points[0].x, points[0].y, points[2].x, points[2].y)
+  film.add_color_stop(0, near.css())
+  film.add_color_stop(1, far.css())
+  pen.fill_style = film
+  trace_shape(pen, points)
+  pen.fill()
+  stroke(pen, near.mix(far, 0.5).mix(light.night, 0.16).css(), 1.0)
+
+  if face.sheen != :silver { paint_growth_lines(pen, points) }
+  trace_folds(pen, face, points, :walled)
+  stroke(pen, light.night.css(opacity: 0.45), 1.5)
+  trace_folds(pen, face, points, :exposed)
+  stroke(pen, near.mix(light.white, 0.55).css(opacity: 0.9), 1.3)
+}
+
+// A player's cube has a little hopper etched into each face.
+fn paint_growth_lines(pen: CanvasRenderingContext2D, points: [Point]) {
+  for size in [0.7, 0.4] {
+    trace_shape(pen, shrunk(points, size))
+    pen.fill_style = "rgb(90 0 110 / 0.09)"
+    pen.fill()
+    stroke(pen, light.white.css(opacity: 0.22), 1.0)
+  }
+}
+
+fn trace_folds(pen: CanvasRenderingContext2D, face: Face, points: [Point], kind: Fold) {
+  pen.begin_path()
+  for i, fold in face.folds {
+    if fold != kind { continue }
+    pen.move_to(points[i].x, points[i].y)
+    pen.line_to(points[(i + 1) % 4].x, points[(i + 1) % 4].y)
+  }
+}
+
+pub fn shrunk(points: [Point], size: F64) -> List<Point> {
+  middle = points[0].mix(points[2], 0.5)
+  points.map(point => middle.mix(point, size))
+}
+
+pub fn trace_line(pen: CanvasRenderingContext2D, points: [Point]) {
+  pen.begin_path()
+  for point in points { pen.line_to(point.x, point.y) }
+}
+
+pub fn trace_shape(pen: CanvasRenderingContext2D, points: [Point]) {
+  trace_line(pen, points)
+  pen.close_path()
+}
+
+pub fn stroke(pen: CanvasRenderingContext2D, color: Str, width: F64) {
+  pen.stroke_style = color
+  pen.line_width = width
+  pen.stroke()
+}
