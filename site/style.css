@@ -36,4 +36,5 @@ h1 {
 h1 small { display: block; font-size: 0.42em; font-style: italic; letter-spacing: 0; color: var(--foreground) }
 
 .stage { grid-area: stage; position: sticky; top: 0; height: 100dvh }
-.stage canvas { position: absolute; inset: 0; width: 100%; height: 100% }
+.stage canvas { position: absolute; inset: 0; width: 100%; height: 100%; cursor: grab; touch-action: none }
+.view-buttons { position: absolute; top: 1.25rem; right: 1.25rem; display: flex; gap: 0.25rem }

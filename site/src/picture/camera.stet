@@ -7,8 +7,11 @@ pub data Vector { x: F64, y: F64, z: F64 }
 // A point of the canvas, in CSS pixels.
 pub data Point { x: F64, y: F64 }
 
-// Both angles are in degrees. A tilt of 90 looks straight down.
-pub data Camera { yaw: F64 = 36.0, tilt: F64 = 56.0 }
+// Both angles are in degrees.
+pub data Camera { yaw: F64 = 36.0, tilt: F64 = 56.0, zoom: F64 = 1.0 }
+
+// The tilt that looks straight down.
+pub const overhead = 90.0
 
 // A ball around the crystal's axis that has to stay in view. A ball fits however it's turned.
 pub data Bounds { level: F64, radius: F64 }
@@ -36,9 +39,30 @@ pub fn Point.mix(self, other: Point, share: F64) -> Point {
   Point { x: @x + (other.x - @x) * share, y: @y + (other.y - @y) * share }
 }
 
+pub fn Camera.turned(self, around: F64, upward: F64) -> Camera {
+  Camera { ..self, yaw: @yaw + around, tilt: (@tilt + upward).clamp(-60.0, overhead) }
+}
+
+pub fn Camera.zoomed(self, factor: F64) -> Camera {
+  Camera { ..self, zoom: (@zoom * factor).clamp(0.7, 2.2) }
+}
+
+pub fn Camera.approach(self, goal: Camera, share: F64) -> Camera {
+  Camera {
+    yaw: ease(@yaw, goal.yaw, share),
+    tilt: ease(@tilt, goal.tilt, share),
+    zoom: ease(@zoom, goal.zoom, share),
+  }
+}
+
+// This lands exactly on the goal in the end, so that the picture comes to rest.
+pub fn ease(from: F64, goal: F64, share: F64) -> F64 {
+  if (goal - from).abs() < 0.005 { goal } else { from + (goal - from) * share }
+}
+
 pub fn Camera.lens(self, bounds: Bounds, width: F64, height: F64) -> Lens {
   (yaw, tilt) = (@yaw.to_radians(), @tilt.to_radians())
-  scale = min(width, height) / (2.0 * bounds.radius)
+  scale = @zoom * min(width, height) / (2.0 * bounds.radius)
   Lens {
     right: Vector { x: yaw.cos(), y: -yaw.sin(), z: 0.0 },
     up: Vector { x: -yaw.sin() * tilt.sin(), y: -yaw.cos() * tilt.sin(), z: tilt.cos() },

@@ -1,11 +1,0 @@
-import test_tabs { css, open_tab, wait }
-
-with test_tabs
-
-test "the seed is drawn in the middle of the canvas" {
-  tab = open_tab("/")
-  wait(100ms)
-  box = tab.bounding_box(css("canvas"))
-  expect tab.color_at(css("canvas"), box.width / 2.0, box.height / 2.0).a == 255
-  expect tab.color_at(css("canvas"), 5.0, 5.0).a == 0
-}

@@ -1,0 +1,38 @@
+// How the crystal is turned. Neither the rules nor the opponent can see any of this.
+import extra/gestures
+import ./picture/camera { Camera }
+
+const degrees_per_pixel = 0.4
+const quarter_turn = 90.0
+
+// The camera glides from where it's shown toward its goal.
+pub var shown = Camera {}
+var goal = Camera {}
+
+pub live is_overhead = @goal.tilt == camera.overhead
+
+pub fn prefers_stillness() -> Bool { Window.matches_media("(prefers-reduced-motion: reduce)") }
+
+pub fn advance(seconds: F64) {
+  share = if prefers_stillness() { 1.0 } else { 1.0 - (-9.0 * seconds).exp() }
+  @shown = @shown.approach(@goal, share)
+}
+
+// The crystal stays under a hand that's dragging it, so this doesn't glide.
+pub fn follow(motion: gestures.Motion) {
+  turned = @shown.turned(-motion.dx * degrees_per_pixel, motion.dy * degrees_per_pixel)
+  @shown = turned.zoomed(motion.scale)
+  @goal = @shown
+}
+
+pub fn turn_left() { @goal = @goal.turned(quarter_turn, 0.0) }
+
+pub fn turn_right() { @goal = @goal.turned(-quarter_turn, 0.0) }
+
+pub fn toggle_overhead() {
+  @goal = if @is_overhead {
+    Camera { yaw: @goal.yaw }
+  } else {
+    Camera { yaw: @goal.yaw, tilt: camera.overhead }
+  }
+}
