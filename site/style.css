@@ -38,3 +38,13 @@ h1 small { display: block; font-size: 0.42em; font-style: italic; letter-spacing
 .stage { grid-area: stage; position: sticky; top: 0; height: 100dvh }
 .stage canvas { position: absolute; inset: 0; width: 100%; height: 100%; cursor: grab; touch-action: none }
 .view-buttons { position: absolute; top: 1.25rem; right: 1.25rem; display: flex; gap: 0.25rem }
+.stage canvas.aiming { cursor: pointer }
+
+.caption {
+  position: absolute;
+  inset: auto 1rem 1rem;
+  margin: 0;
+  text-align: center;
+  text-shadow: 0 0 6px var(--night), 0 0 12px var(--night);
+  pointer-events: none;
+}

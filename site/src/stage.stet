@@ -3,26 +3,42 @@ import browser
 import icons { Icon }
 import extra/gestures
 import ./turntable
-import ./picture/mesh
-import ./picture/scene { Scene }
-import ./rules/crystal { Crystal }
+import ./aim
+import ./picture/camera { Point }
+import ./session
+import ./words
+import ./picture/scene { Cursor, Scene }
+import ./rules/crystal { Cube }
 
 // A hidden tab gets no frames, and shouldn't leap ahead when it's shown again.
 const longest_frame_ms = 250.0
 
 var pointers = gestures.Pointers.new()
+var clicks = gestures.Taps.new()
 
-live faces = mesh.surface(Crystal(:large))
-live bounds = mesh.bounds(Crystal(:large), :large)
+live cursor = cursor_for_aim()
 
-fn scene_for(canvas: HTMLCanvasElement) -> Scene {
+live caption = match aim.column {
+  some(column) => words.preview(session.current, column)
+  none => "Choose a dot to grow a cube. Drag to turn the crystal."
+}
+
+fn cursor_for_aim() -> Cursor {
+  column = aim.column else return :hidden
+  position = session.current
+  spot = position.crystal.next_spot(column)
+  if position.refusal(column) is none { return :ghost(Cube { spot, sheen: position.turn().sheen }) }
+  :refused(position.crystal.top(column)?.spot else spot)
+}
+
+fn current_scene() -> Scene {
   Scene {
-    width: F64(canvas.client_width),
-    height: F64(canvas.client_height),
+    width: turntable.width,
+    height: turntable.height,
     pixel_ratio: window.device_pixel_ratio,
-    camera: turntable.shown,
-    bounds: @bounds,
-    faces: @faces,
+    lens: turntable.lens,
+    pieces: aim.visible_pieces,
+    cursor: @cursor,
   }
 }
 
@@ -31,7 +47,8 @@ fn animate(canvas: HTMLCanvasElement) {
   var painted: Scene? = none
   var last_frame = await Window.next_frame()
   loop {
-    current = scene_for(canvas)
+    turntable.resize(canvas.client_width, canvas.client_height)
+    current = current_scene()
     if painted != current { current.paint(pen) }
     painted = current
 
@@ -42,22 +59,39 @@ fn animate(canvas: HTMLCanvasElement) {
 }
 
 fn move_pointer(event: PointerEvent) {
-  if @pointers.move(event) is some(motion) { turntable.follow(motion) }
+  if @pointers.move(event) is some(motion) {
+    aim.clear()
+    turntable.follow(motion)
+  } else if not event.touch {
+    aim.hover(Point { x: event.x, y: event.y })
+  }
+}
+
+fn lift_pointer(event: PointerEvent) {
+  if not @pointers.lift(event) { return }
+  point = Point { x: event.x, y: event.y }
+  if event.touch { return aim.tap(point) }
+
+  // The second half of a double click would otherwise make the next player's move for them.
+  if not @clicks.is_double(event) { aim.click(point) }
 }
 
 pub view Stage() {
   <section class="stage">
     <canvas
+      class.aiming={@cursor is :ghost(_)}
       role="img"
       aria-label="The crystal"
       on.mount={await animate(element)}
       on.pointerdown={if event.button == 0 { @pointers.press(event) }}
       on.pointermove={move_pointer(event)}
-      on.pointerup={@pointers.lift(event)}
+      on.pointerup={lift_pointer(event)}
+      on.pointerleave={if not event.touch { aim.clear() }}
       on.pointercancel={@pointers.cancel(event)}
       on.wheel.prevent={turntable.follow(gestures.wheel(event, always_zooms: true))}
     ></canvas>
     <ViewButtons/>
+    <p class="caption" aria-live="polite">{@caption}</p>
   </section>
 }
 

@@ -44,13 +44,6 @@ fn fold_at(crystal: Crystal, neighbor: Spot, side: Side) -> Fold {
   if crystal.has(neighbor.beside(side)) { :walled } else { :flat }
 }
 
-// The faces that look toward the eye, farthest first. Since all cubes are the same size and lie on
-// one lattice, the order of their centers is enough to settle which hides which.
-pub fn back_to_front(faces: [Face], lens: Lens) -> List<Face> {
-  facing = faces.filter(face => lens.sees(face.side))
-  facing.sorted_by(face => camera.center(face.spot).dot(lens.toward_eye))
-}
-
 // This leaves the seed some room to grow, so that the view seldom has to pull back.
 pub fn bounds(crystal: Crystal, seed: Seed) -> Bounds {
   level = F64(seed.terraces) + 0.5

@@ -1,23 +1,39 @@
 // One whole picture of the crystal.
 import browser
-import ./camera { Bounds, Camera }
+import ../rules/crystal { Cube }
+import ../rules/grid { Spot }
+import ./camera { Lens }
 import ./facets
-import ./mesh { Face }
+import ./light
+import ./marks
+import ./pieces { Piece }
+
+pub type Cursor = hidden | ghost(Cube) | refused(deck: Spot)
 
 // All that a picture depends on, so that an equal scene needn't be painted again.
 pub data Scene {
   width: F64,
   height: F64,
   pixel_ratio: F64,
-  camera: Camera,
-  bounds: Bounds,
-  faces: List<Face>,
+  lens: Lens,
+  pieces: List<Piece>,
+  cursor: Cursor,
 }
 
 pub fn Scene.paint(self, pen: CanvasRenderingContext2D) {
   @clear(pen)
-  lens = @camera.lens(@bounds, @width, @height)
-  for face in mesh.back_to_front(@faces, lens) { facets.paint(pen, face, lens) }
+  for piece in @pieces {
+    match piece {
+      :face(face) => facets.paint(pen, face, @lens)
+      :opening(opening) => marks.paint_opening(pen, opening, @lens)
+    }
+  }
+
+  match @cursor {
+    :hidden => {}
+    :ghost(cube) => marks.paint_ghost(pen, cube.spot, light.tint(cube.sheen), @lens)
+    :refused(deck) => marks.paint_cross(pen, deck, @lens)
+  }
 }
 
 fn Scene.clear(self, pen: CanvasRenderingContext2D) {

@@ -1,0 +1,50 @@
+import test_tabs { wait }
+import ./hands { canvas, caption, open_overhead, play, sheen_at }
+
+with test_tabs
+
+test "clicks grow gold and azure cubes in turn, on the seed and over its rim" {
+  tab = open_overhead()
+  expect (sheen_at(tab, 3, 1), sheen_at(tab, -5, 2)) == ("silver", "air")
+  play(tab, [(3, 1), (-5, 2)])
+  expect (sheen_at(tab, 3, 1), sheen_at(tab, -5, 2)) == ("gold", "azure")
+}
+
+test "a move against the rim rule is explained, and doesn't use up the turn" {
+  tab = open_overhead()
+  play(tab, [(0, 0)])
+  expect caption(tab) == "The center never grows."
+  play(tab, [(2, 2)])
+  expect caption(tab) == "There’s no exposed edge here for a cube to grow on."
+  play(tab, [(1, 0), (1, 0)])
+  expect caption(tab) == "This terrace can’t rise any higher here. Try nearer the rim."
+  expect (sheen_at(tab, 2, 2), sheen_at(tab, 1, 0)) == ("silver", "gold")
+}
+
+test "a double click grows just one cube" {
+  tab = open_overhead()
+  hands.hover(tab, 4, 0)
+  tab.double_click(canvas())
+  hands.hover(tab, 0, 0)
+  wait(2s)
+  expect sheen_at(tab, 4, 0) == "gold"
+}
+
+test "a drag grows nothing, even if it ends where it began" {
+  tab = open_overhead()
+  hands.hover(tab, 4, 0)
+  tab.pointer_down()
+  hands.hover(tab, 3, 0)
+  hands.hover(tab, 4, 0)
+  tab.pointer_up()
+  play(tab, [(0, 4)])
+  expect (sheen_at(tab, 4, 0), sheen_at(tab, 0, 4)) == ("silver", "gold")
+}
+
+test "a finger aims with one tap, and places with a second on the same column" {
+  tab = open_overhead()
+  hands.tap(tab, 4, 0)
+  hands.tap(tab, 0, 4)
+  hands.tap(tab, 0, 4)
+  expect (sheen_at(tab, 4, 0), sheen_at(tab, 0, 4)) == ("silver", "gold")
+}

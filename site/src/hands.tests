@@ -1,0 +1,62 @@
+// What a person does to the page, for other tests to use.
+import test_tabs { BrowserTab, TestColor, css, open_tab, wait }
+
+pub fn canvas() -> Text { css("canvas") }
+
+pub fn open_overhead() -> BrowserTab {
+  tab = open_tab("/")
+  tab.set_frame_rate(10)
+  tab.click("View from above")
+  wait(2s)
+  tab
+}
+
+// Where a point of the large seed is drawn, from above. This doesn't use the page's own camera, so
+// that a mistake there shows up. The view is 15 cubes across, and is turned by 36 degrees.
+fn pixel(tab: BrowserTab, x: F64, y: F64) -> (F64, F64) {
+  box = tab.bounding_box(canvas())
+  scale = min(box.width, box.height) / 15.0
+  (
+    box.width / 2.0 + (0.809 * x - 0.588 * y) * scale,
+    box.height / 2.0 + (0.588 * x + 0.809 * y) * scale,
+  )
+}
+
+pub fn hover(tab: BrowserTab, x: Int, y: Int) {
+  (across, down) = pixel(tab, F64(x), F64(y))
+  tab.point_at(canvas(), across, down)
+}
+
+pub fn click(tab: BrowserTab, x: Int, y: Int) {
+  hover(tab, x, y)
+  tab.pointer_down()
+  tab.pointer_up()
+}
+
+pub fn play(tab: BrowserTab, moves: [(Int, Int)]) {
+  for (x, y) in moves {
+    click(tab, x, y)
+    wait(1500ms)
+  }
+}
+
+pub fn tap(tab: BrowserTab, x: Int, y: Int) {
+  (across, down) = pixel(tab, F64(x), F64(y))
+  tab.finger_down(canvas(), across, down)
+  tab.finger_up()
+  wait(1500ms)
+}
+
+pub fn color_at(tab: BrowserTab, x: F64, y: F64) -> TestColor {
+  (across, down) = pixel(tab, x, y)
+  tab.color_at(canvas(), across, down)
+}
+
+// This looks a little way from the middle of the cube, which may have a mark on it.
+pub fn sheen_at(tab: BrowserTab, x: Int, y: Int) -> Text {
+  color = color_at(tab, F64(x) + 0.22, F64(y) - 0.42)
+  if color.a < 255 { return "air" }
+  if color.r > color.b + 90 { "gold" } else if color.b > color.r + 120 { "azure" } else { "silver" }
+}
+
+pub fn caption(tab: BrowserTab) -> Text { tab.texts(css(".caption")).join("") }

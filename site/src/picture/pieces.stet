@@ -1,0 +1,62 @@
+// What's drawn in order of depth, and which part of it is under the pointer.
+import ../rules/game { Game }
+import ../rules/grid { Column, Side, Spot }
+import ./camera { Lens, Point }
+import ./mesh { Face }
+
+pub type OpeningKind = ledge | cap | overhang
+
+// The mark for a legal move, which is drawn on top of `deck`. That's the cube that the new one
+// would stand on, or for an overhang, the empty spot itself.
+pub data Opening { deck: Spot, kind: OpeningKind }
+
+pub type Piece = face(Face) | opening(Opening)
+
+pub fn of(game: Game, shows_openings: Bool) -> List<Piece> {
+  faces = mesh.surface(game.crystal).map(face => Piece.face(face))
+  if not shows_openings { return faces }
+  faces + game.legal_columns().map(column => Piece.opening(opening_at(game, column)))
+}
+
+fn opening_at(game: Game, column: Column) -> Opening {
+  match game.crystal.top(column) {
+    some(cube) => Opening { deck: cube.spot, kind: if game.is_cap(column) { :cap } else { :ledge } }
+    none => Opening { deck: game.crystal.next_spot(column), kind: :overhang }
+  }
+}
+
+fn Piece.spot(self) -> Spot {
+  match self {
+    :face(face) => face.spot
+    :opening(opening) => opening.deck
+  }
+}
+
+fn Piece.side(self) -> Side {
+  if self is :face(face) { face.side } else { :top }
+}
+
+// The pieces that face the eye, farthest first. Since all cubes are the same size and lie on one
+// lattice, the order of their centers is enough to settle which hides which. The sort is stable, so
+// a mark still comes after the face that it's on.
+pub fn back_to_front(pieces: [Piece], lens: Lens) -> List<Piece> {
+  facing = pieces.filter(piece => lens.sees(piece.side()))
+  facing.sorted_by(piece => camera.center(piece.spot()).dot(lens.toward_eye))
+}
+
+// The spot that shows at this point. The pieces have to be in order, from back to front.
+pub fn spot_at(pieces: [Piece], lens: Lens, point: Point) -> Spot? {
+  nearest =
+    pieces.last_where(piece => encloses(mesh.outline(lens, piece.spot(), piece.side()), point))
+  nearest?.spot()
+}
+
+// A point is inside a convex shape if it's on the same side of every edge.
+fn encloses(outline: [Point], point: Point) -> Bool {
+  turns = List.filled_by(outline.size, i => {
+    (from, to) = (outline[i], outline[(i + 1) % outline.size])
+    (to.x - from.x) * (point.y - from.y) - (to.y - from.y) * (point.x - from.x)
+  })
+
+  turns.all(turn => turn >= 0.0) or turns.all(turn => turn <= 0.0)
+}

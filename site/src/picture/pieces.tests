@@ -1,0 +1,52 @@
+import ../rules/game { Game }
+import ../rules/grid { Spot }
+import ../rules/positions { played, played_at_random }
+import ./camera { Camera, Lens, Point }
+import ./mesh
+
+fn lens_on(game: Game, camera: Camera) -> Lens {
+  camera.lens(mesh.bounds(game.crystal, :small), 600.0, 600.0)
+}
+
+test "from straight above, each of the seed's columns shows one face, lowest first" {
+  game = Game(:small)
+  drawn = back_to_front(of(game, false), lens_on(game, Camera { tilt: 90.0 }))
+  levels = drawn.map(piece => piece.spot().level)
+  expect levels == [0] + List.filled(8, 1) + List.filled(16, 2) + List.filled(24, 3)
+}
+
+test "the marks are on the lips of the terraces, around the rim, and on a rival's cube" {
+  all = of(played([(3, 3)]), true)
+  kinds =
+    all.filter_map(piece => if piece is :opening(opening) { some(opening.kind) } else { none })
+  expect OpeningKind.all.map(kind => kinds.count(other => other == kind)) == [4 + 12 + 23, 1, 28]
+}
+
+// Walks in from the eye in tiny steps, until it's inside a cube.
+fn first_cube_along_ray(game: Game, lens: Lens, point: Point) -> Spot? {
+  (across, up) = ((point.x - lens.origin.x) / lens.scale, (lens.origin.y - point.y) / lens.scale)
+  for step in 0..30_000 {
+    depth = 15.0 - F64(step) / 1000.0
+    spot = Spot {
+      x: nearest(across * lens.right.x + up * lens.up.x + depth * lens.toward_eye.x),
+      y: nearest(across * lens.right.y + up * lens.up.y + depth * lens.toward_eye.y),
+      level: nearest(up * lens.up.z + depth * lens.toward_eye.z),
+    }
+
+    if game.crystal.has(spot) { return spot }
+  }
+
+  none
+}
+
+fn nearest(number: F64) -> Int { number.round().to_int_clamped() }
+
+test "the cube that's drawn last at a point is the first that a ray meets" {
+  game = played_at_random(:small, 7, 48)
+  lens = lens_on(game, Camera { yaw: each(10.0, 130.0, 250.0), tilt: each(-30.0, 20.0, 56.0) })
+  drawn = back_to_front(of(game, false), lens)
+  for i in 0..16 {
+    point = Point { x: 141.3 + 103.0 * F64(i % 4), y: 171.7 + 91.0 * F64(i / 4) }
+    expect spot_at(drawn, lens, point) == first_cube_along_ray(game, lens, point)
+  }
+}
