@@ -14,12 +14,18 @@ body { background: var(--night) }
 
 main {
   display: grid;
-  grid-template: "title stage" auto "panel stage" 1fr / 23rem minmax(0, 1fr);
+  grid-template:
+    ". title    stage" auto
+    ". scores   stage" auto
+    ". report   stage" auto
+    ". controls stage" 1fr
+    / 2rem 22rem minmax(0, 1fr);
+  row-gap: 1.25rem;
   min-height: 100dvh;
   background: radial-gradient(ellipse at 64% 50%, #241a48, var(--night) 68%);
 }
 
-main > header { grid-area: title; padding: 1.75rem 0 1.25rem 2rem }
+main > header { grid-area: title; padding-top: 1.75rem }
 main > header p { margin: 0.5rem 0 0; color: var(--muted-foreground) }
 
 h1 {

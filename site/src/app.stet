@@ -1,3 +1,4 @@
+import ./scoreboard { Scoreboard }
 import ./stage { Stage }
 
 view Page() {
@@ -6,6 +7,7 @@ view Page() {
       <h1><small>"Staircases of "</small>"Bismuth"</h1>
       <p>"Grow the crystal along its edges. The longest climb wins."</p>
     </header>
+    <Scoreboard/>
     <Stage/>
   </main>
 }

@@ -5,6 +5,8 @@ import extra/gestures
 import ./turntable
 import ./aim
 import ./picture/camera { Point }
+import ./picture/highlight { Highlight }
+import ./rules/game { Player }
 import ./session
 import ./words
 import ./picture/scene { Cursor, Scene }
@@ -15,6 +17,10 @@ const longest_frame_ms = 250.0
 
 var pointers = gestures.Pointers.new()
 var clicks = gestures.Taps.new()
+
+live highlights = Player.all.map(player => {
+  Highlight { sheen: player.sheen, steps: session.current.staircase(player) }
+})
 
 live cursor = cursor_for_aim()
 
@@ -38,7 +44,9 @@ fn current_scene() -> Scene {
     pixel_ratio: window.device_pixel_ratio,
     lens: turntable.lens,
     pieces: aim.visible_pieces,
+    highlights: @highlights,
     cursor: @cursor,
+    shows_levels: turntable.is_overhead,
   }
 }
 

@@ -1,11 +1,61 @@
 // What the page says about a game.
-import ./rules/game { Game, Refusal }
+import ./rules/game { Game, Outcome, Refusal }
 import ./rules/grid { Column }
+
+pub fn headline(position: Game) -> Text {
+  match position.outcome() {
+    none => "{position.turn().title} to move"
+    some(:draw) => "A perfect tie"
+    some(:longer(winner)) | some(:higher(winner)) => "{winner.title} wins"
+  }
+}
+
+pub fn detail(position: Game) -> Text {
+  if position.outcome() is some(outcome) { return final_score(position, outcome) }
+  last = position.moves.last()
+    else return "Build a staircase of your own cubes, each one level above the last. Steps may be diagonal."
+
+  deed = if last.is_cap { "played a cap" } else { "grew a cube" }
+  "{last.player.title} {deed} at level {last.spot.level}.{cooling_notice(position)}"
+}
+
+fn cooling_notice(position: Game) -> Str {
+  player = position.turn()
+  is_last_chance = position.cubes_left(player) == game.cooling_cubes + 1
+  if position.is_cooling() { return " The crystal is cooling, so nobody can cap now." }
+  if is_last_chance and position.caps_left(player) > 0 {
+    " This turn is the last chance to cap."
+  } else {
+    ""
+  }
+}
+
+fn final_score(position: Game, outcome: Outcome) -> Text {
+  (gold, azure) = (position.staircase(:gold), position.staircase(:azure))
+  longer = max(gold.size, azure.size).with_noun("step", "steps")
+  high = max(game.summit(gold), game.summit(azure))
+  low = min(game.summit(gold), game.summit(azure))
+  match outcome {
+    :longer(_) => "A staircase of {longer} beats one of {min(gold.size, azure.size)}."
+    :higher(_) => "Both staircases have {longer}, but ending at level {high} beats level {low}."
+    :draw => "Both staircases have {longer}, and both end at level {high}."
+  }
+}
 
 // What a move would do, or why it can't be made.
 pub fn preview(position: Game, column: Column) -> Text {
-  if position.refusal(column) is some(refusal) { return explain(refusal, column) }
-  "Level {position.crystal.next_spot(column).level}."
+  var next = copy position
+  next.play(column) catch refusal { return explain(refusal, column) }
+  (mover, rival) = (position.turn(), position.turn().rival())
+  kind = if position.is_cap(column) { "A cap" } else { "A cube" }
+  yours = change("Your", position.staircase(mover).size, next.staircase(mover).size)
+  theirs = change("Their", position.staircase(rival).size, next.staircase(rival).size)
+  "{kind} at level {position.crystal.next_spot(column).level}.{yours}{theirs}"
+}
+
+fn change(whose: Str, before: Int, after: Int) -> Text {
+  if after == before { return "" }
+  " {whose} staircase {if after > before { "grows" } else { "drops" }} from {before} to {after}."
 }
 
 fn explain(refusal: Refusal, column: Column) -> Text {

@@ -63,3 +63,11 @@ pub fn stroke(pen: CanvasRenderingContext2D, color: Str, width: F64) {
   pen.line_width = width
   pen.stroke()
 }
+
+// Writes digits, centered on a point.
+pub fn write(pen: CanvasRenderingContext2D, text: Str, at: Point, size: F64, color: Str) {
+  pen.font = "600 {size.round()}px system-ui, sans-serif"
+  pen.text_align = :center
+  pen.fill_style = color
+  pen.fill_text(text, at.x, at.y + 0.36 * size)
+}

@@ -4,20 +4,22 @@ import ../rules/grid { Side, Spot }
 import ./camera { Lens }
 import ./facets { shrunk, stroke, trace_line, trace_shape }
 import ./light { Color }
-import ./mesh
+import ./mesh { Face }
 import ./pieces { Opening }
 
 const warning = "#ff4f8b"
 
 pub fn paint_opening(pen: CanvasRenderingContext2D, opening: Opening, lens: Lens) {
   deck = mesh.outline(lens, opening.deck, :top)
-  if opening.kind == :overhang {
-    trace_shape(pen, shrunk(deck, 0.78))
-    stroke(pen, light.white.css(opacity: 0.16), 1.0)
+  trace_shape(pen, shrunk(deck, 0.7))
+  match opening.kind {
+    :ledge => {}
+    :cap => stroke(pen, warning, 2.0)
+    :overhang => stroke(pen, light.white.css(opacity: 0.16), 1.0)
   }
 
-  trace_shape(pen, shrunk(deck, if opening.kind == :cap { 0.22 } else { 0.13 }))
-  pen.fill_style = if opening.kind == :cap { warning } else { "rgb(255 255 255 / 0.75)" }
+  trace_shape(pen, shrunk(deck, 0.13))
+  pen.fill_style = light.white.css(opacity: 0.8)
   pen.fill()
 }
 
@@ -38,4 +40,13 @@ pub fn paint_cross(pen: CanvasRenderingContext2D, deck: Spot, lens: Lens) {
     trace_line(pen, [ends[i], ends[i + 2]])
     stroke(pen, warning, 3.0)
   }
+}
+
+// Heights can't be seen from above, so there each column is labeled with its level.
+pub fn paint_level(pen: CanvasRenderingContext2D, face: Face, lens: Lens) {
+  at = lens.project(
+    camera.center(face.spot).toward(:top, 0.5).toward(:south, 0.27).toward(:west, 0.27)
+  )
+  color = if face.spot.level < 3 and face.sheen == :silver { light.white } else { light.night }
+  facets.write(pen, "{face.spot.level}", at, max(0.24 * lens.scale, 9.0), color.css(opacity: 0.85))
 }

@@ -4,6 +4,7 @@ import ../rules/crystal { Cube }
 import ../rules/grid { Spot }
 import ./camera { Lens }
 import ./facets
+import ./highlight { Highlight }
 import ./light
 import ./marks
 import ./pieces { Piece }
@@ -17,22 +18,32 @@ pub data Scene {
   pixel_ratio: F64,
   lens: Lens,
   pieces: List<Piece>,
+  highlights: List<Highlight>,
   cursor: Cursor,
+  shows_levels: Bool,
 }
 
 pub fn Scene.paint(self, pen: CanvasRenderingContext2D) {
   @clear(pen)
-  for piece in @pieces {
-    match piece {
-      :face(face) => facets.paint(pen, face, @lens)
-      :opening(opening) => marks.paint_opening(pen, opening, @lens)
-    }
+  for piece in @pieces { @paint_piece(pen, piece) }
+  if @lens.sees(:top) {
+    for staircase in @highlights { staircase.paint(pen, @pieces, @lens) }
   }
 
   match @cursor {
     :hidden => {}
     :ghost(cube) => marks.paint_ghost(pen, cube.spot, light.tint(cube.sheen), @lens)
     :refused(deck) => marks.paint_cross(pen, deck, @lens)
+  }
+}
+
+fn Scene.paint_piece(self, pen: CanvasRenderingContext2D, piece: Piece) {
+  match piece {
+    :face(face) => {
+      facets.paint(pen, face, @lens)
+      if @shows_levels and face.side == :top { marks.paint_level(pen, face, @lens) }
+    }
+    :opening(opening) => marks.paint_opening(pen, opening, @lens)
   }
 }
 

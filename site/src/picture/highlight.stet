@@ -1,0 +1,45 @@
+// Paints a staircase as a thread of numbered beads.
+import browser
+import math { tau }
+import ../rules/crystal { Sheen }
+import ../rules/grid { Spot }
+import ./camera { Lens, Point }
+import ./facets { stroke, trace_line }
+import ./light { Color }
+import ./pieces { Piece }
+
+// A step that's behind other cubes still shows through faintly.
+const hidden_opacity = 0.35
+
+pub data Highlight { sheen: Sheen, steps: List<Spot> }
+
+pub fn Highlight.paint(self, pen: CanvasRenderingContext2D, drawn: [Piece], lens: Lens) {
+  color = light.tint(@sheen).mix(light.white, 0.6)
+  points = @steps.map(step => lens.top_of(step))
+  opacities = @steps.map(step => {
+    if pieces.spot_at(drawn, lens, lens.top_of(step)) == step { 1.0 } else { hidden_opacity }
+  })
+
+  for i in 1..points.size {
+    pen.global_alpha = min(opacities[i - 1], opacities[i])
+    trace_line(pen, points[i - 1..=i])
+    stroke(pen, light.night.css(opacity: 0.55), 0.14 * lens.scale)
+    stroke(pen, color.css(), 0.07 * lens.scale)
+  }
+
+  for i, point in points {
+    pen.global_alpha = opacities[i]
+    paint_bead(pen, point, max(0.21 * lens.scale, 7.0), color, i + 1)
+  }
+
+  pen.global_alpha = 1
+}
+
+fn paint_bead(pen: CanvasRenderingContext2D, at: Point, radius: F64, color: Color, number: Int) {
+  pen.begin_path()
+  pen.arc(at.x, at.y, radius, 0, tau)
+  pen.fill_style = light.night.css()
+  pen.fill()
+  stroke(pen, color.css(), radius / 6.0)
+  facets.write(pen, "{number}", at, 1.25 * radius, color.css())
+}

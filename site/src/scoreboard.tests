@@ -1,0 +1,46 @@
+import test_tabs { BrowserTab, css, wait }
+import ./hands { caption, open_overhead, play }
+
+with test_tabs
+
+// Gold climbs from (1, 0) to (4, 2). Azure's cubes are all at one level.
+const opening = [(4, 2), (-4, 0), (3, 1), (-4, 1), (2, 0), (-4, 2), (1, 0)]
+
+// A bead is dark beside its number.
+fn has_bead(tab: BrowserTab, x: Int, y: Int) -> Bool {
+  color = hands.color_at(tab, F64(x) - 0.11, F64(y) + 0.08)
+  color.r + color.g + color.b < 120
+}
+
+fn gold_beads(tab: BrowserTab) -> List<Bool> {
+  [(1, 0), (2, 0), (3, 1), (4, 2)].map(((x, y)) => has_bead(tab, x, y))
+}
+
+test "nobody has scored at the start" {
+  tab = open_overhead()
+  expect tab.texts(css(".score")) == ["0 steps", "0 steps"]
+  expect tab.texts(css(".supplies span")) == ["24 cubes left", "3 caps", "24 cubes left", "3 caps"]
+}
+
+test "the scores and the beads show each longest staircase, before and after a cap" {
+  tab = open_overhead()
+  play(tab, opening)
+  expect tab.texts(css(".score")) == ["4 steps", "1 step"]
+  expect tab.texts(css(".gold li")) == ["2", "3", "4", "5"]
+  expect gold_beads(tab) == [true, true, true, true]
+  expect tab.is_visible("Azure to move")
+
+  hands.hover(tab, 2, 0)
+  expect caption(tab) == "A cap at level 4. Their staircase drops from 4 to 2."
+  play(tab, [(2, 0)])
+  expect tab.texts(css(".score")) == ["2 steps", "1 step"]
+  expect tab.texts(css(".gold li")) == ["4", "5"]
+  expect gold_beads(tab) == [false, false, true, true]
+  expect tab.texts(css(".supplies span")) == ["20 cubes left", "3 caps", "20 cubes left", "2 caps"]
+  expect tab.is_visible("Azure played a cap at level 4.")
+
+  hands.hover(tab, 2, 1)
+  expect caption(tab) == "A cube at level 3. Your staircase grows from 2 to 4."
+  play(tab, [(2, 1)])
+  expect tab.texts(css(".supplies span")) == ["19 cubes left", "3 caps", "20 cubes left", "2 caps"]
+}
