@@ -2,9 +2,9 @@
 import random
 import ./crystal { Seed }
 import ./game { Game }
-import ./grid { Column, Offset }
+import ./grid { Column }
 
-pub fn played(moves: [(Offset, Offset)]) -> Game {
+pub fn played(moves: [(Int, Int)]) -> Game {
   var position = Game(:small)
   for (x, y) in moves { position.play(Column { x, y }) }
 
