@@ -1,17 +1,17 @@
 import test_tabs { wait }
-import ./hands { canvas, caption, open_overhead, play, sheen_at }
+import ./hands { canvas, caption, open_for_two, play, sheen_at }
 
 with test_tabs
 
 test "clicks grow gold and azure cubes in turn, on the seed and over its rim" {
-  tab = open_overhead()
+  tab = open_for_two()
   expect (sheen_at(tab, 3, 1), sheen_at(tab, -5, 2)) == ("silver", "air")
   play(tab, [(3, 1), (-5, 2)])
   expect (sheen_at(tab, 3, 1), sheen_at(tab, -5, 2)) == ("gold", "azure")
 }
 
 test "a move against the rim rule is explained, and doesn't use up the turn" {
-  tab = open_overhead()
+  tab = open_for_two()
   play(tab, [(0, 0)])
   expect caption(tab) == "The center never grows."
   play(tab, [(2, 2)])
@@ -22,7 +22,7 @@ test "a move against the rim rule is explained, and doesn't use up the turn" {
 }
 
 test "a double click grows just one cube" {
-  tab = open_overhead()
+  tab = open_for_two()
   hands.hover(tab, 4, 0)
   tab.double_click(canvas())
   hands.hover(tab, 0, 0)
@@ -31,7 +31,7 @@ test "a double click grows just one cube" {
 }
 
 test "a drag grows nothing, even if it ends where it began" {
-  tab = open_overhead()
+  tab = open_for_two()
   hands.hover(tab, 4, 0)
   tab.pointer_down()
   hands.hover(tab, 3, 0)
@@ -42,7 +42,7 @@ test "a drag grows nothing, even if it ends where it began" {
 }
 
 test "a finger aims with one tap, and places with a second on the same column" {
-  tab = open_overhead()
+  tab = open_for_two()
   hands.tap(tab, 4, 0)
   hands.tap(tab, 0, 4)
   hands.tap(tab, 0, 4)

@@ -1,7 +1,11 @@
+import ./new_game { NewGame }
+import ./session
 import ./scoreboard { Scoreboard }
 import ./stage { Stage }
 
 view Page() {
+  var is_setting_up = false
+
   <main class="dark">
     <header>
       <h1><small>"Staircases of "</small>"Bismuth"</h1>
@@ -9,5 +13,11 @@ view Page() {
     </header>
     <Scoreboard/>
     <Stage/>
+    <div class="controls">
+      <button class.primary={session.outcome is not none} on.click={@is_setting_up = true}>
+        "New game"
+      </button>
+    </div>
+    if @is_setting_up { <NewGame on.close={@is_setting_up = false}/> }
   </main>
 }

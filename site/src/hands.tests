@@ -3,12 +3,29 @@ import test_tabs { BrowserTab, TestColor, css, open_tab, wait }
 
 pub fn canvas() -> Text { css("canvas") }
 
-pub fn open_overhead() -> BrowserTab {
-  tab = open_tab("/")
+// Opens the page as a visitor first finds it, but looks at the crystal from above.
+pub fn open_against_page(browser: Str = "tab") -> BrowserTab {
+  tab = open_tab("/", browser: browser)
   tab.set_frame_rate(10)
   tab.click("View from above")
   wait(2s)
   tab
+}
+
+pub fn open_for_two() -> BrowserTab {
+  tab = open_against_page()
+  start(tab, "Two people")
+  tab
+}
+
+pub fn start(tab: BrowserTab, players: Str) {
+  tab.click("New game")
+  tab.type("Players", players)
+  tab.click("Start")
+}
+
+pub fn cubes_left(tab: BrowserTab) -> List<Text> {
+  tab.texts(css(".supplies :first-child")).map(text => text.replace(" cubes left", ""))
 }
 
 // Where a point of the large seed is drawn, from above. This doesn't use the page's own camera, so

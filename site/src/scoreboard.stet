@@ -10,8 +10,8 @@ pub view Scoreboard() {
     }
   </div>
   <div class="report" role="status">
-    <h2>{words.headline(session.current)}</h2>
-    <p>{words.detail(session.current)}</p>
+    <h2>{words.headline(session.current, session.setup.seating)}</h2>
+    <p>{words.detail(session.current, session.setup.seating)}</p>
   </div>
 }
 
@@ -24,7 +24,7 @@ view PlayerCard(player: Player) {
     class.to-move={session.outcome is none and session.current.turn() == player}
     aria-label={player.title}
   >
-    <h2>{player.title}</h2>
+    <h2>{words.name(player, session.setup.seating)}</h2>
     <p class="score">
       <b>{@steps.size}</b> if @steps.size == 1 { " step" } else { " steps" }
     </p>

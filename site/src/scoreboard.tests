@@ -1,5 +1,5 @@
 import test_tabs { BrowserTab, css, wait }
-import ./hands { caption, open_overhead, play }
+import ./hands { caption, open_for_two, play }
 
 with test_tabs
 
@@ -17,13 +17,13 @@ fn gold_beads(tab: BrowserTab) -> List<Bool> {
 }
 
 test "nobody has scored at the start" {
-  tab = open_overhead()
+  tab = open_for_two()
   expect tab.texts(css(".score")) == ["0 steps", "0 steps"]
   expect tab.texts(css(".supplies span")) == ["24 cubes left", "3 caps", "24 cubes left", "3 caps"]
 }
 
 test "the scores and the beads show each longest staircase, before and after a cap" {
-  tab = open_overhead()
+  tab = open_for_two()
   play(tab, opening)
   expect tab.texts(css(".score")) == ["4 steps", "1 step"]
   expect tab.texts(css(".gold li")) == ["2", "3", "4", "5"]

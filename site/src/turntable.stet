@@ -15,7 +15,7 @@ var goal = Camera {}
 pub var width = 0.0
 pub var height = 0.0
 
-live needed_bounds = mesh.bounds(session.current.crystal, session.seed)
+live needed_bounds = mesh.bounds(session.current.crystal, session.setup.seed)
 var bounds = @needed_bounds
 
 pub live lens = @shown.lens(@bounds, @width, @height)

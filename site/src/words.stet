@@ -1,22 +1,34 @@
 // What the page says about a game.
-import ./rules/game { Game, Outcome, Refusal }
+import ./rules/game { Game, Outcome, Player, Refusal }
 import ./rules/grid { Column }
+import ./rules/record { Seating }
 
-pub fn headline(position: Game) -> Text {
+pub fn name(player: Player, seating: Seating) -> Str {
+  page = seating.page else return player.title
+  if player == page { "The page" } else { "You" }
+}
+
+pub fn headline(position: Game, seating: Seating) -> Text {
+  you = seating.page?.rival()
+  mover = position.turn()
   match position.outcome() {
-    none => "{position.turn().title} to move"
+    none if mover == you => "Your move"
+    none if mover == seating.page => "The page is thinking…"
+    none => "{mover.title} to move"
     some(:draw) => "A perfect tie"
-    some(:longer(winner)) | some(:higher(winner)) => "{winner.title} wins"
+    some(:longer(winner)) | some(:higher(winner)) => {
+      if winner == you { "You win!" } else { "{name(winner, seating)} wins" }
+    }
   }
 }
 
-pub fn detail(position: Game) -> Text {
+pub fn detail(position: Game, seating: Seating) -> Text {
   if position.outcome() is some(outcome) { return final_score(position, outcome) }
   last = position.moves.last()
     else return "Build a staircase of your own cubes, each one level above the last. Steps may be diagonal."
 
   deed = if last.is_cap { "played a cap" } else { "grew a cube" }
-  "{last.player.title} {deed} at level {last.spot.level}.{cooling_notice(position)}"
+  "{name(last.player, seating)} {deed} at level {last.spot.level}.{cooling_notice(position)}"
 }
 
 fn cooling_notice(position: Game) -> Str {

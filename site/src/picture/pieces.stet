@@ -46,7 +46,7 @@ pub fn back_to_front(pieces: [Piece], lens: Lens) -> List<Piece> {
 
 // The spot that shows at this point. The pieces have to be in order, from back to front.
 pub fn spot_at(pieces: [Piece], lens: Lens, point: Point) -> Spot? {
-  nearest =
+  nearest: read Piece? =
     pieces.last_where(piece => encloses(mesh.outline(lens, piece.spot(), piece.side()), point))
   nearest?.spot()
 }

@@ -1,0 +1,52 @@
+// The dialog that sets up a game.
+import widgets/dialog
+import ./rules/crystal { Seed }
+import ./rules/opponent { Strength }
+import ./rules/record { Seating }
+import ./session
+
+pub view NewGame(on.close) {
+  var choices = session.setup
+
+  fn start() {
+    session.start(@choices)
+    on.close()
+  }
+
+  <dialog.Dialog aria-label="New crystal" on.close={on.close()}>
+    <form on.submit={start()}>
+      <h2>"Grow a new crystal"</h2>
+      <label>
+        "Players"
+        <select value={edit @choices.seating}>
+          for seating in Seating.all {
+            <option value={seating.name}>{seating.title}</option>
+          }
+        </select>
+      </label>
+      <label>
+        "The page’s strength"
+        <select value={edit @choices.strength} disabled={@choices.seating.page is none}>
+          for strength in Strength.all {
+            <option value={strength.name}>{strength.title}</option>
+          }
+        </select>
+      </label>
+      <label>
+        "Seed crystal"
+        <select value={edit @choices.seed}>
+          for seed in Seed.all {
+            <option value={seed.name}>"{seed.terraces} terraces"</option>
+          }
+        </select>
+      </label>
+      if session.outcome is none and not session.current.moves.is_empty() {
+        <p class="muted">"This melts the crystal that you’re growing now."</p>
+      }
+      <footer>
+        <button type="button" on.click={on.close()}>"Cancel"</button>
+        <button class="primary">"Start"</button>
+      </footer>
+    </form>
+  </dialog.Dialog>
+}
