@@ -16,9 +16,12 @@ pub table Strength | title: Str | depth: Int | breadth: Int | whim: Int {
 const per_step = 100
 const per_summit_level = 12
 const per_way_up = 3
-const per_saved_cap_per_move = 2
 const per_final_step = 10_000
 const beyond_any_value = 1_000_000
+
+// Having 0 to 3 caps in hand is worth this much for each move in which they could still be played.
+// The last is the dearest, which spreads them over the game.
+const per_move_with_caps = [0, 6, 10, 12]
 
 data Candidate { index: Int, position: Game, value: Int }
 
@@ -106,5 +109,5 @@ fn prospects(position: Game, player: Player) -> Int {
   per_step * length
     + per_summit_level * summit
     + per_way_up * ways_up
-    + per_saved_cap_per_move * time_to_cap * position.caps_left(player)
+    + per_move_with_caps[position.caps_left(player)] * time_to_cap
 }

@@ -35,8 +35,8 @@ test "at every strength, it breaks a staircase in the course of a game" {
 
 test "a keen opponent beats a gentle one more often than not" {
   set_time_limit(120s)
-  outcomes = List.filled_by(3, luck => match_between(:gentle, :keen, :small, luck).outcome())
-  expect outcomes.count(outcome => outcome is some(:longer(:azure)) | some(:higher(:azure))) >= 2
+  outcomes = List.filled_by(16, luck => match_between(:gentle, :keen, :small, luck).outcome())
+  expect outcomes.count(outcome => outcome is some(:longer(:azure)) | some(:higher(:azure))) > 8
 }
 
 fn lead(position: Game) -> Int {
