@@ -29,14 +29,11 @@ pub fn cubes_left(tab: BrowserTab) -> List<Text> {
 }
 
 // Where a point of the large seed is drawn, from above. This doesn't use the page's own camera, so
-// that a mistake there shows up. The view is 15 cubes across, and is turned by 36 degrees.
+// that a mistake there shows up. The view is 15 cubes across before it's zoomed.
 fn pixel(tab: BrowserTab, x: F64, y: F64) -> (F64, F64) {
   box = tab.bounding_box(canvas())
-  scale = min(box.width, box.height) / 15.0
-  (
-    box.width / 2.0 + (0.809 * x - 0.588 * y) * scale,
-    box.height / 2.0 + (0.588 * x + 0.809 * y) * scale,
-  )
+  scale = 1.15 * min(box.width, box.height) / 15.0
+  (box.width / 2.0 + x * scale, box.height / 2.0 + y * scale)
 }
 
 pub fn hover(tab: BrowserTab, x: Int, y: Int) {
@@ -71,7 +68,7 @@ pub fn color_at(tab: BrowserTab, x: F64, y: F64) -> TestColor {
 
 // This looks a little way from the middle of the cube, which may have a mark on it.
 pub fn sheen_at(tab: BrowserTab, x: Int, y: Int) -> Text {
-  color = color_at(tab, F64(x) + 0.22, F64(y) - 0.42)
+  color = color_at(tab, F64(x) + 0.17, F64(y) - 0.31)
   if color.a < 255 { return "air" }
   if color.r > color.b + 90 { "gold" } else if color.b > color.r + 120 { "azure" } else { "silver" }
 }

@@ -8,7 +8,7 @@ const opening = [(4, 2), (-4, 0), (3, 1), (-4, 1), (2, 0), (-4, 2), (1, 0)]
 
 // A bead is dark beside its number.
 fn has_bead(tab: BrowserTab, x: Int, y: Int) -> Bool {
-  color = hands.color_at(tab, F64(x) - 0.11, F64(y) + 0.08)
+  color = hands.color_at(tab, F64(x) - 0.14, F64(y))
   color.r + color.g + color.b < 120
 }
 

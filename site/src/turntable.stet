@@ -49,9 +49,11 @@ pub fn turn_left() { @goal = @goal.turned(quarter_turn, 0.0) }
 pub fn turn_right() { @goal = @goal.turned(-quarter_turn, 0.0) }
 
 pub fn toggle_overhead() {
+  square = (@goal.yaw / quarter_turn).round() * quarter_turn
+  slanted = Camera {}.turned(square, 0.0)
   @goal = if @is_overhead {
-    Camera { yaw: @goal.yaw }
+    slanted
   } else {
-    Camera { yaw: @goal.yaw, tilt: camera.overhead }
+    Camera { yaw: square, tilt: camera.overhead, zoom: 1.15 }
   }
 }

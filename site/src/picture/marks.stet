@@ -11,11 +11,11 @@ const warning = "#ff4f8b"
 
 pub fn paint_opening(pen: CanvasRenderingContext2D, opening: Opening, lens: Lens) {
   deck = mesh.outline(lens, opening.deck, :top)
-  trace_shape(pen, shrunk(deck, 0.7))
+  trace_shape(pen, shrunk(deck, 0.88))
   match opening.kind {
     :ledge => {}
     :cap => stroke(pen, warning, 2.0)
-    :overhang => stroke(pen, light.white.css(opacity: 0.16), 1.0)
+    :overhang => stroke(pen, light.white.css(opacity: 0.12), 1.0)
   }
 
   trace_shape(pen, shrunk(deck, 0.13))
