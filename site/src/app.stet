@@ -1,3 +1,4 @@
+import icons { Icon }
 import ./new_game { NewGame }
 import ./session
 import ./scoreboard { Scoreboard }
@@ -14,6 +15,9 @@ view Page() {
     <Scoreboard/>
     <Stage/>
     <div class="controls">
+      <button disabled={not session.can_undo} on.click={session.undo()}>
+        <Icon name={icons.undo_2}/>"Undo"
+      </button>
       <button class.primary={session.outcome is not none} on.click={@is_setting_up = true}>
         "New game"
       </button>

@@ -1,4 +1,5 @@
-// The game that's being played.
+// The game that's being played, which the browser keeps between visits.
+import storage
 import worker
 import ./rules/game { Game }
 import ./rules/grid { Column }
@@ -8,23 +9,35 @@ import ./rules/record { Record, Setup }
 // The page waits this long, so that a person sees their own cube land first.
 const pause = 700ms
 
-var saved = Record {}
+live slot = storage.slot("game", Record {}, from_text: record.parse)
+live saved = @slot.value
 
 pub live setup = @saved.setup
 pub live current = @saved.position()
 pub live outcome = @current.outcome()
 pub live awaits_page = @outcome is none and @setup.seating.page == @current.turn()
 pub live awaits_person = @outcome is none and not @awaits_page
+pub live can_undo = @saved.undone() is not none
 
 pub fn start(choices: Setup) {
-  @saved = Record { setup: Setup { ..choices, luck: Random.below(1_000_000) } }
+  @slot.set(Record { setup: Setup { ..choices, luck: Random.below(1_000_000) } })
 }
 
 // Returns false if the move isn't legal, or isn't a person's to make.
 pub fn play(column: Column) -> Bool {
   if not @awaits_person or @current.refusal(column) is not none { return false }
-  @saved.columns.push(column)
+  add_move(column)
   true
+}
+
+// If another tab has just changed the game, the move was meant for a position that's gone.
+fn add_move(column: Column) {
+  seen = copy @saved
+  @slot.change(newest => if newest == seen { newest.columns.push(column) })
+}
+
+pub fn undo() {
+  if @saved.undone() is some(earlier) { @slot.set(earlier) }
 }
 
 task reply {
@@ -32,9 +45,7 @@ task reply {
   restart on @saved
 
   await sleep(pause)
-  if await think(@current, @setup.strength, @setup.luck) is some(column) {
-    @saved.columns.push(column)
-  }
+  if await think(@current, @setup.strength, @setup.luck) is some(column) { add_move(column) }
 }
 
 // A worker keeps the crystal turning smoothly. If none will start, the page does the work itself.

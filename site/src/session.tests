@@ -1,5 +1,5 @@
 import test_tabs { css, wait }
-import ./hands { cubes_left, open_against_page }
+import ./hands { cubes_left, open_against_page, sheen_at }
 
 with test_tabs
 
@@ -41,4 +41,83 @@ test "a new game that's canceled changes nothing" {
   expect cubes_left(tab) == ["23", "23"]
   tab.click("New game")
   expect tab.is_enabled("The page’s strength")
+}
+
+test "undo takes back a person's move, whether or not the page has answered it" {
+  tab = open_against_page()
+  expect tab.is_disabled("Undo")
+  hands.play(tab, [(1, 0), (-1, 0)])
+  tab.click("Undo")
+  expect cubes_left(tab) == ["23", "23"]
+  hands.click(tab, 0, 1)
+  expect cubes_left(tab) == ["22", "23"]
+  tab.click("Undo")
+  wait(2s)
+  expect cubes_left(tab) == ["23", "23"]
+  expect (sheen_at(tab, 1, 0), sheen_at(tab, 0, 1)) == ("gold", "silver")
+}
+
+test "undo leaves the page's opening move, and between two people takes back one cube" {
+  tab = open_against_page()
+  hands.start(tab, "The page goes first")
+  wait(2s)
+  expect tab.is_disabled("Undo")
+  hands.start(tab, "Two people")
+  hands.play(tab, [(1, 0), (-1, 0)])
+  tab.click("Undo")
+  expect cubes_left(tab) == ["23", "24"]
+}
+
+test "a reload keeps the game, and the page still makes the move that it owed" {
+  tab = open_against_page()
+  hands.click(tab, 4, 0)
+  tab.reload()
+  wait(2s)
+  expect cubes_left(tab) == ["23", "23"]
+}
+
+test "when two tabs both answer a move, only one answer is played" {
+  (first, second) = (open_against_page(), open_against_page())
+  hands.play(first, [(1, 0)])
+  hands.play(second, [(-1, 0)])
+  expect cubes_left(first) == ["22", "22"]
+  expect cubes_left(second) == ["22", "22"]
+}
+
+test "a saved game that's damaged or illegal gives way to a fresh one" {
+  tab = open_against_page()
+  tab.store(
+    :local,
+    "game",
+    each("nonsense", `{"columns":[{"x":9,"y":0}]}`, `{"columns":[{"x":0,"y":0}]}`),
+  )
+  hands.play(tab, [(4, 0)])
+  expect cubes_left(tab) == ["23", "23"]
+}
+
+test "the game goes on when nothing can be saved" {
+  tab = open_against_page()
+  tab.set_storage_full(true)
+  hands.play(tab, [(1, 0), (-1, 0)])
+  expect cubes_left(tab) == ["22", "22"]
+}
+
+test "turning the view changes neither the legal moves nor the page's answers" {
+  set_time_limit(120s)
+  (still, turned) = (open_against_page(browser: "still"), open_against_page(browser: "turned"))
+  turned.click("Turn left")
+  wait(2s)
+
+  // A quarter turn shows (x, y) where (-y, x) was. The nook at (2, 2) has to be refused in both.
+  for (x, y) in [(4, 1), (2, 2), (-3, 1), (0, -2), (1, 0)] {
+    hands.click(still, x, y)
+    hands.click(turned, -y, x)
+    turned.click("Turn right")
+    wait(1s)
+    turned.click("Turn left")
+    wait(2s)
+  }
+
+  expect cubes_left(still) == ["20", "20"]
+  expect turned.stored(:local, "game") == still.stored(:local, "game")
 }

@@ -1,4 +1,5 @@
 // The crystal, and where it may grow.
+import json { Json }
 import ./grid { Column, Side, Spot }
 
 // The seed is silver, and each player has one of the other two.
@@ -14,6 +15,8 @@ pub table Seed | terraces: Int {
   small        | 3
   large        | 4
 }
+
+Seed is Json
 
 // Each column is a stack of cubes, listed upward from the floor of its terrace.
 pub type Crystal { stacks: List<List<Sheen>> }

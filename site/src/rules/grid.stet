@@ -1,4 +1,5 @@
 // The lattice that the crystal grows in.
+import json { Json }
 
 // How many terraces there's room for around the center.
 pub const radius = 5
@@ -8,6 +9,8 @@ pub type Offset = Int where -radius <= it <= radius
 
 // A place on the crystal as it's seen from above. The center is at (0, 0).
 pub data Column { x: Offset, y: Offset }
+
+Column is Json
 
 // A place that one cube can fill.
 pub data Spot { x: Int, y: Int, level: Int }

@@ -1,4 +1,5 @@
 // How the page chooses its moves.
+import json { Json }
 import random
 import ./game { Game, Player }
 import ./grid { Column }
@@ -11,6 +12,8 @@ pub table Strength | title: Str | depth: Int | breadth: Int | whim: Int {
   keen             | "Keen"     | 2          | 20           | 12
   ruthless         | "Ruthless" | 4          | 9            | 3
 }
+
+Strength is Json
 
 // What a position is worth, in points.
 const per_step = 100

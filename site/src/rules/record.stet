@@ -1,4 +1,5 @@
 // All that it takes to rebuild a game: how it was set up, and its moves.
+import json { Json }
 import ./crystal { Seed }
 import ./game { Game, Player }
 import ./grid { Column }
@@ -21,4 +22,21 @@ pub data Setup {
 
 pub data Record { setup: Setup = Setup {}, columns: List<Column> = [] }
 
+Seating is Json
+Setup is Json
+Record is Json
+
 pub fn Record.position(self) -> Game { game.replay(@setup.seed, @columns) }
+
+// Saved text may have been changed by hand, so this is none unless all of its moves are legal.
+pub fn parse(text: Str) -> Record? {
+  record = try json.try_decode<Record>(text)
+  if record.position().moves.size == record.columns.size { record } else { none }
+}
+
+// The game as it was before a person's latest move, or none if they haven't made one.
+pub fn Record.undone(self) -> Record? {
+  page = @setup.seating.page
+  latest = try @position().moves.find_last_where(move => move.player != page)
+  Record { setup: @setup, columns: @columns[..latest] }
+}
