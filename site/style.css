@@ -48,6 +48,20 @@ h1 small { display: block; font-size: 0.42em; font-style: italic; letter-spacing
 .view-buttons { position: absolute; top: 1.25rem; right: 1.25rem; display: flex; gap: 0.25rem }
 .stage canvas.aiming { cursor: pointer }
 
+.stage::before {
+  content: "";
+  position: absolute;
+  inset: 0;
+  background:
+    repeating-conic-gradient(transparent 0deg, rgb(11 8 24 / 0.55) 5deg, transparent 10deg),
+    conic-gradient(var(--rainbow), #ffd84d);
+  mask: radial-gradient(closest-side, black 30%, transparent);
+  opacity: 0;
+  transition: opacity 1.5s;
+}
+
+.stage.rainbow::before { opacity: 0.55 }
+
 .caption {
   position: absolute;
   inset: auto 1rem 1rem;

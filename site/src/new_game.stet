@@ -4,12 +4,14 @@ import ./rules/crystal { Seed }
 import ./rules/opponent { Strength }
 import ./rules/record { Seating }
 import ./session
+import ./turntable
 
 pub view NewGame(on.close) {
   var choices = session.setup
 
   fn start() {
     session.start(@choices)
+    turntable.reset()
     on.close()
   }
 

@@ -7,6 +7,7 @@ import ./aim
 import ./picture/camera { Point }
 import ./picture/highlight { Highlight }
 import ./rules/game { Player }
+import ./lamp
 import ./session
 import ./words
 import ./picture/scene { Cursor, Scene }
@@ -26,6 +27,7 @@ live cursor = cursor_for_aim()
 
 live caption = match aim.column {
   some(column) => words.preview(session.current, column)
+  none if session.outcome is not none => "The crystal is finished. Drag to turn it in the light."
   none => "Choose a dot to grow a cube. Drag to turn the crystal."
 }
 
@@ -43,6 +45,7 @@ fn current_scene() -> Scene {
     height: turntable.height,
     pixel_ratio: window.device_pixel_ratio,
     lens: turntable.lens,
+    lighting: lamp.lighting,
     pieces: aim.visible_pieces,
     highlights: @highlights,
     cursor: @cursor,
@@ -61,7 +64,9 @@ fn animate(canvas: HTMLCanvasElement) {
     painted = current
 
     now = await Window.next_frame()
-    turntable.advance(min(now - last_frame, longest_frame_ms) / 1000.0)
+    seconds = min(now - last_frame, longest_frame_ms) / 1000.0
+    turntable.advance(seconds)
+    lamp.advance(seconds)
     last_frame = now
   }
 }
@@ -85,7 +90,7 @@ fn lift_pointer(event: PointerEvent) {
 }
 
 pub view Stage() {
-  <section class="stage">
+  <section class="stage" class.rainbow={lamp.is_rainbow}>
     <canvas
       class.aiming={@cursor is :ghost(_)}
       role="img"
@@ -105,6 +110,11 @@ pub view Stage() {
 
 view ViewButtons() {
   <div class="view-buttons" role="group" aria-label="View">
+    if session.outcome is not none {
+      <button class="ghost" aria-pressed={lamp.is_rainbow} on.click={lamp.toggle_rainbow()}>
+        <Icon name={icons.rainbow}/>"Rainbow light"
+      </button>
+    }
     <button
       class="ghost icon"
       aria-label="Turn left"

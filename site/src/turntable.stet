@@ -6,10 +6,13 @@ import ./session
 
 const degrees_per_pixel = 0.4
 const quarter_turn = 90.0
+const spin_degrees_per_second = 12.0
+const spin_tilt = 46.0
 
 // The camera glides from where it's shown toward its goal.
 var shown = Camera {}
 var goal = Camera {}
+var is_spinning = false
 
 // The size of the canvas, in CSS pixels.
 pub var width = 0.0
@@ -23,7 +26,15 @@ pub live is_overhead = @goal.tilt == camera.overhead
 
 pub fn prefers_stillness() -> Bool { Window.matches_media("(prefers-reduced-motion: reduce)") }
 
+// A spin lasts until someone turns the crystal for themselves.
+pub fn set_spinning(spins: Bool) {
+  if spins == @is_spinning or prefers_stillness() { return }
+  @is_spinning = spins
+  @goal = if spins { Camera { yaw: @goal.yaw, tilt: spin_tilt } } else { slanted() }
+}
+
 pub fn advance(seconds: F64) {
+  if @is_spinning { @goal = @goal.turned(spin_degrees_per_second * seconds, 0.0) }
   share = if prefers_stillness() { 1.0 } else { 1.0 - (-9.0 * seconds).exp() }
   @shown = @shown.approach(@goal, share)
   @bounds = Bounds {
@@ -37,23 +48,35 @@ pub fn resize(across: Int, down: Int) {
   @height = F64(down)
 }
 
+fn steer(toward: Camera) {
+  @goal = toward
+  @is_spinning = false
+}
+
 // The crystal stays under a hand that's dragging it, so this doesn't glide.
 pub fn follow(motion: gestures.Motion) {
   turned = @shown.turned(-motion.dx * degrees_per_pixel, motion.dy * degrees_per_pixel)
   @shown = turned.zoomed(motion.scale)
-  @goal = @shown
+  steer(@shown)
 }
 
-pub fn turn_left() { @goal = @goal.turned(quarter_turn, 0.0) }
+pub fn turn_left() { steer(@goal.turned(quarter_turn, 0.0)) }
 
-pub fn turn_right() { @goal = @goal.turned(-quarter_turn, 0.0) }
+pub fn turn_right() { steer(@goal.turned(-quarter_turn, 0.0)) }
 
 pub fn toggle_overhead() {
-  square = (@goal.yaw / quarter_turn).round() * quarter_turn
-  slanted = Camera {}.turned(square, 0.0)
-  @goal = if @is_overhead {
-    slanted
-  } else {
-    Camera { yaw: square, tilt: camera.overhead, zoom: 1.15 }
-  }
+  steer(if @is_overhead { slanted() } else { from_above() })
 }
+
+// Someone who plays from above is left there.
+pub fn reset() {
+  if not @is_overhead { steer(slanted()) }
+}
+
+fn slanted() -> Camera { Camera {}.turned(nearest_square_yaw(), 0.0) }
+
+fn from_above() -> Camera {
+  Camera { yaw: nearest_square_yaw(), tilt: camera.overhead, zoom: 1.15 }
+}
+
+fn nearest_square_yaw() -> F64 { (@goal.yaw / quarter_turn).round() * quarter_turn }

@@ -39,6 +39,12 @@ pub fn Point.mix(self, other: Point, share: F64) -> Point {
   Point { x: @x + (other.x - @x) * share, y: @y + (other.y - @y) * share }
 }
 
+pub fn Point.nearest_on_line(self, a: Point, b: Point) -> Point {
+  if a == b { return a }
+  (dx, dy) = (b.x - a.x, b.y - a.y)
+  a.mix(b, ((@x - a.x) * dx + (@y - a.y) * dy) / (dx * dx + dy * dy))
+}
+
 pub fn Camera.turned(self, around: F64, upward: F64) -> Camera {
   Camera { ..self, yaw: @yaw + around, tilt: (@tilt + upward).clamp(-60.0, overhead) }
 }

@@ -1,27 +1,55 @@
 // Paints the faces of cubes.
 import browser
 import ./camera { Lens, Point }
-import ./light
+import ./light { Color, Lighting }
 import ./mesh { Face, Fold }
 
-pub fn paint(pen: CanvasRenderingContext2D, face: Face, lens: Lens) {
+pub fn paint(pen: CanvasRenderingContext2D, face: Face, lens: Lens, lighting: Lighting) {
   corners = mesh.corners(face.spot, face.side)
   points = corners.map(corner => lens.project(corner))
-  near = light.color_at(face, corners[0], lens)
-  far = light.color_at(face, corners[2], lens)
-  film = pen.create_linear_gradient(points[0].x, points[0].y, points[2].x, points[2].y)
+  near = light.color_at(face, corners[0], lens, lighting)
+  far = light.color_at(face, corners[2], lens, lighting)
+  paint_film(pen, face, points, near, far)
+  if face.sheen != :silver { paint_growth_lines(pen, points) }
+
+  trace_folds(pen, face, points, :walled)
+  stroke(pen, light.night.css(opacity: 0.45), 1.5)
+  trace_folds(pen, face, points, :exposed)
+  stroke(pen, near.mix(light.white, 0.55).css(opacity: 0.9), 1.3)
+  if face.spot == lighting.newest and lighting.rainbow == 0.0 {
+    stroke(pen, light.white.css(), 3.0)
+  }
+
+  if face.side == :top and face.folds[0] == :exposed {
+    glint = lighting.rainbow * light.twinkle(face.spot, lighting.seconds)
+    paint_glint(pen, points[0], glint * lens.scale)
+  }
+}
+
+fn paint_film(pen: CanvasRenderingContext2D, face: Face, points: [Point], near: Color, far: Color) {
+  // A wall is shaded squarely down from its top edge, so that a row of cubes reads as one surface.
+  to = points[2]
+  from = if face.side.rise == 0 { to.nearest_on_line(points[0], points[1]) } else { points[0] }
+  film = pen.create_linear_gradient(from.x, from.y, to.x, to.y)
   film.add_color_stop(0, near.css())
   film.add_color_stop(1, far.css())
   pen.fill_style = film
   trace_shape(pen, points)
   pen.fill()
   stroke(pen, near.mix(far, 0.5).mix(light.night, 0.16).css(), 1.0)
+}
 
-  if face.sheen != :silver { paint_growth_lines(pen, points) }
-  trace_folds(pen, face, points, :walled)
-  stroke(pen, light.night.css(opacity: 0.45), 1.5)
-  trace_folds(pen, face, points, :exposed)
-  stroke(pen, near.mix(light.white, 0.55).css(opacity: 0.9), 1.3)
+// A star with four points.
+fn paint_glint(pen: CanvasRenderingContext2D, at: Point, size: F64) {
+  if size < 1.0 { return }
+  pen.begin_path()
+  pen.move_to(at.x, at.y - size / 2.0)
+  for (dx, dy) in [(0.5, 0.0), (0.0, 0.5), (-0.5, 0.0), (0.0, -0.5)] {
+    pen.quadratic_curve_to(at.x, at.y, at.x + dx * size, at.y + dy * size)
+  }
+
+  pen.fill_style = light.white.css()
+  pen.fill()
 }
 
 // A player's cube has a little hopper etched into each face.

@@ -5,7 +5,7 @@ import ../rules/grid { Spot }
 import ./camera { Lens }
 import ./facets
 import ./highlight { Highlight }
-import ./light
+import ./light { Lighting }
 import ./marks
 import ./pieces { Piece }
 
@@ -17,6 +17,7 @@ pub data Scene {
   height: F64,
   pixel_ratio: F64,
   lens: Lens,
+  lighting: Lighting,
   pieces: List<Piece>,
   highlights: List<Highlight>,
   cursor: Cursor,
@@ -40,7 +41,7 @@ pub fn Scene.paint(self, pen: CanvasRenderingContext2D) {
 fn Scene.paint_piece(self, pen: CanvasRenderingContext2D, piece: Piece) {
   match piece {
     :face(face) => {
-      facets.paint(pen, face, @lens)
+      facets.paint(pen, face, @lens, @lighting)
       if @shows_levels and face.side == :top { marks.paint_level(pen, face, @lens) }
     }
     :opening(opening) => marks.paint_opening(pen, opening, @lens)

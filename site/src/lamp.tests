@@ -1,0 +1,58 @@
+import json
+import test_tabs { BrowserTab, TestColor, css, wait }
+import ./hands { open_against_page, sheen_at }
+import ./rules/grid { Column }
+import ./rules/record { Record, Setup }
+
+with test_tabs
+
+// Each player builds five steps, from level 2 to 6, and stacks spare cubes on their own side of the
+// rim. Azure's moves are opposite Gold's, and each player has one cube left.
+fn nearly_finished() -> BrowserTab {
+  flight = [(4, 0), (3, 0), (2, 0), (1, 0), (4, 1), (4, 1), (4, 2), (4, 2)]
+  spares = [(4, 4), (4, -4), (4, -3), (3, 4), (3, -4)].flat_map(stack => [stack, stack, stack])
+  columns = (flight + spares).flat_map(((x, y)) => [Column { x, y }, Column { x: -x, y: -y }])
+  tab = open_against_page()
+  tab.store(:local, "game", json.encode(Record { setup: Setup { seating: :two_people }, columns }))
+  wait(2s)
+  tab
+}
+
+fn report(tab: BrowserTab) -> List<Text> { tab.texts(css(".report > *")) }
+
+fn middle(tab: BrowserTab) -> TestColor {
+  wait(3s)
+  hands.color_at(tab, 0.3, 0.3)
+}
+
+test "a late cap is refused, and the longer staircase wins" {
+  tab = nearly_finished()
+  expect report(tab)[1].ends_with("The crystal is cooling, so nobody can cap now.")
+  hands.play(tab, [(-3, 0)])
+  expect hands.caption(tab) == "The crystal is cooling, so it’s too late for a cap."
+  hands.play(tab, [(0, 1), (-4, -2)])
+  expect tab.texts(css(".score")) == ["5 steps", "6 steps"]
+  expect report(tab) == ["Azure wins", "A staircase of 6 steps beats one of 5."]
+}
+
+test "the finished crystal turns in rainbow light, until that's switched off" {
+  tab = nearly_finished()
+  expect not tab.is_visible("Rainbow light")
+  hands.play(tab, [(0, 1), (0, -1)])
+  expect report(tab) == ["A perfect tie", "Both staircases have 5 steps, and both end at level 6."]
+  first = middle(tab)
+  expect middle(tab) != first
+  tab.click("Rainbow light")
+  resting = middle(tab)
+  expect middle(tab) == resting
+}
+
+test "for someone who asks for less motion, the rainbow holds still and the stairs keep their sheen" {
+  tab = nearly_finished()
+  tab.set_reduced_motion(true)
+  plain = middle(tab)
+  hands.play(tab, [(0, 1), (0, -1)])
+  lit = middle(tab)
+  expect lit != plain and middle(tab) == lit
+  expect (sheen_at(tab, 2, 0), sheen_at(tab, -2, 0)) == ("gold", "azure")
+}
