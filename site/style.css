@@ -46,6 +46,7 @@ h1 small { display: block; font-size: 0.42em; font-style: italic; letter-spacing
 .stage { grid-area: stage; position: sticky; top: 0; height: 100dvh }
 .stage canvas { position: absolute; inset: 0; width: 100%; height: 100%; cursor: grab; touch-action: none }
 .view-buttons { position: absolute; top: 1.25rem; right: 1.25rem; display: flex; gap: 0.25rem }
+.stage canvas:focus-visible { outline: 1px solid rgb(255 255 255 / 0.25); outline-offset: -0.5rem; border-radius: 1.25rem }
 .stage canvas.aiming { cursor: pointer }
 
 .stage::before {
@@ -65,8 +66,13 @@ h1 small { display: block; font-size: 0.42em; font-style: italic; letter-spacing
 .caption {
   position: absolute;
   inset: auto 1rem 1rem;
-  margin: 0;
-  text-align: center;
-  text-shadow: 0 0 6px var(--night), 0 0 12px var(--night);
+  display: flex;
+  align-items: center;
+  justify-content: center;
+  gap: 0.75rem;
+  min-height: 2rem;
   pointer-events: none;
 }
+
+.caption p { margin: 0; text-align: center; text-shadow: 0 0 6px var(--night), 0 0 12px var(--night) }
+.caption button { flex: none; pointer-events: auto }

@@ -2,7 +2,7 @@
 // can't hover, so it aims with one tap and places with another.
 import ./picture/camera { Point }
 import ./picture/pieces
-import ./rules/grid { Column }
+import ./rules/grid { Column, Side }
 import ./session
 import ./turntable
 
@@ -21,6 +21,14 @@ pub live column: Column? = match @target {
   :chosen(chosen) => chosen
 }
 
+pub live is_chosen = @column is not none and @target is :chosen(_)
+
+task drop_stale_choice {
+  restart on session.current
+
+  if @target is :chosen(_) { clear() }
+}
+
 fn column_at(point: Point) -> Column? {
   spot = try pieces.spot_at(@visible_pieces, turntable.lens, point)
   spot.column()
@@ -28,16 +36,43 @@ fn column_at(point: Point) -> Column? {
 
 pub fn clear() { @target = :nothing }
 
-pub fn hover(point: Point) { @target = :under_mouse(point) }
+// A hint stays put while the mouse travels to it.
+pub fn hover(point: Point?) {
+  if @is_chosen { return }
+  @target = if point is some(at) { :under_mouse(at) } else { :nothing }
+}
 
 pub fn click(point: Point) {
-  hover(point)
+  @target = :under_mouse(point)
   place()
 }
 
 pub fn tap(point: Point) {
   tapped = column_at(point) else return clear()
   if tapped == @column { place() } else { @target = :chosen(tapped) }
+}
+
+// Moves the aim along whichever of the crystal's rows run closest to that way on the screen. With
+// no aim yet, it starts from the newest cube.
+pub fn nudge(right: Int, down: Int) {
+  from = @column else session.current.moves.last()?.spot.column() else Column { x: 0, y: 0 }
+  rightward = turntable.lens.right
+  row = Side.all.max_by(side => camera.normal(side).dot(rightward)) else panic("a cube has sides")
+  x = from.x + right * row.dx - down * row.dy
+  y = from.y + right * row.dy + down * row.dx
+  choose(Column { x: x.clamp(-grid.radius, grid.radius), y: y.clamp(-grid.radius, grid.radius) })
+}
+
+pub action suggest() {
+  skip if running
+
+  if await session.hint() is some(best) { choose(best) }
+}
+
+// The canvas takes the focus, so that Enter then places the cube.
+fn choose(chosen: Column) {
+  @target = :chosen(chosen)
+  Window.focus("crystal")
 }
 
 // A move that's refused stays aimed at, so that the reason goes on showing.

@@ -48,3 +48,43 @@ test "a finger aims with one tap, and places with a second on the same column" {
   hands.tap(tab, 0, 4)
   expect (sheen_at(tab, 4, 0), sheen_at(tab, 0, 4)) == ("silver", "gold")
 }
+
+test "a tap can be confirmed with a button, which is only offered for a legal move" {
+  tab = open_for_two()
+  hands.tap(tab, 2, 2)
+  expect not tab.is_visible("Place it")
+  hands.tap(tab, 2, 1)
+  tab.click("Place it")
+  expect hands.cubes_left(tab) == ["23", "24"]
+}
+
+test "the arrow keys follow the screen, however the crystal is turned" {
+  tab = open_for_two()
+  for _ in 0..each(0..4) { tab.press("q") }
+
+  wait(2s)
+  for key in ["right", "right", "right", "down", "left", "up", "up", "enter", "enter"] {
+    tab.press(key)
+  }
+
+  wait(2s)
+  expect sheen_at(tab, 2, -1) == "gold"
+  expect hands.cubes_left(tab) == ["23", "24"]
+}
+
+test "a hint waits to be accepted, even if the mouse moves, and goes when the game changes" {
+  set_time_limit(120s)
+  tab = open_for_two()
+  tab.click("Hint")
+  wait(1s)
+  hands.hover(tab, 0, 0)
+  expect hands.cubes_left(tab) == ["24", "24"]
+  tab.click("Place it")
+  expect hands.cubes_left(tab) == ["23", "24"]
+  tab.press("h")
+  wait(1s)
+  expect tab.is_visible("Place it")
+  tab.press("ctrl+z")
+  expect hands.cubes_left(tab) == ["24", "24"]
+  expect not tab.is_visible("Place it")
+}

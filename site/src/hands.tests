@@ -73,4 +73,4 @@ pub fn sheen_at(tab: BrowserTab, x: Int, y: Int) -> Text {
   if color.r > color.b + 90 { "gold" } else if color.b > color.r + 120 { "azure" } else { "silver" }
 }
 
-pub fn caption(tab: BrowserTab) -> Text { tab.texts(css(".caption")).join("") }
+pub fn caption(tab: BrowserTab) -> Text { tab.texts(css(".caption p")).join("") }

@@ -40,6 +40,14 @@ pub fn undo() {
   if @saved.undone() is some(earlier) { @slot.set(earlier) }
 }
 
+// This is none if the game has moved on by the time that there's an answer.
+pub fn hint() -> Column? {
+  if not @awaits_person { return none }
+  asked = copy @saved
+  best = await think(@current, :ruthless, @setup.luck)
+  if @saved == asked { best } else { none }
+}
+
 task reply {
   run while @awaits_page
   restart on @saved

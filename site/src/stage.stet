@@ -1,7 +1,7 @@
 // The canvas, and what the pointer does there.
 import browser
-import icons { Icon }
 import extra/gestures
+import ./buttons { ViewButtons }
 import ./turntable
 import ./aim
 import ./picture/camera { Point }
@@ -28,6 +28,7 @@ live cursor = cursor_for_aim()
 live caption = match aim.column {
   some(column) => words.preview(session.current, column)
   none if session.outcome is not none => "The crystal is finished. Drag to turn it in the light."
+  none if session.awaits_page => "Drag to turn the crystal."
   none => "Choose a dot to grow a cube. Drag to turn the crystal."
 }
 
@@ -93,52 +94,26 @@ pub view Stage() {
   <section class="stage" class.rainbow={lamp.is_rainbow}>
     <canvas
       class.aiming={@cursor is :ghost(_)}
-      role="img"
-      aria-label="The crystal"
+      id="crystal"
+      tabindex="0"
+      role="application"
+      aria-label="The crystal. Aim with the arrow keys, and press Enter to place a cube."
+      on.keydown.enter={aim.place()}
+      on.keydown.escape={aim.clear()}
       on.mount={await animate(element)}
       on.pointerdown={if event.button == 0 { @pointers.press(event) }}
       on.pointermove={move_pointer(event)}
       on.pointerup={lift_pointer(event)}
-      on.pointerleave={if not event.touch { aim.clear() }}
+      on.pointerleave={aim.hover(none)}
       on.pointercancel={@pointers.cancel(event)}
       on.wheel.prevent={turntable.follow(gestures.wheel(event, always_zooms: true))}
     ></canvas>
     <ViewButtons/>
-    <p class="caption" aria-live="polite">{@caption}</p>
+    <div class="caption">
+      <p aria-live="polite">{@caption}</p>
+      if aim.is_chosen and @cursor is :ghost(_) {
+        <button class="primary small" on.click={aim.place()}>"Place it"</button>
+      }
+    </div>
   </section>
-}
-
-view ViewButtons() {
-  <div class="view-buttons" role="group" aria-label="View">
-    if session.outcome is not none {
-      <button class="ghost" aria-pressed={lamp.is_rainbow} on.click={lamp.toggle_rainbow()}>
-        <Icon name={icons.rainbow}/>"Rainbow light"
-      </button>
-    }
-    <button
-      class="ghost icon"
-      aria-label="Turn left"
-      title="Turn left"
-      on.click={turntable.turn_left()}
-    >
-      <Icon name={icons.rotate_cw}/>
-    </button>
-    <button
-      class="ghost icon"
-      aria-label="View from above"
-      title="View from above"
-      aria-pressed={turntable.is_overhead}
-      on.click={turntable.toggle_overhead()}
-    >
-      <Icon name={icons.grid_3x3}/>
-    </button>
-    <button
-      class="ghost icon"
-      aria-label="Turn right"
-      title="Turn right"
-      on.click={turntable.turn_right()}
-    >
-      <Icon name={icons.rotate_ccw}/>
-    </button>
-  </div>
 }

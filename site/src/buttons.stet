@@ -1,0 +1,55 @@
+// The page's two groups of buttons.
+import icons { Icon }
+import ./aim
+import ./lamp
+import ./new_game { NewGame }
+import ./session
+import ./turntable
+
+pub view GameButtons() {
+  var is_setting_up = false
+
+  <div class="controls">
+    <button disabled={not session.can_undo} on.click={session.undo()}>
+      <Icon name={icons.undo_2}/>"Undo"
+    </button>
+    <button
+      disabled={not session.awaits_person}
+      aria-busy={aim.suggest.running}
+      on.click={aim.suggest()}
+    >
+      <Icon name={icons.lightbulb}/>"Hint"
+    </button>
+    <button class.primary={session.outcome is not none} on.click={@is_setting_up = true}>
+      <Icon name={icons.gem}/>"New game"
+    </button>
+  </div>
+  if @is_setting_up { <NewGame on.close={@is_setting_up = false}/> }
+}
+
+pub view ViewButtons() {
+  <div class="view-buttons" role="group" aria-label="View">
+    if session.outcome is not none {
+      <button class="ghost" aria-pressed={lamp.is_rainbow} on.click={lamp.toggle_rainbow()}>
+        <Icon name={icons.rainbow}/>"Rainbow light"
+      </button>
+    }
+    <IconButton label="Turn left" on.click={turntable.turn_left()}>
+      <Icon name={icons.rotate_cw}/>
+    </IconButton>
+    <IconButton
+      label="View from above"
+      aria-pressed={turntable.is_overhead}
+      on.click={turntable.toggle_overhead()}
+    >
+      <Icon name={icons.grid_3x3}/>
+    </IconButton>
+    <IconButton label="Turn right" on.click={turntable.turn_right()}>
+      <Icon name={icons.rotate_ccw}/>
+    </IconButton>
+  </div>
+}
+
+view IconButton(label: Str, children: view(), ...button) {
+  <button class="ghost icon" aria-label={label} data-tip={label} ...>children()</button>
+}
