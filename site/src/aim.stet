@@ -43,6 +43,8 @@ pub fn hover(point: Point?) {
 }
 
 pub fn click(point: Point) {
+  // Hovering has shown nothing in that case, so a click that misses the hint mustn't place a cube.
+  if @is_chosen { return tap(point) }
   @target = :under_mouse(point)
   place()
 }

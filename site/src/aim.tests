@@ -88,3 +88,12 @@ test "a hint waits to be accepted, even if the mouse moves, and goes when the ga
   expect hands.cubes_left(tab) == ["24", "24"]
   expect not tab.is_visible("Place it")
 }
+
+test "a click that misses the cube being offered only moves the aim" {
+  tab = open_for_two()
+  tab.press("right")
+  play(tab, [(4, 0)])
+  expect hands.cubes_left(tab) == ["24", "24"]
+  play(tab, [(4, 0)])
+  expect hands.cubes_left(tab) == ["23", "24"]
+}
