@@ -18,7 +18,8 @@ main {
     ". title    stage" auto
     ". scores   stage" auto
     ". report   stage" auto
-    ". controls stage" 1fr
+    ". controls stage" auto
+    ". legend   stage" 1fr
     / 2rem 22rem minmax(0, 1fr);
   row-gap: 1.25rem;
   min-height: 100dvh;

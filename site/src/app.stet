@@ -1,5 +1,6 @@
 import widgets/tooltips { Tooltips }
 import ./buttons { GameButtons }
+import ./help { Legend }
 import ./keys
 import ./scoreboard { Scoreboard }
 import ./stage { Stage }
@@ -13,6 +14,7 @@ view Page() {
     <Scoreboard/>
     <Stage/>
     <GameButtons/>
+    <Legend/>
     <Tooltips/>
   </main>
 }

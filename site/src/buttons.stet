@@ -1,6 +1,7 @@
 // The page's two groups of buttons.
 import icons { Icon }
 import ./aim
+import ./help { Help }
 import ./lamp
 import ./new_game { NewGame }
 import ./session
@@ -8,6 +9,7 @@ import ./turntable
 
 pub view GameButtons() {
   var is_setting_up = false
+  var shows_help = false
 
   <div class="controls">
     <button disabled={not session.can_undo} on.click={session.undo()}>
@@ -23,7 +25,9 @@ pub view GameButtons() {
     <button class.primary={session.outcome is not none} on.click={@is_setting_up = true}>
       <Icon name={icons.gem}/>"New game"
     </button>
+    <button on.click={@shows_help = true}><Icon name={icons.book_open}/>"How to play"</button>
   </div>
+  if @shows_help { <Help on.close={@shows_help = false}/> }
   if @is_setting_up { <NewGame on.close={@is_setting_up = false}/> }
 }
 
