@@ -77,3 +77,25 @@ h1 small { display: block; font-size: 0.42em; font-style: italic; letter-spacing
 
 .caption p { margin: 0; text-align: center; text-shadow: 0 0 6px var(--night), 0 0 12px var(--night) }
 .caption button { flex: none; pointer-events: auto }
+
+@media (max-width: 52rem) and (orientation: portrait), (max-width: 38rem) {
+  main {
+    grid-template:
+      ".     title    .    " auto
+      ".     scores   .    " auto
+      ".     report   .    " auto
+      "stage stage    stage" minmax(min(100vw + 2.5rem, 62dvh), 1fr)
+      ".     controls .    " auto
+      ".     legend   .    " auto
+      / 1rem minmax(0, 1fr) 1rem;
+    row-gap: 0.7rem;
+  }
+
+  main > header { padding-top: 0.75rem }
+  main > header p { display: none }
+  h1 { font-size: 1.75rem }
+  h1 small { display: inline; font-size: 0.7em }
+  .stage { position: relative; height: auto }
+  .view-buttons { top: -0.5rem; right: 0.75rem }
+  .caption { bottom: 0; font-size: 0.82rem }
+}

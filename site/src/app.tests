@@ -1,4 +1,4 @@
-import test_tabs { open_tab, role }
+import test_tabs { css, open_tab, role }
 
 with test_tabs
 
@@ -11,4 +11,14 @@ test "the rules open and close, and the game's keys rest while they're open" {
   expect not tab.is_visible(role(:dialog)) and not tab.is_visible("Place it")
   tab.press("right")
   expect tab.is_visible("Place it")
+}
+
+test "on a phone, the scores and the whole crystal are on the first screen" {
+  (width, height) = each((390, 800), (320, 660))
+  tab = open_tab("/")
+  tab.resize(width, height)
+  expect not tab.overflows_horizontally(css("html"))
+  canvas = tab.bounding_box(css("canvas"))
+  expect canvas.width == F64(width) and canvas.y + canvas.height <= F64(height)
+  expect not canvas.overlaps(tab.bounding_box(css(".scoreboard")))
 }

@@ -46,3 +46,13 @@
 .report { grid-area: report; min-height: 6.25rem }
 .report h2 { margin: 0; font-size: 1.6rem; font-weight: 500 }
 .report p { margin: 0.3rem 0 0; color: var(--muted-foreground) }
+
+@media (max-width: 52rem) and (orientation: portrait), (max-width: 38rem) {
+  .player { grid-template-columns: 1fr auto; align-items: baseline; gap: 0.1rem; padding: 0.45rem 0.65rem }
+  .score b { font-size: 1.6rem }
+  .flight { display: none }
+  .supplies { grid-column: span 2 }
+  .report { min-height: 4.5rem }
+  .report h2 { font-size: 1.25rem }
+  .report p { margin: 0; font-size: 0.85rem }
+}
