@@ -43,6 +43,11 @@ h1 {
 h1 small { display: block; font-size: 0.42em; font-style: italic; letter-spacing: 0; color: var(--foreground) }
 
 .controls { grid-area: controls; align-self: start; display: grid; grid-template-columns: 1fr 1fr; gap: 0.75rem }
+.controls button:not(.primary) { background: rgb(183 155 255 / 0.13) }
+.controls button:not(.primary, :disabled):hover { background: rgb(183 155 255 / 0.24) }
+
+dialog { background: #19132e; border-color: rgb(183 155 255 / 0.2) }
+dialog h2 { font: 500 1.7rem var(--font-heading) }
 
 .stage { grid-area: stage; position: sticky; top: 0; height: 100dvh }
 .stage canvas { position: absolute; inset: 0; width: 100%; height: 100%; cursor: grab; touch-action: none }

@@ -30,7 +30,7 @@
 .rule { display: grid; grid-template: auto 1fr / 4.25rem 1fr; gap: 0.2rem 1.1rem; margin-block: 1.1rem }
 .rule > * { margin: 0 }
 .rule p { color: var(--muted-foreground) }
-.rule h3 { font-size: 1.1rem }
+.rule h3 { font-size: 1rem }
 .rule svg { grid-row: span 2; width: 100%; height: 5.25rem; stroke: var(--night); stroke-width: 0.06 }
 .silver { fill: #6f6694 }
 .gold { fill: var(--gold) }

@@ -44,7 +44,7 @@
 .spent { text-decoration: line-through }
 
 .report { grid-area: report; min-height: 6.25rem }
-.report h2 { margin: 0; font-size: 1.6rem; font-weight: 500 }
+.report h2 { margin: 0; font: 500 1.7rem var(--font-heading) }
 .report p { margin: 0.3rem 0 0; color: var(--muted-foreground) }
 
 @media (max-width: 52rem) and (orientation: portrait), (max-width: 38rem) {

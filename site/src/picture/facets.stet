@@ -15,9 +15,9 @@ pub fn paint(pen: CanvasRenderingContext2D, face: Face, lens: Lens, lighting: Li
   trace_folds(pen, face, points, :walled)
   stroke(pen, light.night.css(opacity: 0.45), 1.5)
   trace_folds(pen, face, points, :exposed)
-  stroke(pen, near.mix(light.white, 0.55).css(opacity: 0.9), 1.3)
+  stroke(pen, near.mix(light.white, 0.55).css(opacity: 0.9), 0.026 * lens.scale)
   if face.spot == lighting.newest and lighting.rainbow == 0.0 {
-    stroke(pen, light.white.css(), 3.0)
+    stroke(pen, light.white.css(), 0.06 * lens.scale)
   }
 
   if face.side == :top and face.folds[0] == :exposed {

@@ -14,7 +14,7 @@ pub fn paint_opening(pen: CanvasRenderingContext2D, opening: Opening, lens: Lens
   trace_shape(pen, shrunk(deck, 0.88))
   match opening.kind {
     :ledge => {}
-    :cap => stroke(pen, warning, 2.0)
+    :cap => stroke(pen, warning, 0.05 * lens.scale)
     :overhang => stroke(pen, light.white.css(opacity: 0.12), 1.0)
   }
 
