@@ -22,3 +22,10 @@ test "on a phone, the scores and the whole crystal are on the first screen" {
   expect canvas.width == F64(width) and canvas.y + canvas.height <= F64(height)
   expect not canvas.overlaps(tab.bounding_box(css(".scoreboard")))
 }
+
+test "the sound stays muted after a reload" {
+  tab = open_tab("/")
+  tab.click("Mute")
+  tab.reload()
+  expect tab.is_visible("Unmute")
+}

@@ -1,6 +1,7 @@
 // The page's two groups of buttons.
 import icons { Icon }
 import ./aim
+import ./chimes
 import ./help { Help }
 import ./lamp
 import ./new_game { NewGame }
@@ -50,6 +51,9 @@ pub view ViewButtons() {
     </IconButton>
     <IconButton label="Turn right" on.click={turntable.turn_right()}>
       <Icon name={icons.rotate_ccw}/>
+    </IconButton>
+    <IconButton label={if chimes.is_on { "Mute" } else { "Unmute" }} on.click={chimes.toggle()}>
+      <Icon name={if chimes.is_on { icons.volume_2 } else { icons.volume_x }}/>
     </IconButton>
   </div>
 }

@@ -7,7 +7,9 @@ import ./rules/game { caps_each, cooling_cubes, cubes_each }
 pub view Legend() {
   <ul class="legend">
     <li><i class="dot"></i>"A dot marks an edge where a cube can grow."</li>
-    <li><i class="bead" aria-hidden="true">"3"</i>"Beads count the steps of a longest staircase."</li>
+    <li>
+      <i class="bead" aria-hidden="true">"3"</i>"Beads count the steps of a longest staircase."
+    </li>
     <li><i class="frame"></i>"A pink frame is a rival’s cube that you can cap."</li>
   </ul>
 }

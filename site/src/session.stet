@@ -1,6 +1,7 @@
 // The game that's being played, which the browser keeps between visits.
 import storage
 import worker
+import ./chimes
 import ./rules/game { Game }
 import ./rules/grid { Column }
 import ./rules/opponent { Strength }
@@ -26,12 +27,14 @@ pub fn start(choices: Setup) {
 // Returns false if the move isn't legal, or isn't a person's to make.
 pub fn play(column: Column) -> Bool {
   if not @awaits_person or @current.refusal(column) is not none { return false }
+  chimes.wake()
   add_move(column)
   true
 }
 
 // If another tab has just changed the game, the move was meant for a position that's gone.
 fn add_move(column: Column) {
+  chimes.ring(@current.crystal.next_spot(column).level)
   seen = copy @saved
   @slot.change(newest => if newest == seen { newest.columns.push(column) })
 }
