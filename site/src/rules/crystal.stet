@@ -21,6 +21,8 @@ Seed is Json
 // Each column is a stack of cubes, listed upward from the floor of its terrace.
 pub type Crystal { stacks: List<List<Sheen>> }
   claim @stacks.size == grid.width * grid.width
+  // The middle column is just the seed's one cube, so the hollow is never filled or roofed over.
+  claim @stacks[@stacks.size / 2].size == 1
 
 // Each terrace starts a level above the one inside it, so the crystal flares like a funnel.
 fn floor(column: Column) -> Int { max(column.terrace() - 1, 0) }
@@ -38,6 +40,8 @@ fn seed_stack(terrace: Int, seed: Seed) -> List<Sheen> {
 }
 
 pub fn Crystal.sheen_at(self, spot: Spot) -> Sheen? {
+  claim never panics
+
   column = try spot.column()
   if spot.level < floor(column) { return none }
   @stacks[column.index()].get(spot.level - floor(column))

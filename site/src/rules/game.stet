@@ -72,6 +72,11 @@ pub fn Game.is_cap(self, column: Column) -> Bool {
 
 // Why the player whose turn it is can't add to this column, or none if they can.
 pub fn Game.refusal(self, column: Column) -> Refusal? {
+  spec caps_played = @moves.count(move => move.is_cap and move.player == @turn())
+  spec may_cap = caps_played < caps_each and @moves.size < 2 * (cubes_each - cooling_cubes)
+  spec fits = @moves.size < 2 * cubes_each and @crystal.meets_rim_rule(@crystal.next_spot(column))
+  claim (result is none) == (fits and (may_cap or not @is_cap(column)))
+
   if @moves_left() == 0 { return :no_cubes_left }
   if @crystal.obstacle(column) is some(obstacle) { return :blocked(obstacle) }
   if not @is_cap(column) { return none }
@@ -114,7 +119,14 @@ pub fn Game.after(self, column: Column) -> Game? {
   next
 }
 
-pub fn Game.staircase(self, player: Player) -> List<Spot> { stairs.longest(@crystal, player.sheen) }
+pub fn Game.staircase(self, player: Player) -> List<Spot> {
+  claim stairs.is_staircase(result, @crystal, player.sheen)
+  claim every other: List<Spot> {
+    if stairs.is_staircase(other, @crystal, player.sheen) { stairs.matches_or_beats(result, other) }
+  }
+
+  stairs.longest(@crystal, player.sheen)
+}
 
 // This is none for as long as there's a move to make.
 pub fn Game.outcome(self) -> Outcome? {
@@ -124,6 +136,10 @@ pub fn Game.outcome(self) -> Outcome? {
 fn judge(gold: [Spot], azure: [Spot]) -> Outcome {
   claim (result == :longer(:gold)) == (gold.size > azure.size)
   claim (result == :longer(:azure)) == (azure.size > gold.size)
+  claim if gold.size == azure.size and gold.last() is some(a) and azure.last() is some(b) {
+    (result == :higher(:gold)) == (a.level > b.level)
+      and (result == :higher(:azure)) == (b.level > a.level)
+  }
 
   if gold.size != azure.size {
     return :longer(if gold.size > azure.size { :gold } else { :azure })
