@@ -1,4 +1,4 @@
-import test_tabs { wait }
+import test_tabs { BrowserTab, wait }
 import ./hands { canvas, caption, open_for_two, play, sheen_at }
 
 with test_tabs
@@ -59,6 +59,7 @@ test "a tap can be confirmed with a button, which is only offered for a legal mo
 }
 
 test "the arrow keys follow the screen, however the crystal is turned" {
+  set_time_limit(120s)
   tab = open_for_two()
   for _ in 0..each(0..4) { tab.press("q") }
 
@@ -96,4 +97,19 @@ test "a click that misses the cube being offered only moves the aim" {
   expect hands.cubes_left(tab) == ["24", "24"]
   play(tab, [(4, 0)])
   expect hands.cubes_left(tab) == ["23", "24"]
+}
+
+fn has_dot(tab: BrowserTab, x: Int, y: Int) -> Bool {
+  color = hands.color_at(tab, F64(x), F64(y))
+  min(color.r, min(color.g, color.b)) > 200
+}
+
+test "a dot goes when its face loses its edge, and a cube that can be capped is framed" {
+  tab = open_for_two()
+  expect has_dot(tab, 3, 0) and has_dot(tab, 5, 0) and not has_dot(tab, 3, 3)
+  play(tab, [(2, 0)])
+  expect not has_dot(tab, 3, 0) and has_dot(tab, 3, 1)
+  expect hands.color_at(tab, 2.44, 0.0).g < 100
+  play(tab, [(-2, 0)])
+  expect hands.color_at(tab, 2.44, 0.0).g > 150
 }

@@ -29,3 +29,10 @@ test "the sound stays muted after a reload" {
   tab.reload()
   expect tab.is_visible("Unmute")
 }
+
+test "random clicks and keys never make the page panic" {
+  set_time_limit(180s)
+  tab = open_tab("/")
+  tab.set_frame_rate(4)
+  expect tab.run_random_steps(60) succeeds
+}

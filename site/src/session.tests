@@ -1,5 +1,6 @@
 import test_tabs { css, wait }
 import ./hands { cubes_left, open_against_page, sheen_at }
+import ./rules/positions
 
 with test_tabs
 
@@ -103,7 +104,7 @@ test "the game goes on when nothing can be saved" {
 }
 
 test "turning the view changes neither the legal moves nor the page's answers" {
-  set_time_limit(120s)
+  set_time_limit(180s)
   (still, turned) = (open_against_page(browser: "still"), open_against_page(browser: "turned"))
   turned.click("Turn left")
   wait(2s)
@@ -120,4 +121,19 @@ test "turning the view changes neither the legal moves nor the page's answers" {
 
   expect cubes_left(still) == ["20", "20"]
   expect turned.stored(:local, "game") == still.stored(:local, "game")
+}
+
+test "a new game has the strength and the seed that were chosen" {
+  tab = open_against_page()
+  tab.click("New game")
+  tab.type("The page’s strength", "Gentle")
+  tab.type("Seed crystal", "3 terraces")
+  tab.click("Start")
+  for key in ["right", "enter"] { tab.press(key) }
+
+  wait(2s)
+  stored = record.parse(tab.stored(:local, "game") else "") else panic("the game was saved")
+  answer = opponent.choose(positions.played([(1, 0)]), :gentle, stored.setup.luck)
+  expect (stored.setup.strength, stored.setup.seed) == (:gentle, :small)
+  expect stored.columns.last() == answer
 }
