@@ -52,7 +52,7 @@ dialog h2 { font: 500 1.7rem var(--font-heading) }
 .stage { grid-area: stage; position: sticky; top: 0; height: 100dvh }
 .stage canvas { position: absolute; inset: 0; width: 100%; height: 100%; cursor: grab; touch-action: none }
 .view-buttons { position: absolute; top: 1.25rem; right: 1.25rem; display: flex; gap: 0.25rem }
-.stage canvas:focus-visible { outline: 1px solid rgb(255 255 255 / 0.25); outline-offset: -0.5rem; border-radius: 1.25rem }
+.stage canvas:focus-visible { outline: 1px solid rgb(255 255 255 / 0.25); outline-offset: -0.75rem; border-radius: 1.4rem }
 .stage canvas.aiming { cursor: pointer }
 
 .stage::before {
