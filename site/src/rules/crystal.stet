@@ -76,6 +76,7 @@ pub fn Crystal.uncovered(self, sheen: Sheen) -> List<Spot> {
   columns = grid.all_columns()
   var spots = List<Spot>()
   for done, column in columns {
+    // Only uncovered cubes have been found, and none has been missed in the columns so far.
     invariant every spot in spots { @is_uncovered(spot, sheen) }
     invariant every spot: Spot {
       if @is_uncovered(spot, sheen) and spot.column() is some(its) and columns[..done].has(its) {

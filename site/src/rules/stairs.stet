@@ -66,6 +66,8 @@ fn longest_from(feet: [Spot], treads: [Spot]) -> List<Spot> {
   }
 
   rest = longest_from(next, treads)
+
+  // Any other staircase, less its first step, starts from `next`, and so can't beat `rest`.
   prove every other: List<Spot> {
     if rises_from(other, feet, treads) and other.size > 1 { rises_from(other[1..], next, treads) }
   }
