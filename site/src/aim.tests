@@ -113,3 +113,23 @@ test "a dot goes when its face loses its edge, and a cube that can be capped is 
   play(tab, [(-2, 0)])
   expect hands.color_at(tab, 2.44, 0.0).g > 150
 }
+
+test "the glassy cube shows where the next one would go, in its player's sheen" {
+  tab = open_for_two()
+  hands.hover(tab, 1, 0)
+  wait(1s)
+  expect [0, 1, 2].map(x => sheen_at(tab, x, 0)) == ["silver", "gold", "silver"]
+  tab.hover("Hint")
+  wait(1s)
+  expect sheen_at(tab, 1, 0) == "silver"
+}
+
+test "a hint that arrives after an undo is dropped" {
+  set_time_limit(120s)
+  tab = open_for_two()
+  play(tab, [(4, 0)])
+  tab.press("h")
+  tab.press("ctrl+z")
+  wait(1s)
+  expect not tab.is_visible("Place it")
+}

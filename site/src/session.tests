@@ -1,6 +1,6 @@
 import test_tabs { css, wait }
 import ./hands { cubes_left, open_against_page, sheen_at }
-import ./rules/positions
+import ./rules/game
 
 with test_tabs
 
@@ -129,11 +129,20 @@ test "a new game has the strength and the seed that were chosen" {
   tab.type("The page’s strength", "Gentle")
   tab.type("Seed crystal", "3 terraces")
   tab.click("Start")
-  for key in ["right", "enter"] { tab.press(key) }
-
   wait(2s)
+  hands.play(tab, [(1, 0), (-1, 0), (0, 1), (0, -1)])
   stored = record.parse(tab.stored(:local, "game") else "") else panic("the game was saved")
-  answer = opponent.choose(positions.played([(1, 0)]), :gentle, stored.setup.luck)
-  expect (stored.setup.strength, stored.setup.seed) == (:gentle, :small)
-  expect stored.columns.last() == answer
+  expect (stored.setup.strength, stored.setup.seed, stored.columns.size) == (:gentle, :small, 8)
+  for i in 1..8 by 2 {
+    position = game.replay(:small, stored.columns[..i])
+    expect opponent.choose(position, :gentle, stored.setup.luck) == stored.columns[i]
+  }
+}
+
+test "a tab that hasn't heard of a new game doesn't add its stale answer to it" {
+  tab = open_against_page()
+  hands.click(tab, 4, 0)
+  tab.store(:local, "game", `{"columns":[]}`, is_heard: false)
+  wait(2s)
+  expect cubes_left(tab) == ["24", "24"]
 }

@@ -19,6 +19,7 @@ fn glance(tab: BrowserTab) -> List<TestColor> {
 test "a drag turns the crystal, and one that's interrupted lets go of it" {
   tab = open_tab("/")
   before = glance(tab)
+  expect tab.has_text(css(".caption"), "Choose a dot")
   tab.finger_down(css("canvas"), 400.0, 400.0)
   tab.finger_move(css("canvas"), 480.0, 380.0)
   tab.cancel_touch()
@@ -26,6 +27,10 @@ test "a drag turns the crystal, and one that's interrupted lets go of it" {
   expect turned != before
   tab.point_at(css("canvas"), 20.0, 20.0)
   expect glance(tab) == turned
+
+  // A finger that was still thought to be down would make this a pinch.
+  tab.tap(css("canvas"))
+  expect not tab.has_text(css(".caption"), "Choose a dot")
 }
 
 test "the view from above can be switched on and off" {
