@@ -130,13 +130,19 @@ test "a new game has the strength and the seed that were chosen" {
   tab.type("Seed crystal", "3 terraces")
   tab.click("Start")
   wait(2s)
-  hands.play(tab, [(1, 0), (-1, 0), (0, 1), (0, -1)])
+  hands.play(tab, [(2, 0), (2, 1), (1, 0), (2, -1), (0, 1), (0, -1)])
   stored = record.parse(tab.stored(:local, "game") else "") else panic("the game was saved")
-  expect (stored.setup.strength, stored.setup.seed, stored.columns.size) == (:gentle, :small, 8)
-  for i in 1..8 by 2 {
+  expect (stored.setup.strength, stored.setup.seed, stored.columns.size) == (:gentle, :small, 12)
+  var differs_from_keen = false
+  for i in 1..12 by 2 {
     position = game.replay(:small, stored.columns[..i])
     expect opponent.choose(position, :gentle, stored.setup.luck) == stored.columns[i]
+    if opponent.choose(position, :keen, stored.setup.luck) != stored.columns[i] {
+      differs_from_keen = true
+    }
   }
+
+  expect differs_from_keen
 }
 
 test "a tab that hasn't heard of a new game doesn't add its stale answer to it" {
