@@ -83,6 +83,21 @@ dialog h2 { font: 500 1.7rem var(--font-heading) }
 .caption p { margin: 0; text-align: center; text-shadow: 0 0 6px var(--night), 0 0 12px var(--night) }
 .caption button { flex: none; pointer-events: auto }
 
+/* A small screen has a one-line title. */
+@media (max-width: 52rem) and (orientation: portrait), (max-width: 38rem), (max-height: 32rem) {
+  main { row-gap: 0.7rem }
+  main > header { padding-top: 0.75rem }
+  main > header p { display: none }
+  h1 { font-size: 1.75rem }
+  h1 small { display: inline; font-size: 0.7em }
+  .caption { bottom: 0; font-size: 0.82rem }
+}
+
+@media (max-height: 32rem) {
+  .view-buttons { top: 0.5rem; right: 0.5rem; flex-direction: column; align-items: end }
+}
+
+/* A narrow one has everything in one column. */
 @media (max-width: 52rem) and (orientation: portrait), (max-width: 38rem) {
   main {
     grid-template:
@@ -93,14 +108,8 @@ dialog h2 { font: 500 1.7rem var(--font-heading) }
       ".     controls .    " auto
       ".     legend   .    " auto
       / 1rem minmax(0, 1fr) 1rem;
-    row-gap: 0.7rem;
   }
 
-  main > header { padding-top: 0.75rem }
-  main > header p { display: none }
-  h1 { font-size: 1.75rem }
-  h1 small { display: inline; font-size: 0.7em }
   .stage { position: relative; height: auto }
   .view-buttons { top: -0.5rem; right: 0.75rem }
-  .caption { bottom: 0; font-size: 0.82rem }
 }

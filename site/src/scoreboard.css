@@ -47,7 +47,7 @@
 .report h2 { margin: 0; font: 500 1.7rem var(--font-heading) }
 .report p { margin: 0.3rem 0 0; color: var(--muted-foreground) }
 
-@media (max-width: 52rem) and (orientation: portrait), (max-width: 38rem) {
+@media (max-width: 52rem) and (orientation: portrait), (max-width: 38rem), (max-height: 32rem) {
   .player { grid-template-columns: 1fr auto; align-items: baseline; gap: 0.1rem; padding: 0.45rem 0.65rem }
   .score b { font-size: 1.6rem }
   .flight { display: none }
