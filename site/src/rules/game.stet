@@ -130,6 +130,16 @@ pub fn Game.staircase(self, player: Player) -> List<Spot> {
 
 // This is none for as long as there's a move to make.
 pub fn Game.outcome(self) -> Outcome? {
+  claim (result is none) == any column: Column { @refusal(column) is none }
+
+  // Each player wins by the cubes of their own sheen. It's a draw only if none of these holds.
+  claim if result is some(outcome) {
+    (outcome == :longer(:gold)) == stairs.has_longer(@crystal, :gold, :azure)
+      and (outcome == :longer(:azure)) == stairs.has_longer(@crystal, :azure, :gold)
+      and (outcome == :higher(:gold)) == stairs.wins_tie(@crystal, :gold, :azure)
+      and (outcome == :higher(:azure)) == stairs.wins_tie(@crystal, :azure, :gold)
+  }
+
   if @legal_columns().is_empty() { judge(@staircase(:gold), @staircase(:azure)) } else { none }
 }
 

@@ -26,6 +26,24 @@ pub spec fn matches_or_beats(a: [Spot], b: [Spot]) -> Bool {
     or (a.size == b.size and a[a.size - 1].level >= b[b.size - 1].level)
 }
 
+// Whether this sheen has a staircase that's longer than all of its rival's.
+pub spec fn has_longer(crystal: Crystal, sheen: Sheen, rival: Sheen) -> Bool {
+  any ours: List<Spot> {
+    is_staircase(ours, crystal, sheen) and every theirs: List<Spot> {
+      if is_staircase(theirs, crystal, rival) { ours.size > theirs.size }
+    }
+  }
+}
+
+// Whether this sheen has a staircase that none of its rival's can match, but only for its height.
+pub spec fn wins_tie(crystal: Crystal, sheen: Sheen, rival: Sheen) -> Bool {
+  not has_longer(crystal, sheen, rival) and any ours: List<Spot> {
+    is_staircase(ours, crystal, sheen) and every theirs: List<Spot> {
+      if is_staircase(theirs, crystal, rival) { not matches_or_beats(theirs, ours) }
+    }
+  }
+}
+
 // A longest staircase of this sheen, from its foot up. Of several, it's one that ends highest.
 pub fn longest(crystal: Crystal, sheen: Sheen) -> List<Spot> {
   claim is_staircase(result, crystal, sheen)
