@@ -30,7 +30,17 @@ fn floor(column: Column) -> Int { max(column.terrace() - 1, 0) }
 // The rim outgrows the center: terrace n can rise n levels above the seed's slope.
 fn ceiling(column: Column) -> Int { 2 * column.terrace() }
 
+// Terrace n of a seed has cubes at levels n - 1 and n, and nothing is below level 0.
+pub spec fn Seed.fills(self, spot: Spot) -> Bool {
+  terrace = max(spot.x.abs(), spot.y.abs())
+  terrace <= @terraces and spot.level >= 0 and terrace - 1 <= spot.level <= terrace
+}
+
 pub fn Crystal.new(seed: Seed) -> Crystal {
+  claim every spot: Spot {
+    if seed.fills(spot) { result.sheen_at(spot) == :silver } else { not result.has(spot) }
+  }
+
   Crystal { stacks: grid.all_columns().map(column => seed_stack(column.terrace(), seed)) }
 }
 
@@ -51,6 +61,11 @@ pub fn Crystal.has(self, spot: Spot) -> Bool { @sheen_at(spot) is not none }
 
 // Where this column's next cube would go.
 pub fn Crystal.next_spot(self, column: Column) -> Spot {
+  claim result == match @top(column) {
+    some(cube) => cube.spot.beside(:top)
+    none => column.at(column.terrace() - 1)
+  }
+
   column.at(floor(column) + @stacks[column.index()].size)
 }
 
@@ -62,6 +77,10 @@ pub spec fn Crystal.is_uncovered(self, spot: Spot, sheen: Sheen) -> Bool {
 
 // The column's uncovered cube, or none if the column is empty.
 pub fn Crystal.top(self, column: Column) -> Cube? {
+  claim if result is none {
+    every level: Int { not @has(column.at(level)) }
+  }
+
   claim if result is some(cube) {
     cube.spot.column() == column and @is_uncovered(cube.spot, cube.sheen)
   }

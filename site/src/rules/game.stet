@@ -17,6 +17,8 @@ pub table Player | sheen: Sheen | title: Str {
 }
 
 pub fn Player.rival(self) -> Player {
+  claim result != self
+
   if self == :gold { :azure } else { :gold }
 }
 
@@ -34,8 +36,14 @@ pub type Game { pub readonly crystal: Crystal, pub readonly moves: List<Move> = 
     @moves.count(move => move.is_cap and move.player == player) <= caps_each
   }
   claim every i in 0..@moves.size { not @moves[i].is_cap or i < 2 * (cubes_each - cooling_cubes) }
+  // Every cube that has been played is still there, in its player's sheen.
+  claim every move in @moves { @crystal.sheen_at(move.spot) == move.player.sheen }
 
-pub fn Game.new(seed: Seed) -> Game { Game { crystal: Crystal(seed) } }
+pub fn Game.new(seed: Seed) -> Game {
+  claim result.crystal == Crystal(seed) and result.moves.is_empty()
+
+  Game { crystal: Crystal(seed) }
+}
 
 // Plays these columns in order, as far as the first that isn't legal.
 pub fn replay(seed: Seed, columns: [Column]) -> Game {
