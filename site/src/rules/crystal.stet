@@ -2,6 +2,8 @@
 import json { Json }
 import ./grid { Column, Side, Spot }
 
+part room
+
 // The seed is silver, and each player has one of the other two.
 pub type Sheen = silver | gold | azure
 
@@ -23,6 +25,11 @@ pub type Crystal { stacks: List<List<Sheen>> }
   claim @stacks.size == grid.width * grid.width
   // The middle column is just the seed's one cube, so the hollow is never filled or roofed over.
   claim @stacks[@stacks.size / 2].size == 1
+  // Every seed reaches the third terrace, and is at most two cubes thick.
+  claim every column: Column {
+    if column.terrace() == 3 { @stacks[column.index()].size >= 2 }
+  }
+  claim every stack in @stacks { stack.count_of(:silver) <= 2 }
 
 // Each terrace starts a level above the one inside it, so the crystal flares like a funnel.
 fn floor(column: Column) -> Int { max(column.terrace() - 1, 0) }
@@ -41,6 +48,8 @@ pub fn Crystal.new(seed: Seed) -> Crystal {
     if seed.fills(spot) { result.sheen_at(spot) == :silver } else { not result.has(spot) }
   }
 
+  claim result.count_of(:gold) == 0 and result.count_of(:azure) == 0
+
   Crystal { stacks: grid.all_columns().map(column => seed_stack(column.terrace(), seed)) }
 }
 
@@ -58,6 +67,10 @@ pub fn Crystal.sheen_at(self, spot: Spot) -> Sheen? {
 }
 
 pub fn Crystal.has(self, spot: Spot) -> Bool { @sheen_at(spot) is not none }
+
+pub spec fn Crystal.count_of(self, sheen: Sheen) -> Int {
+  @stacks.sum(stack => stack.count_of(sheen))
+}
 
 // Where this column's next cube would go.
 pub fn Crystal.next_spot(self, column: Column) -> Spot {
@@ -163,6 +176,7 @@ pub spec fn Crystal.meets_rim_rule(self, spot: Spot) -> Bool {
 
 // This is the only way that a crystal changes.
 pub fn Crystal.grow(edit self, column: Column, sheen: Sheen) fails Obstacle {
+  proved require sheen != :silver
   spec before = old self
   spec spot = before.next_spot(column)
 
@@ -175,6 +189,12 @@ pub fn Crystal.grow(edit self, column: Column, sheen: Sheen) fails Obstacle {
 
   claim if succeeds { not before.has(spot) and @sheen_at(spot) == sheen }
   claim every other: Spot { other == spot or @sheen_at(other) == before.sheen_at(other) }
+  claim if succeeds {
+    every kind: Sheen {
+      @count_of(kind) == before.count_of(kind) + Int(kind == sheen)
+    }
+  }
+
   claim if fails { identical(self, before) }
 
   if @obstacle(column) is some(obstacle) { fail obstacle }

@@ -36,8 +36,10 @@ pub type Game { pub readonly crystal: Crystal, pub readonly moves: List<Move> = 
     @moves.count(move => move.is_cap and move.player == player) <= caps_each
   }
   claim every i in 0..@moves.size { not @moves[i].is_cap or i < 2 * (cubes_each - cooling_cubes) }
-  // Every cube that has been played is still there, in its player's sheen.
+  // Every cube that has been played is still there, in its player's sheen, and they have no others.
   claim every move in @moves { @crystal.sheen_at(move.spot) == move.player.sheen }
+  claim @crystal.count_of(:gold) == (@moves.size + 1) / 2
+  claim @crystal.count_of(:azure) == @moves.size / 2
 
 pub fn Game.new(seed: Seed) -> Game {
   claim result.crystal == Crystal(seed) and result.moves.is_empty()
@@ -95,6 +97,10 @@ pub fn Game.refusal(self, column: Column) -> Refusal? {
 pub fn Game.legal_columns(self) -> List<Column> {
   claim every column: Column { result.has(column) == (@refusal(column) is none) }
 
+  // Nobody is ever stuck, even with no caps left.
+  claim result.is_empty() == (@moves.size == 2 * cubes_each)
+
+  proof crystal.has_room(@crystal, @turn().sheen, @turn().rival().sheen)
   grid.all_columns().filter(column => @refusal(column) is none)
 }
 
@@ -139,6 +145,7 @@ pub fn Game.staircase(self, player: Player) -> List<Spot> {
 // This is none for as long as there's a move to make.
 pub fn Game.outcome(self) -> Outcome? {
   claim (result is none) == any column: Column { @refusal(column) is none }
+  claim (result is none) == (@moves.size < 2 * cubes_each)
 
   // Each player wins by the cubes of their own sheen. It's a draw only if none of these holds.
   claim if result is some(outcome) {
