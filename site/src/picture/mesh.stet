@@ -26,12 +26,42 @@ pub fn outline(lens: Lens, spot: Spot, side: Side) -> List<Point> {
   corners(spot, side).map(corner => lens.project(corner))
 }
 
+// Whether there's a cube of this sheen here, and no other cube against this side of it.
+pub spec fn is_bare(crystal: Crystal, spot: Spot, side: Side, sheen: Sheen) -> Bool {
+  crystal.sheen_at(spot) == sheen and not crystal.has(spot.beside(side))
+}
+
+pub spec fn has_bare_faces(faces: [Face], crystal: Crystal, spot: Spot) -> Bool {
+  every side: Side {
+    crystal.has(spot.beside(side)) or any face in faces { face.spot == spot and face.side == side }
+  }
+}
+
 // Every face that no other cube covers.
 pub fn surface(crystal: Crystal) -> List<Face> {
-  crystal.cubes().flat_map(cube => {
-    bare = Side.all.filter(side => not crystal.has(cube.spot.beside(side)))
-    bare.map(side => face_of(crystal, cube, side))
-  })
+  claim every face in result { is_bare(crystal, face.spot, face.side, face.sheen) }
+  claim every cube: Cube {
+    if crystal.holds(cube) { has_bare_faces(result, crystal, cube.spot) }
+  }
+
+  cubes = crystal.cubes()
+  var faces = List<Face>()
+  for done, cube in cubes {
+    // Only bare faces are listed, and none has been missed on the cubes so far.
+    invariant every face in faces { is_bare(crystal, face.spot, face.side, face.sheen) }
+    invariant every earlier in cubes[..done] { has_bare_faces(faces, crystal, earlier.spot) }
+
+    faces.append(bare_faces(crystal, cube))
+  }
+
+  faces
+}
+
+fn bare_faces(crystal: Crystal, cube: Cube) -> List<Face> {
+  claim has_bare_faces(result, crystal, cube.spot)
+
+  bare = Side.all.filter(side => not crystal.has(cube.spot.beside(side)))
+  bare.map(side => face_of(crystal, cube, side))
 }
 
 fn face_of(crystal: Crystal, cube: Cube, side: Side) -> Face {

@@ -1,4 +1,5 @@
 // What's drawn in order of depth, and which part of it is under the pointer.
+import ../rules/crystal { Crystal, Cube }
 import ../rules/game { Game }
 import ../rules/grid { Column, Side, Spot }
 import ./camera { Lens, Point }
@@ -12,7 +13,47 @@ pub data Opening { deck: Spot, kind: OpeningKind }
 
 pub type Piece = face(Face) | opening(Opening)
 
+// Whether the pieces have each of the crystal's bare faces, in its cube's sheen, and no other face.
+pub spec fn show_crystal(pieces: [Piece], crystal: Crystal) -> Bool {
+  (every piece in pieces {
+    if piece is :face(face) { mesh.is_bare(crystal, face.spot, face.side, face.sheen) }
+  })
+    and every cube: Cube {
+      every side: Side {
+        if mesh.is_bare(crystal, cube.spot, side, cube.sheen) {
+          any piece in pieces {
+            piece is :face(face) and face.spot == cube.spot and face.side == side
+          }
+        }
+      }
+    }
+}
+
+// Whether this is the mark for a legal move, of the right kind and at the right level.
+spec fn marks_a_move(opening: Opening, game: Game) -> Bool {
+  column = opening.deck.column() else return false
+  (crystal, deck) = (game.crystal, opening.deck)
+  game.refusal(column) is none and match opening.kind {
+    :ledge => crystal.is_uncovered(deck, :silver) or crystal.is_uncovered(deck, game.turn().sheen)
+    :cap => crystal.is_uncovered(deck, game.turn().rival().sheen)
+    :overhang => crystal.top(column) is none and deck == crystal.next_spot(column)
+  }
+}
+
 pub fn of(game: Game, shows_openings: Bool) -> List<Piece> {
+  claim show_crystal(result, game.crystal)
+  claim every opening: Opening {
+    result.has(:opening(opening)) == (shows_openings and marks_a_move(opening, game))
+  }
+
+  claim every column: Column {
+    if shows_openings and game.refusal(column) is none {
+      any piece in result {
+        piece is :opening(opening) and opening.deck.column() == column
+      }
+    }
+  }
+
   faces = mesh.surface(game.crystal).map(face => Piece.face(face))
   if not shows_openings { return faces }
   faces + game.legal_columns().map(column => Piece.opening(opening_at(game, column)))
@@ -40,6 +81,10 @@ fn Piece.side(self) -> Side {
 // lattice, the order of their centers is enough to settle which hides which. The sort is stable, so
 // a mark still comes after the face that it's on.
 pub fn back_to_front(pieces: [Piece], lens: Lens) -> List<Piece> {
+  claim every piece: Piece {
+    result.has(piece) == (pieces.has(piece) and lens.sees(piece.side()))
+  }
+
   facing = pieces.filter(piece => lens.sees(piece.side()))
   facing.sorted_by(piece => camera.center(piece.spot()).dot(lens.toward_eye))
 }

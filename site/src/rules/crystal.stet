@@ -122,10 +122,36 @@ pub fn Crystal.uncovered(self, sheen: Sheen) -> List<Spot> {
   spots
 }
 
+pub spec fn Crystal.holds(self, cube: Cube) -> Bool { @sheen_at(cube.spot) == cube.sheen }
+
+spec fn Crystal.is_listed_over(self, cubes: [Cube], columns: [Column]) -> Bool {
+  every cube: Cube {
+    if @holds(cube) and cube.spot.column() is some(its) and columns.has(its) { cubes.has(cube) }
+  }
+}
+
 pub fn Crystal.cubes(self) -> List<Cube> {
+  claim every cube: Cube { result.has(cube) == @holds(cube) }
+
+  columns = grid.all_columns()
   var cubes = List<Cube>()
-  for column in grid.all_columns() {
+  for done, column in columns {
+    // Only the crystal's cubes are listed, and none has been missed in the columns so far.
+    invariant every cube in cubes { @holds(cube) }
+    invariant @is_listed_over(cubes, columns[..done])
+
     for height, sheen in @stacks[column.index()] {
+      // Nor has any been missed lower down in this column.
+      invariant every cube in cubes { @holds(cube) }
+      invariant @is_listed_over(cubes, columns[..done])
+      invariant every cube: Cube {
+        if @holds(cube)
+            and cube.spot.column() == column
+            and cube.spot.level < floor(column) + height {
+          cubes.has(cube)
+        }
+      }
+
       cubes.push(Cube { spot: column.at(floor(column) + height), sheen })
     }
   }
