@@ -5,13 +5,11 @@ import ./buttons { ViewButtons }
 import ./turntable
 import ./aim
 import ./picture/camera { Point }
-import ./picture/highlight { Highlight }
-import ./rules/game { Player }
+import ./picture/highlight
 import ./lamp
 import ./session
 import ./words
 import ./picture/scene { Cursor, Scene }
-import ./rules/crystal { Cube }
 
 // A hidden tab gets no frames, and shouldn't leap ahead when it's shown again.
 const longest_frame_ms = 250.0
@@ -19,25 +17,14 @@ const longest_frame_ms = 250.0
 var pointers = gestures.Pointers.new()
 var clicks = gestures.Taps.new()
 
-live highlights = Player.all.map(player => {
-  Highlight { sheen: player.sheen, steps: session.current.staircase(player) }
-})
-
-live cursor = cursor_for_aim()
+live highlights = highlight.of(session.current)
+live cursor = aim.column.map(column => scene.cursor_at(session.current, column)) else Cursor.hidden
 
 live caption = match aim.column {
   some(column) => words.preview(session.current, column)
   none if session.outcome is not none => "The crystal is finished. Drag to turn it in the light."
   none if session.awaits_page => "Drag to turn the crystal."
   none => "Choose a dot to grow a cube. Drag to turn the crystal."
-}
-
-fn cursor_for_aim() -> Cursor {
-  column = aim.column else return :hidden
-  position = session.current
-  spot = position.crystal.next_spot(column)
-  if position.refusal(column) is none { return :ghost(Cube { spot, sheen: position.turn().sheen }) }
-  :refused(position.crystal.top(column)?.spot else spot)
 }
 
 fn current_scene() -> Scene {

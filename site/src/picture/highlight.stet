@@ -2,7 +2,9 @@
 import browser
 import math { tau }
 import ../rules/crystal { Sheen }
+import ../rules/game { Game, Player }
 import ../rules/grid { Spot }
+import ../rules/stairs
 import ./camera { Lens, Point }
 import ./facets { stroke, trace_line }
 import ./light { Color }
@@ -13,7 +15,29 @@ const hidden_opacity = 0.35
 
 pub data Highlight { sheen: Sheen, steps: List<Spot> }
 
+pub fn of(game: Game) -> List<Highlight> {
+  claim result.size == 2 and result[0].sheen == :gold and result[1].sheen == :azure
+  claim every shown in result { stairs.is_staircase(shown.steps, game.crystal, shown.sheen) }
+  claim every shown in result {
+    every other: List<Spot> {
+      if stairs.is_staircase(other, game.crystal, shown.sheen) {
+        stairs.matches_or_beats(shown.steps, other)
+      }
+    }
+  }
+
+  Player.all.map(player => Highlight { sheen: player.sheen, steps: game.staircase(player) })
+}
+
 pub fn Highlight.paint(self, pen: CanvasRenderingContext2D, drawn: [Piece], lens: Lens) {
+  // Each step gets one bead, and they count from 1 at the foot.
+  claim paint_bead.calls.size == @steps.size
+  claim before paint_bead(_, at, _, _, number) {
+    number == paint_bead.calls.size + 1
+      and @steps.get(number - 1) is some(step)
+      and identical(at, lens.top_of(step))
+  }
+
   color = light.tint(@sheen).mix(light.white, 0.6)
   points = @steps.map(step => lens.top_of(step))
   opacities = @steps.map(step => {

@@ -1,7 +1,8 @@
 // One whole picture of the crystal.
 import browser
 import ../rules/crystal { Cube }
-import ../rules/grid { Spot }
+import ../rules/game { Game }
+import ../rules/grid { Column, Spot }
 import ./camera { Lens }
 import ./facets
 import ./highlight { Highlight }
@@ -10,6 +11,21 @@ import ./marks
 import ./pieces { Piece }
 
 pub type Cursor = hidden | ghost(Cube) | refused(deck: Spot)
+
+pub fn cursor_at(game: Game, column: Column) -> Cursor {
+  // There's a ghost just if the move is legal, and it's the cube that the move would add.
+  claim match result {
+    :ghost(cube) => game.after(column) is some(next)
+      and next.crystal.holds(cube)
+      and not game.crystal.has(cube.spot)
+    :refused(deck) => game.refusal(column) is not none and deck.column() == column
+    :hidden => false
+  }
+
+  spot = game.crystal.next_spot(column)
+  if game.refusal(column) is none { return :ghost(Cube { spot, sheen: game.turn().sheen }) }
+  :refused(game.crystal.top(column)?.spot else spot)
+}
 
 // All that a picture depends on, so that an equal scene needn't be painted again.
 pub data Scene {
@@ -25,6 +41,14 @@ pub data Scene {
 }
 
 pub fn Scene.paint(self, pen: CanvasRenderingContext2D) {
+  // Every piece is painted, in order. So is every highlight, unless the view is from underneath.
+  claim Scene.paint_piece.calls.size == @pieces.size
+  claim before Scene.paint_piece(_, _, piece) { @pieces.get(Scene.paint_piece.calls.size) == piece }
+  claim if @lens.sees(:top) { Highlight.paint.calls.size == @highlights.size }
+  claim before Highlight.paint(staircase, _, _, lens) {
+    @highlights.get(Highlight.paint.calls.size) == staircase and identical(lens, @lens)
+  }
+
   @clear(pen)
   for piece in @pieces { @paint_piece(pen, piece) }
   if @lens.sees(:top) {
@@ -39,6 +63,9 @@ pub fn Scene.paint(self, pen: CanvasRenderingContext2D) {
 }
 
 fn Scene.paint_piece(self, pen: CanvasRenderingContext2D, piece: Piece) {
+  claim if piece is :face(face) { facets.paint(face: face) called }
+  claim if piece is :opening(opening) { marks.paint_opening(opening: opening) called }
+
   match piece {
     :face(face) => {
       facets.paint(pen, face, @lens, @lighting)
