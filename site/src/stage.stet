@@ -6,6 +6,7 @@ import ./turntable
 import ./aim
 import ./picture/camera { Point }
 import ./picture/highlight
+import ./picture/pieces
 import ./lamp
 import ./session
 import ./words
@@ -28,6 +29,11 @@ live caption = match aim.column {
 }
 
 fn current_scene() -> Scene {
+  // What's shown comes from the game alone. The view only leaves out the pieces that face away.
+  claim result.highlights == highlight.of(session.current)
+  claim result.pieces
+    == pieces.back_to_front(pieces.of(session.current, session.awaits_person), result.lens)
+
   Scene {
     width: turntable.width,
     height: turntable.height,
