@@ -26,6 +26,8 @@ pub fn start(choices: Setup) {
 
 // Returns false if the move isn't legal, or isn't a person's to make.
 pub fn play(column: Column) -> Bool {
+  claim result == old (@awaits_person and @current.refusal(column) is none)
+
   if not @awaits_person or @current.refusal(column) is not none { return false }
   chimes.wake()
   add_move(column)

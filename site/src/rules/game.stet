@@ -38,6 +38,9 @@ pub type Game { pub readonly crystal: Crystal, pub readonly moves: List<Move> = 
   claim every i in 0..@moves.size { not @moves[i].is_cap or i < 2 * (cubes_each - cooling_cubes) }
   // Every cube that has been played is still there, in its player's sheen, and they have no others.
   claim every move in @moves { @crystal.sheen_at(move.spot) == move.player.sheen }
+  claim every player: Player {
+    @crystal.count_of(player.sheen) == @moves.count(move => move.player == player)
+  }
   claim @crystal.count_of(:gold) == (@moves.size + 1) / 2
   claim @crystal.count_of(:azure) == @moves.size / 2
 
@@ -49,8 +52,20 @@ pub fn Game.new(seed: Seed) -> Game {
 
 // Plays these columns in order, as far as the first that isn't legal.
 pub fn replay(seed: Seed, columns: [Column]) -> Game {
+  claim result.moves.size <= columns.size
+  claim every i, move in result.moves { move.spot.column() == columns[i] }
+  claim if columns.get(result.moves.size) is some(next) { result.refusal(next) is not none }
+  claim every spot: Spot {
+    (result.crystal.sheen_at(spot) == :silver) == seed.fills(spot)
+  }
+
   var game = Game(seed)
-  for column in columns {
+  for done, column in columns {
+    // The game has all the moves so far, and its seed is untouched.
+    invariant game.moves.size == done
+    invariant every i, move in game.moves { move.spot.column() == columns[i] }
+    invariant every spot: Spot { (game.crystal.sheen_at(spot) == :silver) == seed.fills(spot) }
+
     game.play(column) catch _ { break }
   }
 
@@ -62,6 +77,8 @@ pub fn Game.turn(self) -> Player {
 }
 
 pub fn Game.cubes_left(self, player: Player) -> Int {
+  claim result == cubes_each - @crystal.count_of(player.sheen)
+
   cubes_each - @moves.count(move => move.player == player)
 }
 

@@ -36,6 +36,17 @@ pub fn parse(text: Str) -> Record? {
 
 // The game as it was before a person's latest move, or none if they haven't made one.
 pub fn Record.undone(self) -> Record? {
+  spec moves = @position().moves
+  claim (result is none) == every move in moves { move.player == @setup.seating.page }
+  claim if result is some(earlier) {
+    earlier.setup == @setup
+      and earlier.columns.is_prefix_of(@columns)
+      and earlier.columns.size < moves.size
+      and every i in earlier.columns.size..moves.size {
+        (moves[i].player != @setup.seating.page) == (i == earlier.columns.size)
+      }
+  }
+
   page = @setup.seating.page
   latest = try @position().moves.find_last_where(move => move.player != page)
   Record { setup: @setup, columns: @columns[..latest] }
