@@ -1,5 +1,8 @@
 // What a person does to the page, for other tests to use.
+import json
 import test_tabs { BrowserTab, TestColor, css, open_tab, wait }
+import ./rules/grid { Column }
+import ./rules/record { Record, Setup }
 
 pub fn canvas() -> Text { css("canvas") }
 
@@ -22,6 +25,18 @@ pub fn start(tab: BrowserTab, players: Str) {
   tab.click("New game")
   tab.type("Players", players)
   tab.click("Start")
+}
+
+// Hands the page a saved game, which is quicker than playing it.
+pub fn load(tab: BrowserTab, setup: Setup, moves: [(Int, Int)]) {
+  columns = moves.map(((x, y)) => Column { x, y })
+  tab.store(:local, "game", json.encode(Record { setup, columns }))
+  wait(2s)
+  expect saved(tab).columns == columns
+}
+
+pub fn saved(tab: BrowserTab) -> Record {
+  record.parse(tab.stored(:local, "game") else "") else panic("the game was saved")
 }
 
 pub fn cubes_left(tab: BrowserTab) -> List<Text> {

@@ -47,6 +47,8 @@ pub fn undo() {
 
 // This is none if the game has moved on by the time that there's an answer.
 pub fn hint() -> Column? {
+  claim before think(_, strength, _) { strength == :ruthless }
+
   if not @awaits_person { return none }
   asked = copy @saved
   best = await think(@current, :ruthless, @setup.luck)

@@ -1,6 +1,8 @@
 import test_tabs { css, wait }
 import ./hands { cubes_left, open_against_page, sheen_at }
 import ./rules/game
+import ./rules/opponent { Strength }
+import ./rules/record { Setup }
 
 with test_tabs
 
@@ -151,4 +153,19 @@ test "a tab that hasn't heard of a new game doesn't add its stale answer to it" 
   tab.store(:local, "game", `{"columns":[]}`, is_heard: false)
   wait(2s)
   expect cubes_left(tab) == ["24", "24"]
+}
+
+test "a hint is the ruthless opponent's move, even in a gentle game" {
+  set_time_limit(120s)
+  tab = open_against_page()
+  choices = Setup { strength: :gentle, luck: 7 }
+  hands.load(tab, choices, [(4, 2), (-4, 0), (3, 1), (-3, 0), (2, 0), (-2, 0)])
+  position = hands.saved(tab).position()
+  tab.click("Hint")
+  wait(1s)
+  tab.click("Place it")
+  hinted = hands.saved(tab).columns[6]
+  agreeing =
+    Strength.all.filter(strength => opponent.choose(position, strength, choices.luck) == hinted)
+  expect agreeing == [:ruthless]
 }

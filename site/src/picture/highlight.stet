@@ -60,6 +60,8 @@ pub fn Highlight.paint(self, pen: CanvasRenderingContext2D, drawn: [Piece], lens
 }
 
 fn paint_bead(pen: CanvasRenderingContext2D, at: Point, radius: F64, color: Color, number: Int) {
+  claim any facets.write(_, text, _, _, _) returned _ { text == "{number}" }
+
   pen.begin_path()
   pen.arc(at.x, at.y, radius, 0, tau)
   pen.fill_style = light.night.css()

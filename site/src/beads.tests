@@ -1,0 +1,79 @@
+// The highlighted staircases, as they're read back from the canvas.
+import test_tabs { TestColor }
+import ./hands
+import ./rules/grid { Spot }
+import ./rules/record { Setup }
+import ./viewer { Gesture, Viewer }
+
+with test_tabs
+
+// Both staircases climb the far side of the hollow. Each player also has cubes that aren't steps.
+const moves = [(-4, 0), (0, -3), (-3, 0), (0, -2), (-2, 0), (0, -1), (-1, 0), (3, -4), (-4, 2)]
+const gold_steps = [1, 2, 3, 4].map(n => Spot { x: -n, y: 0, level: n + 1 })
+const azure_steps = [1, 2, 3].map(n => Spot { x: 0, y: -n, level: n + 1 })
+
+const views: List<List<Gesture>> = [
+  [],
+  [:look_from_above],
+  [:drag(-60.0, -40.0)],
+  [:swipe(50.0, 30.0), :pinch(1.3)],
+  [:drag(-30.0, 20.0), :scroll_all_the_way_out],
+]
+
+fn after(gestures: [Gesture]) -> Viewer {
+  var person = Viewer()
+  hands.load(person.tab, Setup { seating: :two_people }, moves)
+  for gesture in gestures {
+    person.make(gesture)
+    person.rest()
+  }
+
+  person
+}
+
+fn brightness(color: TestColor) -> Int { color.r + color.g + color.b }
+
+// A bead is dark beside its number.
+fn bead_brightness(person: Viewer, spot: Spot) -> Int {
+  brightness(person.color_near(spot, -0.14, 0.0))
+}
+
+fn thread_colors(person: Viewer, steps: [Spot]) -> List<TestColor> {
+  List.filled_by(steps.size - 1, i => {
+    (from, to) = (person.top_of(steps[i]), person.top_of(steps[i + 1]))
+    person.tab.color_at(hands.canvas(), (from.0 + to.0) / 2.0, (from.1 + to.1) / 2.0)
+  })
+}
+
+test "both longest staircases are beaded and threaded in their own colors, in any view" {
+  set_time_limit(120s)
+  person = after(each(views))
+  cubes = hands.saved(person.tab).position().moves.map(move => move.spot)
+  expect Set.of(cubes.filter(spot => bead_brightness(person, spot) < 120))
+    == Set.of(gold_steps + azure_steps)
+  expect thread_colors(person, gold_steps)
+    == List.filled(3, TestColor { r: 255, g: 237, b: 183, a: 255 })
+  expect thread_colors(person, azure_steps)
+    == List.filled(2, TestColor { r: 167, g: 227, b: 255, a: 255 })
+}
+
+test "a step that's behind the next one shows through faintly" {
+  person = after([:drag(225.0, 0.0)])
+  expect bead_brightness(person, gold_steps[3]) < 120
+  on_bead = brightness(person.color_near(gold_steps[0], 0.0, -0.15))
+  on_cube = brightness(person.color_near(gold_steps[0], 0.0, -0.3))
+  expect 120 < on_bead < on_cube - 80
+}
+
+// Of the digits 0 to 3, only a 1 has an unbroken stroke down its middle.
+fn says_one(person: Viewer, spot: Spot) -> Bool {
+  heights = List.filled_by(9, i => F64(i - 4) / 60.0)
+  heights.all(down => brightness(person.color_near(spot, 0.0, down)) > 300)
+}
+
+test "the lowest bead of each staircase is the one that says 1" {
+  set_time_limit(120s)
+  person = after([:look_from_above, :pinch(1.4)])
+  expect gold_steps[..3].map(step => says_one(person, step)) == [true, false, false]
+  expect azure_steps.map(step => says_one(person, step)) == [true, false, false]
+}

@@ -1,0 +1,108 @@
+// Someone who turns the large seed, and keeps track of where things should then be on the canvas.
+// This doesn't use the page's own camera, so that a mistake there shows up.
+import test_tabs { BrowserTab, TestColor, open_tab, wait }
+import ./hands { canvas }
+import ./rules/grid { Spot }
+
+pub type Gesture =
+  | drag(right: F64, down: F64)
+  | swipe(right: F64, down: F64)
+  | pinch(factor: F64)
+  | scroll_all_the_way_out
+  | turn_left
+  | look_from_above
+
+pub type Viewer {
+  pub readonly tab: BrowserTab,
+  width: F64,
+  height: F64,
+  yaw: F64 = 36.0,
+  tilt: F64 = 56.0,
+  zoom: F64 = 1.0,
+}
+
+pub fn Viewer.new() -> Viewer {
+  tab = open_tab("/")
+  tab.set_frame_rate(5)
+  box = tab.bounding_box(canvas())
+  Viewer { tab, width: box.width, height: box.height }
+}
+
+// A button starts a glide, which a drag or a pinch would cut short. So rest between those.
+pub fn Viewer.make(edit self, gesture: Gesture) {
+  match gesture {
+    :drag(right, down) => {
+      @tab.point_at(canvas(), 400.0, 400.0)
+      @tab.pointer_down()
+      @tab.point_at(canvas(), 400.0 + right, 400.0 + down)
+      @tab.pointer_up()
+      @follow(right, down)
+    }
+    :swipe(right, down) => {
+      @tab.finger_down(canvas(), 400.0, 400.0)
+      @tab.finger_move(canvas(), 400.0 + right, 400.0 + down)
+      @tab.finger_up()
+      @follow(right, down)
+    }
+    :pinch(factor) => {
+      fingers = [(1, -100.0), (2, 100.0)]
+      for (finger, reach) in fingers {
+        @tab.finger_down(canvas(), 400.0 + reach, 400.0, finger: finger)
+      }
+
+      for (finger, reach) in fingers {
+        @tab.finger_move(canvas(), 400.0 + reach * factor, 400.0, finger: finger)
+      }
+
+      for (finger, _) in fingers { @tab.finger_up(finger: finger) }
+      @zoom *= factor
+    }
+    :scroll_all_the_way_out => {
+      for _ in 0..8 { @tab.scroll_by(canvas(), 0.0, 500.0) }
+      @zoom = 0.7
+    }
+    :turn_left => {
+      @tab.click("Turn left")
+      @yaw += 90.0
+    }
+    :look_from_above => {
+      @tab.click("View from above")
+      (@yaw, @tilt, @zoom) = ((@yaw / 90.0).round() * 90.0, 90.0, 1.15)
+    }
+  }
+}
+
+fn Viewer.follow(edit self, right: F64, down: F64) {
+  @yaw -= 0.4 * right
+  @tilt += 0.4 * down
+}
+
+// Takes the mouse off the canvas, and lets the picture come to rest.
+pub fn Viewer.rest(self) {
+  @tab.hover("New game")
+  wait(2s)
+}
+
+// Where the middle of a cube's top face should be.
+pub fn Viewer.top_of(self, spot: Spot) -> (F64, F64) {
+  (x, y, height) = (F64(spot.x), F64(spot.y), F64(spot.level) - 4.0)
+  (yaw, tilt) = (@yaw.to_radians(), @tilt.to_radians())
+  (right, near) = (x * yaw.cos() - y * yaw.sin(), x * yaw.sin() + y * yaw.cos())
+  down = near * tilt.sin() - height * tilt.cos()
+  (@width / 2.0 + right * @cube_width(), @height / 2.0 + down * @cube_width())
+}
+
+pub fn Viewer.click(self, spot: Spot) {
+  (x, y) = @top_of(spot)
+  @tab.point_at(canvas(), x, y)
+  @tab.pointer_down()
+  @tab.pointer_up()
+}
+
+fn Viewer.cube_width(self) -> F64 { @zoom * min(@width, @height) / 15.0 }
+
+// The color at this many cube widths across the screen from the middle of a cube's top face.
+pub fn Viewer.color_near(self, spot: Spot, right: F64, down: F64) -> TestColor {
+  (x, y) = @top_of(spot)
+  @tab.color_at(canvas(), x + right * @cube_width(), y + down * @cube_width())
+}
