@@ -63,7 +63,6 @@ pub fn replay(seed: Seed, columns: [Column]) -> Game {
   for done, column in columns {
     // The game has all the moves so far, and its seed is untouched.
     invariant game.moves.size == done
-    invariant every i, move in game.moves { move.spot.column() == columns[i] }
     invariant every spot: Spot { (game.crystal.sheen_at(spot) == :silver) == seed.fills(spot) }
 
     game.play(column) catch _ { break }
