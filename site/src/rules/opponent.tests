@@ -62,3 +62,15 @@ test "pruning doesn't change what a position is worth" {
   pruned = search(position, 2, 121, -beyond_any_value, beyond_any_value)
   expect pruned == value_without_pruning(position, 2)
 }
+
+// The claims on `choose` say nothing of a call that panics, which would leave the page thinking.
+test "it finds a move at any point of a game" (
+  game_luck: u16,
+  cubes: u8,
+  luck: Int,
+  strength: Strength,
+) {
+  set_time_limit(120s)
+  position = played_at_random(Seed.all[game_luck % 2], game_luck, cubes % 48)
+  expect choose(position, strength, luck) is not none
+}
