@@ -1,8 +1,10 @@
-import test_tabs { css, wait }
+import json
+import test_tabs { BrowserTab, css, wait }
 import ./hands { cubes_left, open_against_page, sheen_at }
 import ./rules/game
+import ./rules/grid { Column }
 import ./rules/opponent { Strength }
-import ./rules/record { Setup }
+import ./rules/record { Record, Setup }
 
 with test_tabs
 
@@ -168,4 +170,20 @@ test "a hint is the ruthless opponent's move, even in a gentle game" {
   agreeing =
     Strength.all.filter(strength => opponent.choose(position, strength, choices.luck) == hinted)
   expect agreeing == [:ruthless]
+}
+
+// Another tab saves a game while this one is frozen.
+fn save_unheard(tab: BrowserTab, moves: [(Int, Int)]) -> Record {
+  columns = moves.map(((x, y)) => Column { x, y })
+  newer = Record { setup: Setup { seating: :two_people }, columns }
+  tab.store(:local, "game", json.encode(newer), is_heard: false)
+  newer
+}
+
+test "undo in a tab that's behind doesn't erase the moves that were made in another" {
+  tab = open_against_page()
+  hands.load(tab, Setup { seating: :two_people }, [(4, 0)])
+  newer = save_unheard(tab, [(4, 0), (4, 1), (4, 2), (4, 3)])
+  tab.click("Undo")
+  expect hands.saved(tab) == newer
 }
