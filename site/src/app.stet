@@ -1,9 +1,14 @@
 import widgets/tooltips { Tooltips }
 import ./buttons { GameButtons }
+import ./chimes
 import ./help { Legend }
 import ./keys
 import ./scoreboard { Scoreboard }
+import ./session
 import ./stage { Stage }
+
+// The game is only saved by the function that first looks for another tab's changes.
+claim never uses Storage.set except [session.add_move, chimes.toggle]
 
 view Page() {
   <main class="dark" on.keydown={keys.press(event)}>

@@ -187,3 +187,21 @@ test "undo in a tab that's behind doesn't erase the moves that were made in anot
   tab.click("Undo")
   expect hands.saved(tab) == newer
 }
+
+type Change = move | undo | new_game
+
+test "whatever is asked of a tab that's behind, it keeps the newer game and shows it" {
+  set_time_limit(120s)
+  tab = open_against_page()
+  hands.load(tab, Setup { seating: :two_people }, [(4, 0), (4, 1)])
+  newer = save_unheard(tab, [(0, 4), (1, 4), (2, 4)][..each(2, 3)])
+  match each(Change.all) {
+    :move => hands.click(tab, -4, 0)
+    :undo => tab.click("Undo")
+    :new_game => hands.start(tab, "I go first")
+  }
+
+  wait(2s)
+  expect hands.saved(tab) == newer
+  expect (sheen_at(tab, 4, 0), sheen_at(tab, 0, 4)) == ("silver", "gold")
+}
