@@ -8,7 +8,7 @@ import ./session
 import ./stage { Stage }
 
 // The game is only saved by the function that first looks for another tab's changes.
-claim never uses Storage.set except [session.add_move, chimes.toggle]
+claim never uses Storage.set except [session.save, chimes.toggle]
 
 view Page() {
   <main class="dark" on.keydown={keys.press(event)}>

@@ -20,8 +20,15 @@ pub live awaits_page = @outcome is none and @setup.seating.page == @current.turn
 pub live awaits_person = @outcome is none and not @awaits_page
 pub live can_undo = @saved.undone() is not none
 
+// If another tab has changed the game, `next` was made from one that's gone. It's then dropped, and
+// this tab catches up.
+fn save(next: Record) {
+  seen = copy @saved
+  @slot.change(newest => if newest == seen { newest = next })
+}
+
 pub fn start(choices: Setup) {
-  @slot.set(Record { setup: Setup { ..choices, luck: Random.below(1_000_000) } })
+  save(Record { setup: Setup { ..choices, luck: Random.below(1_000_000) } })
 }
 
 // Returns false if the move isn't legal, or isn't a person's to make.
@@ -34,15 +41,13 @@ pub fn play(column: Column) -> Bool {
   true
 }
 
-// If another tab has just changed the game, the move was meant for a position that's gone.
 fn add_move(column: Column) {
   chimes.ring(@current.crystal.next_spot(column).level)
-  seen = copy @saved
-  @slot.change(newest => if newest == seen { newest.columns.push(column) })
+  save(Record { ..@saved, columns: @saved.columns + [column] })
 }
 
 pub fn undo() {
-  if @saved.undone() is some(earlier) { @slot.set(earlier) }
+  if @saved.undone() is some(earlier) { save(earlier) }
 }
 
 // This is none if the game has moved on by the time that there's an answer.

@@ -105,6 +105,10 @@ test "the game goes on when nothing can be saved" {
   tab.set_storage_full(true)
   hands.play(tab, [(1, 0), (-1, 0)])
   expect cubes_left(tab) == ["22", "22"]
+  tab.click("Undo")
+  expect cubes_left(tab) == ["23", "23"]
+  hands.start(tab, "Two people")
+  expect cubes_left(tab) == ["24", "24"] and tab.is_visible("Gold to move")
 }
 
 test "turning the view changes neither the legal moves nor the page's answers" {
