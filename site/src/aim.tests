@@ -30,6 +30,13 @@ test "a double click grows just one cube" {
   expect sheen_at(tab, 4, 0) == "gold"
 }
 
+test "a double click that closes the rules doesn't grow a cube behind them" {
+  tab = open_for_two()
+  tab.click("How to play")
+  tab.double_click("Got it")
+  expect hands.cubes_left(tab) == ["24", "24"]
+}
+
 test "a drag grows nothing, even if it ends where it began" {
   tab = open_for_two()
   hands.hover(tab, 4, 0)
