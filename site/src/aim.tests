@@ -37,6 +37,41 @@ test "a double click that closes the rules doesn't grow a cube behind them" {
   expect hands.cubes_left(tab) == ["24", "24"]
 }
 
+test "a double click on any button that goes away does no more than one click" {
+  set_time_limit(120s)
+  (opener, button, cubes) = each(
+    ("How to play", "Got it", 0),
+    ("New game", "Cancel", 0),
+    ("New game", "Start", 0),
+    ("Hint", "Place it", 1),
+  )
+  tab = open_for_two()
+  tab.scroll_by(canvas(), 0.0, -100.0)
+  tab.click(opener)
+  wait(1s)
+  tab.double_click(button)
+  expect hands.saved(tab).columns.size == cubes
+
+  // There was a move to make under that button.
+  wait(1s)
+  tab.pointer_down()
+  tab.pointer_up()
+  expect hands.saved(tab).columns.size == cubes + 1
+}
+
+test "holding Enter on the Hint button doesn't play the hint" {
+  set_time_limit(120s)
+  tab = open_for_two()
+  tab.focus("Hint")
+  tab.key_down("enter")
+  wait(1s)
+  tab.key_repeat("enter")
+  tab.key_up("enter")
+  expect hands.cubes_left(tab) == ["24", "24"]
+  tab.press("enter")
+  expect hands.cubes_left(tab) == ["23", "24"]
+}
+
 test "a drag grows nothing, even if it ends where it began" {
   tab = open_for_two()
   hands.hover(tab, 4, 0)
