@@ -16,7 +16,9 @@ import ./picture/scene { Cursor, Scene }
 const longest_frame_ms = 250.0
 
 var pointers = gestures.Pointers.new()
-var clicks = gestures.Taps.new()
+
+// The browser also reports a click after a drag or a tap.
+var is_mouse_click = false
 
 live highlights = highlight.of(session.current)
 live cursor = aim.column.map(column => scene.cursor_at(session.current, column)) else Cursor.hidden
@@ -75,12 +77,15 @@ fn move_pointer(event: PointerEvent) {
 }
 
 fn lift_pointer(event: PointerEvent) {
-  if not @pointers.lift(event) { return }
-  point = Point { x: event.x, y: event.y }
-  if event.touch { return aim.tap(point) }
+  stayed_put = @pointers.lift(event)
+  @is_mouse_click = stayed_put and not event.touch
+  if stayed_put and event.touch { aim.tap(Point { x: event.x, y: event.y }) }
+}
 
-  // The second half of a double click would otherwise make the next player's move for them.
-  if not @clicks.is_double(event) { aim.click(point) }
+// Only the first click in a row counts. The others would make the next player's move for them, or
+// one that's behind a button that has just gone.
+fn click(event: PointerEvent) {
+  if @is_mouse_click and event.click_count == 1 { aim.click(Point { x: event.x, y: event.y }) }
 }
 
 pub view Stage() {
@@ -91,12 +96,13 @@ pub view Stage() {
       tabindex="0"
       role="application"
       aria-label="The crystal. Aim with the arrow keys, and press Enter to place a cube."
-      on.keydown.enter={aim.place()}
+      on.keydown.enter={if not event.repeat { aim.place() }}
       on.keydown.escape={aim.clear()}
       on.mount={await animate(element)}
       on.pointerdown={if event.button == 0 { @pointers.press(event) }}
       on.pointermove={move_pointer(event)}
       on.pointerup={lift_pointer(event)}
+      on.click={click(event)}
       on.pointerleave={aim.hover(none)}
       on.pointercancel={@pointers.cancel(event)}
       on.wheel.prevent={turntable.follow(gestures.wheel(event, always_zooms: true))}
