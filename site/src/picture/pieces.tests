@@ -50,3 +50,10 @@ test "the cube that's drawn last at a point is the first that a ray meets" {
     expect spot_at(drawn, lens, point) == first_cube_along_ray(game, lens, point)
   }
 }
+
+test "a dot that shows through the empty frame of another can be pointed at" {
+  game = played([(0, 4), (0, 4), (0, 5)])
+  lens = lens_on(game, Camera {})
+  dot = Spot { x: 1, y: 4, level: 3 }
+  expect spot_at(back_to_front(of(game, true), lens), lens, lens.top_of(dot)) == dot
+}
