@@ -1,3 +1,4 @@
+import ../rules/crystal { Seed }
 import ../rules/game { Game }
 import ../rules/grid { Spot }
 import ../rules/positions { played, played_at_random }
@@ -56,4 +57,38 @@ test "a dot that shows through the empty frame of another can be pointed at" {
   lens = lens_on(game, Camera {})
   dot = Spot { x: 1, y: 4, level: 3 }
   expect spot_at(back_to_front(of(game, true), lens), lens, lens.top_of(dot)) == dot
+}
+
+// Whether the line from a dot to the eye touches a cube. It does if the stretches in which it's
+// level with that cube, along each of the three axes, overlap.
+fn is_behind(dot: Spot, cube: Spot, lens: Lens) -> Bool {
+  axes = [
+    (F64(cube.x - dot.x), lens.toward_eye.x),
+    (F64(cube.y - dot.y), lens.toward_eye.y),
+    (F64(cube.level - dot.level) - 0.5, lens.toward_eye.z),
+  ]
+
+  var enters = 0.1, leaves = 100.0
+  for (distance, speed) in axes {
+    (a, b) = ((distance - 0.5001) / speed, (distance + 0.5001) / speed)
+    (enters, leaves) = (max(enters, min(a, b)), min(leaves, max(a, b)))
+  }
+
+  enters <= leaves
+}
+
+test "pointing at a dot that no cube hides picks that dot" (luck: u16, yaw: u16, tilt: u8) {
+  game = played_at_random(Seed.all[luck % 2], luck, 40)
+  lens = lens_on(game, Camera { yaw: F64(yaw), tilt: F64(90 - tilt % 90) })
+  drawn = back_to_front(of(game, true), lens)
+  cubes = game.crystal.cubes()
+  for piece in drawn {
+    :opening(opening) = piece else continue
+    if cubes.any(cube => is_behind(opening.deck, cube.spot, lens)) { continue }
+    point = lens.top_of(opening.deck)
+    picked = lens.top_of(spot_at(drawn, lens, point) else panic("there's a dot here"))
+
+    // In a few views, two dots are at the very same point, and either will do.
+    expect (picked.x - point.x).hypot(picked.y - point.y) < 0.001
+  }
 }
