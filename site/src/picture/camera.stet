@@ -39,6 +39,8 @@ pub fn Point.mix(self, other: Point, share: F64) -> Point {
   Point { x: @x + (other.x - @x) * share, y: @y + (other.y - @y) * share }
 }
 
+pub fn Point.distance_to(self, other: Point) -> F64 { (other.x - @x).hypot(other.y - @y) }
+
 pub fn Point.nearest_on_line(self, a: Point, b: Point) -> Point {
   if a == b { return a }
   (dx, dy) = (b.x - a.x, b.y - a.y)

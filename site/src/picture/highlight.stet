@@ -41,7 +41,7 @@ pub fn Highlight.paint(self, pen: CanvasRenderingContext2D, drawn: [Piece], lens
   color = light.tint(@sheen).mix(light.white, 0.6)
   points = @steps.map(step => lens.top_of(step))
   opacities = @steps.map(step => {
-    if pieces.spot_at(drawn, lens, lens.top_of(step)) == step { 1.0 } else { hidden_opacity }
+    if pieces.cube_at(drawn, lens, lens.top_of(step)) == step { 1.0 } else { hidden_opacity }
   })
 
   for i in 1..points.size {

@@ -89,11 +89,26 @@ pub fn back_to_front(pieces: [Piece], lens: Lens) -> List<Piece> {
   facing.sorted_by(piece => camera.center(piece.spot()).dot(lens.toward_eye))
 }
 
-// The spot that shows at this point. The pieces have to be in order, from back to front.
-pub fn spot_at(pieces: [Piece], lens: Lens, point: Point) -> Spot? {
-  nearest: read Piece? =
-    pieces.last_where(piece => encloses(mesh.outline(lens, piece.spot(), piece.side()), point))
+// The cube that shows at this point. The pieces have to be in order, from back to front.
+pub fn cube_at(pieces: [Piece], lens: Lens, point: Point) -> Spot? {
+  nearest: read Piece? = pieces.last_where(piece => piece.hides(lens, point))
   nearest?.spot()
+}
+
+// The spot that's meant by pointing here. An overhang's frame is empty, so several marks may be in
+// sight at one point, and then it's the one whose dot is closest. With none, it's the cube.
+pub fn spot_at(pieces: [Piece], lens: Lens, point: Point) -> Spot? {
+  in_sight = pieces[(pieces.find_last_where(piece => piece.hides(lens, point)) else 0)..]
+  decks = in_sight
+    .filter(piece => piece is :opening(_) and piece.covers(lens, point))
+    .map(piece => piece.spot())
+  decks.min_by(deck => lens.top_of(deck).distance_to(point)) else cube_at(pieces, lens, point)
+}
+
+fn Piece.hides(self, lens: Lens, point: Point) -> Bool { self is :face(_) and @covers(lens, point) }
+
+fn Piece.covers(self, lens: Lens, point: Point) -> Bool {
+  encloses(mesh.outline(lens, @spot(), @side()), point)
 }
 
 // A point is inside a convex shape if it's on the same side of every edge.

@@ -56,7 +56,11 @@ test "a dot that shows through the empty frame of another can be pointed at" {
   game = played([(0, 4), (0, 4), (0, 5)])
   lens = lens_on(game, Camera {})
   dot = Spot { x: 1, y: 4, level: 3 }
-  expect spot_at(back_to_front(of(game, true), lens), lens, lens.top_of(dot)) == dot
+  drawn = back_to_front(of(game, true), lens)
+  expect spot_at(drawn, lens, lens.top_of(dot)) == dot
+
+  // Neither frame hides the seed's wall.
+  expect cube_at(drawn, lens, lens.top_of(dot)) == dot.beside(:north)
 }
 
 // Whether the line from a dot to the eye touches a cube. It does if the stretches in which it's
