@@ -65,6 +65,13 @@ test "a step that's behind the next one shows through faintly" {
   expect 120 < on_bead < on_cube - 80
 }
 
+// The underside is a dark purple, so only a thread can put this much green there.
+test "the staircases show through the crystal from underneath" {
+  person = after([:drag(0.0, -290.0)])
+  threads = thread_colors(person, gold_steps) + thread_colors(person, azure_steps)
+  expect threads.filter(color => color.g < 85) == []
+}
+
 // Of the digits 0 to 3, only a 1 has an unbroken stroke down its middle.
 fn says_one(person: Viewer, spot: Spot) -> Bool {
   heights = List.filled_by(9, i => F64(i - 4) / 60.0)
