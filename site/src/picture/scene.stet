@@ -41,10 +41,10 @@ pub data Scene {
 }
 
 pub fn Scene.paint(self, pen: CanvasRenderingContext2D) {
-  // Every piece is painted, in order. So is every highlight, unless the view is from underneath.
+  // Every piece is painted, in order. So is every highlight, whatever the view.
   claim Scene.paint_piece.calls.size == @pieces.size
   claim before Scene.paint_piece(_, _, piece) { @pieces.get(Scene.paint_piece.calls.size) == piece }
-  claim if @lens.sees(:top) { Highlight.paint.calls.size == @highlights.size }
+  claim Highlight.paint.calls.size == @highlights.size
   claim before Highlight.paint(staircase, _, _, lens) {
     @highlights.get(Highlight.paint.calls.size) == staircase and identical(lens, @lens)
   }
