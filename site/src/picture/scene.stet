@@ -51,9 +51,7 @@ pub fn Scene.paint(self, pen: CanvasRenderingContext2D) {
 
   @clear(pen)
   for piece in @pieces { @paint_piece(pen, piece) }
-  if @lens.sees(:top) {
-    for staircase in @highlights { staircase.paint(pen, @pieces, @lens) }
-  }
+  for staircase in @highlights { staircase.paint(pen, @pieces, @lens) }
 
   match @cursor {
     :hidden => {}
