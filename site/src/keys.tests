@@ -1,6 +1,6 @@
 import test_tabs { TestColor }
 import ./hands
-import ./viewer { Viewer }
+import ./viewer { Gesture, Viewer }
 
 with test_tabs
 
@@ -18,4 +18,22 @@ test "the keyboard can zoom and tilt" {
   before = glance(person)
   person.tab.press(each("+", "s"))
   expect glance(person) != before
+}
+
+const equivalents: List<(Gesture, Text)> = [
+  (:drag(-90.0, 0.0), "a a a"),
+  (:drag(30.0, 60.0), "d w w"),
+  (:drag(0.0, -240.0), "s s s s s s s s"),
+  (:pinch(1.5625), "+ ="),
+  (:scroll_all_the_way_out, "- -"),
+]
+
+test "each way that a hand can move the view, the keys can too" {
+  set_time_limit(120s)
+  (gesture, keys) = each(equivalents)
+  var by_hand = Viewer()
+  by_hand.make(gesture)
+  by_keys = Viewer()
+  for key in keys.split(' ') { by_keys.tab.press(key) }
+  expect glance(by_keys) == glance(by_hand)
 }
