@@ -37,7 +37,7 @@ pub view Help(on.close) {
     <details>
       <summary>"Keyboard"</summary>
       <p>"Aim with the arrow keys, and press Enter to place a cube."</p>
-      <shortcuts.Sheet commands={keys.letters}/>
+      <shortcuts.Sheet commands={keys.listed}/>
     </details>
     <footer><button class="primary" on.click={on.close()}>"Got it"</button></footer>
   </dialog.Dialog>

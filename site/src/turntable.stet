@@ -6,6 +6,8 @@ import ./session
 
 const degrees_per_pixel = 0.4
 const quarter_turn = 90.0
+const degrees_per_key = 12.0
+const zoom_per_key = 1.25
 const spin_degrees_per_second = 12.0
 const spin_tilt = 46.0
 
@@ -63,6 +65,12 @@ pub fn follow(motion: gestures.Motion) {
 pub fn turn_left() { steer(@goal.turned(quarter_turn, 0.0)) }
 
 pub fn turn_right() { steer(@goal.turned(-quarter_turn, 0.0)) }
+
+pub fn swivel(left: Int, up: Int) {
+  steer(@goal.turned(F64(left) * degrees_per_key, F64(up) * degrees_per_key))
+}
+
+pub fn zoom(steps: Int) { steer(@goal.zoomed(zoom_per_key.powi(steps))) }
 
 pub fn toggle_overhead() {
   steer(if @is_overhead { slanted() } else { from_above() })
