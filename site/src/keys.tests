@@ -1,5 +1,6 @@
 import test_tabs { TestColor }
 import ./hands
+import ./rules/grid { Column }
 import ./viewer { Gesture, Viewer }
 
 with test_tabs
@@ -36,4 +37,17 @@ test "each way that a hand can move the view, the keys can too" {
   by_keys = Viewer()
   for key in keys.split(' ') { by_keys.tab.press(key) }
   expect glance(by_keys) == glance(by_hand)
+}
+
+// Goes one column from the center, and grows a cube there.
+fn play_toward(person: Viewer, arrow: Str) -> Column {
+  person.tab.press(arrow)
+  person.tab.press("enter")
+  hands.saved(person.tab).columns[0]
+}
+
+test "from underneath, the up arrow still aims up the screen" {
+  var person = Viewer()
+  person.make(:drag(90.0, -290.0))
+  expect play_toward(person, "up") == Column { x: 0, y: 1 }
 }
