@@ -51,3 +51,20 @@ test "from underneath, the up arrow still aims up the screen" {
   person.make(:drag(90.0, -290.0))
   expect play_toward(person, "up") == Column { x: 0, y: 1 }
 }
+
+test "each arrow aims its own way on the screen, from any side and any height" {
+  set_time_limit(120s)
+  var person = Viewer()
+  person.make(:drag(0.0, each(-100.0, -170.0)))
+  for _ in 0..4 {
+    person.make(:drag(200.0, 0.0))
+    middle = person.top_of(Column { x: 0, y: 0 }.at(0))
+    for (arrow, right, down) in [
+      ("up", 0.0, -1.0), ("down", 0.0, 1.0), ("left", -1.0, 0.0), ("right", 1.0, 0.0),
+    ] {
+      aimed = person.top_of(play_toward(person, arrow).at(0))
+      expect (aimed.0 - middle.0) * right + (aimed.1 - middle.1) * down > 0.0
+      person.tab.press("ctrl+z")
+    }
+  }
+}
