@@ -60,8 +60,11 @@ pub fn nudge(right: Int, down: Int) {
   from = @column else session.current.moves.last()?.spot.column() else Column { x: 0, y: 0 }
   rightward = turntable.lens.right
   row = Side.all.max_by(side => camera.normal(side).dot(rightward)) else panic("a cube has sides")
-  x = from.x + right * row.dx - down * row.dy
-  y = from.y + right * row.dy + down * row.dx
+
+  // From underneath, the nearer rows are the higher ones on the screen.
+  nearer = if turntable.lens.sees(:bottom) { -down } else { down }
+  x = from.x + right * row.dx - nearer * row.dy
+  y = from.y + right * row.dy + nearer * row.dx
   choose(Column { x: x.clamp(-grid.radius, grid.radius), y: y.clamp(-grid.radius, grid.radius) })
 }
 
