@@ -1,4 +1,6 @@
 import test_tabs { BrowserTab, TestColor, css, open_tab, wait }
+import ./hands
+import ./rules/record { Setup }
 
 with test_tabs
 
@@ -41,4 +43,11 @@ test "the view from above can be switched on and off" {
   expect glance(tab) != before
   tab.click("View from above")
   expect glance(tab) == before
+}
+
+test "from above, a small seed's fifth terrace doesn't run off the canvas" {
+  tab = hands.open_against_page()
+  hands.load(tab, Setup { seed: :small, seating: :two_people }, [(0, 4), (0, 4), (0, 5)])
+  box = tab.bounding_box(css("canvas"))
+  expect tab.color_at(css("canvas"), box.width / 2.0, box.height - 2.0).a == 0
 }
