@@ -83,8 +83,6 @@ pub fn reset() {
 
 fn slanted() -> Camera { Camera {}.turned(nearest_square_yaw(), 0.0) }
 
-fn from_above() -> Camera {
-  Camera { yaw: nearest_square_yaw(), tilt: camera.overhead, zoom: 1.15 }
-}
+fn from_above() -> Camera { camera.from_above.turned(nearest_square_yaw(), 0.0) }
 
 fn nearest_square_yaw() -> F64 { (@goal.yaw / quarter_turn).round() * quarter_turn }

@@ -13,6 +13,8 @@ pub data Camera { yaw: F64 = 36.0, tilt: F64 = 56.0, zoom: F64 = 1.0 }
 // The tilt that looks straight down.
 pub const overhead = 90.0
 
+pub const from_above = Camera { yaw: 0.0, tilt: overhead, zoom: 1.15 }
+
 // A ball around the crystal's axis that has to stay in view. A ball fits however it's turned.
 pub data Bounds { level: F64, radius: F64 }
 

@@ -96,3 +96,24 @@ test "pointing at a dot that no cube hides picks that dot" (luck: u16, yaw: u16,
     expect (picked.x - point.x).hypot(picked.y - point.y) < 0.001
   }
 }
+
+test "every cube and dot is on the canvas, in each view that the buttons give" (
+  luck: u16,
+  cubes: u8,
+  quarters: u8,
+) {
+  seed = Seed.all[luck % 2]
+  game = played_at_random(seed, luck, cubes % 49)
+  for view in [Camera {}, camera.from_above] {
+    lens =
+      view.turned(90.0 * F64(quarters), 0.0).lens(mesh.bounds(game.crystal, seed), 400.0, 400.0)
+    for piece in of(game, true) {
+      points = match piece {
+        :face(face) => mesh.outline(lens, face.spot, face.side)
+        :opening(opening) => [lens.top_of(opening.deck)]
+      }
+
+      expect points.all(point => 0.0 <= point.x <= 400.0 and 0.0 <= point.y <= 400.0)
+    }
+  }
+}
