@@ -74,12 +74,14 @@ fn fold_at(crystal: Crystal, neighbor: Spot, side: Side) -> Fold {
   if crystal.has(neighbor.beside(side)) { :walled } else { :flat }
 }
 
-// This leaves the seed some room to grow, so that the view seldom has to pull back.
+// This leaves room for the next terrace, so its dots are in view, and it seldom has to pull back.
 pub fn bounds(crystal: Crystal, seed: Seed) -> Bounds {
   level = F64(seed.terraces) + 0.5
-  var radius = 1.5 * F64(seed.terraces + 1)
+  var radius = 0.0
   for cube in crystal.cubes() {
     at = camera.center(cube.spot)
+    next_terrace = min(max(at.x.abs(), at.y.abs()) + 1.0, F64(grid.radius))
+    radius = max(radius, 1.5 * next_terrace)
     radius = max(radius, at.x.hypot(at.y).hypot(at.z - level) + 0.9)
   }
 
