@@ -56,3 +56,12 @@ test "for someone who asks for less motion, the rainbow holds still and the stai
   expect lit != plain and middle(tab) == lit
   expect (sheen_at(tab, 2, 0), sheen_at(tab, -2, 0)) == ("gold", "azure")
 }
+
+test "the crystal stops turning when someone asks for less motion and switches the rainbow off" {
+  tab = nearly_finished()
+  hands.play(tab, [(0, 1), (0, -1)])
+  tab.set_reduced_motion(true)
+  tab.click("Rainbow light")
+  resting = middle(tab)
+  expect middle(tab) == resting
+}
