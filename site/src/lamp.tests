@@ -65,3 +65,29 @@ test "the crystal stops turning when someone asks for less motion and switches t
   resting = middle(tab)
   expect middle(tab) == resting
 }
+
+type Switch = motion | rainbow
+
+test "after any two switches, the picture moves just if it's in the rainbow and motion is allowed" {
+  set_time_limit(120s)
+  tab = nearly_finished()
+  tab.set_frame_rate(4)
+  var is_still = each(false, true), is_lit = true
+  tab.set_reduced_motion(is_still)
+  hands.play(tab, [(0, 1), (0, -1)])
+  for _ in 0..2 {
+    match each(Switch.all) {
+      :motion => {
+        is_still = not is_still
+        tab.set_reduced_motion(is_still)
+      }
+      :rainbow => {
+        is_lit = not is_lit
+        tab.click("Rainbow light")
+      }
+    }
+
+    first = middle(tab)
+    expect (middle(tab) != first) == (is_lit and not is_still)
+  }
+}
