@@ -30,13 +30,16 @@ pub fn prefers_stillness() -> Bool { Window.matches_media("(prefers-reduced-moti
 
 // A spin lasts until someone turns the crystal for themselves.
 pub fn set_spinning(spins: Bool) {
-  if spins == @is_spinning or prefers_stillness() { return }
+  if spins == @is_spinning or (spins and prefers_stillness()) { return }
   @is_spinning = spins
   @goal = if spins { Camera { yaw: @goal.yaw, tilt: spin_tilt } } else { slanted() }
 }
 
 pub fn advance(seconds: F64) {
-  if @is_spinning { @goal = @goal.turned(spin_degrees_per_second * seconds, 0.0) }
+  if @is_spinning and not prefers_stillness() {
+    @goal = @goal.turned(spin_degrees_per_second * seconds, 0.0)
+  }
+
   share = if prefers_stillness() { 1.0 } else { 1.0 - (-9.0 * seconds).exp() }
   @shown = @shown.approach(@goal, share)
   @bounds = Bounds {
