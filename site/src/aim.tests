@@ -175,3 +175,12 @@ test "a hint that arrives after an undo is dropped" {
   wait(1s)
   expect not tab.is_visible("Place it")
 }
+
+test "a hint that's asked for just after an undo is given" {
+  set_time_limit(120s)
+  tab = open_for_two()
+  play(tab, [(4, 0)])
+  for key in ["h", "ctrl+z", "h"] { tab.press(key) }
+  wait(1s)
+  expect tab.is_visible("Place it")
+}
