@@ -1,5 +1,6 @@
 import test_tabs { BrowserTab, wait }
 import ./hands { canvas, caption, open_for_two, play, sheen_at }
+import ./rules/opponent
 
 with test_tabs
 
@@ -183,4 +184,23 @@ test "a hint that's asked for just after an undo is given" {
   for key in ["h", "ctrl+z", "h"] { tab.press(key) }
   wait(1s)
   expect tab.is_visible("Place it")
+}
+
+test "however the game changes during a hint, asking again gives one for the game as it is" {
+  set_time_limit(120s)
+  tab = open_for_two()
+  play(tab, [(4, 0)][..each(0, 1)])
+  tab.press("h")
+  match each("move", "undo", "new game") {
+    "move" => hands.click(tab, 0, 4)
+    "undo" => tab.press("ctrl+z")
+    else => hands.start(tab, "Two people")
+  }
+
+  asked = hands.saved(tab)
+  tab.press("h")
+  wait(1s)
+  tab.click("Place it")
+  expect hands.saved(tab).columns.get(asked.columns.size)
+    == opponent.choose(asked.position(), :ruthless, asked.setup.luck)
 }
