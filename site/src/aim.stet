@@ -24,8 +24,9 @@ pub live column: Column? = match @target {
 pub live is_chosen = @column is not none and @target is :chosen(_)
 
 task drop_stale_choice {
-  restart on session.current
+  restart on session.current, session.setup
 
+  suggest.stop()
   if @target is :chosen(_) { clear() }
 }
 
