@@ -12,5 +12,10 @@ limits site
   only site/src/buttons, site/src/stage may use site/src/lamp.stet, site/src/new_game.stet
   only site/src/app, site/src/stage may use site/src/buttons.stet, site/src/stage.stet
   only site/src/app, site/src/help may use site/src/keys.stet
+  only site/src/app, site/src/buttons may use site/src/help.stet
+  only site/src/app may use site/src/app.stet
+
+  // Of the modules that see the view, only the controls may change the game.
+  only site/src/aim, site/src/buttons, site/src/keys, site/src/new_game may use site/src/session.play, site/src/session.undo, site/src/session.start
 
 ui site/
