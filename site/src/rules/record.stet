@@ -30,6 +30,8 @@ pub fn Record.position(self) -> Game { game.replay(@setup.seed, @columns) }
 
 // Saved text may have been changed by hand, so this is none unless all of its moves are legal.
 pub fn parse(text: Str) -> Record? {
+  claim if result is some(kept) { kept.position().moves.size == kept.columns.size }
+
   record = try json.try_decode<Record>(text)
   if record.position().moves.size == record.columns.size { record } else { none }
 }
