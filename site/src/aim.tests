@@ -36,6 +36,11 @@ test "a double click that closes the rules doesn't grow a cube behind them" {
   tab.click("How to play")
   tab.double_click("Got it")
   expect hands.cubes_left(tab) == ["24", "24"]
+
+  // Nor is the second click kept for later.
+  wait(1s)
+  tab.click("Turn left")
+  expect hands.cubes_left(tab) == ["24", "24"]
 }
 
 test "a double click on any button that goes away does no more than one click" {

@@ -90,23 +90,24 @@ fn click(event: PointerEvent) {
 
 pub view Stage() {
   <section class="stage" class.rainbow={lamp.is_rainbow}>
-    <canvas
-      class.aiming={@cursor is :ghost(_)}
-      id="crystal"
-      tabindex="0"
-      role="application"
-      aria-label="The crystal. Aim with the arrow keys, and press Enter to place a cube."
-      on.keydown.enter={if not event.repeat { aim.place() }}
-      on.keydown.escape={aim.clear()}
-      on.mount={await animate(element)}
-      on.pointerdown={if event.button == 0 { @pointers.press(event) }}
-      on.pointermove={move_pointer(event)}
-      on.pointerup={lift_pointer(event)}
-      on.click={click(event)}
-      on.pointerleave={aim.hover(none)}
-      on.pointercancel={@pointers.cancel(event)}
-      on.wheel.prevent={turntable.follow(gestures.wheel(event, always_zooms: true))}
-    ></canvas>
+    <div role="presentation" on.click={click(event)}>
+      <canvas
+        class.aiming={@cursor is :ghost(_)}
+        id="crystal"
+        tabindex="0"
+        role="application"
+        aria-label="The crystal. Aim with the arrow keys, and press Enter to place a cube."
+        on.keydown.enter={if not event.repeat { aim.place() }}
+        on.keydown.escape={aim.clear()}
+        on.mount={await animate(element)}
+        on.pointerdown={if event.button == 0 { @pointers.press(event) }}
+        on.pointermove={move_pointer(event)}
+        on.pointerup={lift_pointer(event)}
+        on.pointerleave={aim.hover(none)}
+        on.pointercancel={@pointers.cancel(event)}
+        on.wheel.prevent={turntable.follow(gestures.wheel(event, always_zooms: true))}
+      ></canvas>
+    </div>
     <ViewButtons/>
     <div class="caption">
       <p aria-live="polite">{@caption}</p>
