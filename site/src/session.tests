@@ -102,8 +102,10 @@ test "a saved game that's damaged or illegal gives way to a fresh one" {
 
 test "the game goes on when nothing can be saved" {
   tab = open_against_page()
+  tab.set_storage_full(each(true, false))
+  hands.play(tab, [(1, 0)])
   tab.set_storage_full(true)
-  hands.play(tab, [(1, 0), (-1, 0)])
+  hands.play(tab, [(-1, 0)])
   expect cubes_left(tab) == ["22", "22"]
   tab.click("Undo")
   expect cubes_left(tab) == ["23", "23"]
