@@ -35,6 +35,18 @@ pub fn load(tab: BrowserTab, setup: Setup, moves: [(Int, Int)]) {
   expect saved(tab).columns == columns
 }
 
+// Each player builds five steps, from level 2 to 6, and stacks spare cubes on their own side of the
+// rim. Azure's moves are opposite Gold's, and each player has one cube left.
+pub fn nearly_finished() -> BrowserTab {
+  flight = [(4, 0), (3, 0), (2, 0), (1, 0), (4, 1), (4, 1), (4, 2), (4, 2)]
+  spares = [(4, 4), (4, -4), (4, -3), (3, 4), (3, -4)].flat_map(stack => [stack, stack, stack])
+  columns = (flight + spares).flat_map(((x, y)) => [Column { x, y }, Column { x: -x, y: -y }])
+  tab = open_against_page()
+  tab.store(:local, "game", json.encode(Record { setup: Setup { seating: :two_people }, columns }))
+  wait(2s)
+  tab
+}
+
 pub fn saved(tab: BrowserTab) -> Record {
   record.parse(tab.stored(:local, "game") else "") else panic("the game was saved")
 }

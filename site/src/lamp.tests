@@ -1,22 +1,7 @@
-import json
 import test_tabs { BrowserTab, TestColor, css, wait }
-import ./hands { open_against_page, sheen_at }
-import ./rules/grid { Column }
-import ./rules/record { Record, Setup }
+import ./hands { nearly_finished, sheen_at }
 
 with test_tabs
-
-// Each player builds five steps, from level 2 to 6, and stacks spare cubes on their own side of the
-// rim. Azure's moves are opposite Gold's, and each player has one cube left.
-fn nearly_finished() -> BrowserTab {
-  flight = [(4, 0), (3, 0), (2, 0), (1, 0), (4, 1), (4, 1), (4, 2), (4, 2)]
-  spares = [(4, 4), (4, -4), (4, -3), (3, 4), (3, -4)].flat_map(stack => [stack, stack, stack])
-  columns = (flight + spares).flat_map(((x, y)) => [Column { x, y }, Column { x: -x, y: -y }])
-  tab = open_against_page()
-  tab.store(:local, "game", json.encode(Record { setup: Setup { seating: :two_people }, columns }))
-  wait(2s)
-  tab
-}
 
 fn report(tab: BrowserTab) -> List<Text> { tab.texts(css(".report > *")) }
 

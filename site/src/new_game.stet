@@ -42,7 +42,9 @@ pub view NewGame(on.close) {
           }
         </select>
       </label>
-      if session.outcome is none and not session.current.moves.is_empty() {
+      if session.outcome is not none {
+        <p class="muted">"This melts your finished crystal."</p>
+      } else if not session.current.moves.is_empty() {
         <p class="muted">"This melts the crystal that you’re growing now."</p>
       }
       <footer>
