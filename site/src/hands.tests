@@ -4,6 +4,9 @@ import test_tabs { BrowserTab, TestColor, css, open_tab, wait }
 import ./rules/grid { Column }
 import ./rules/record { Record, Setup }
 
+// Gold climbs (0, 1), (1, 2) and (0, 3), from level 2 to 4, and is to move.
+pub const sample_game = [(0, 1), (0, -4), (1, 2), (4, 0), (0, 3), (-4, 0)]
+
 pub fn canvas() -> Text { css("canvas") }
 
 // Opens the page as a visitor first finds it, but looks at the crystal from above.

@@ -19,11 +19,14 @@
 .score { color: var(--muted-foreground) }
 .score b { font: 500 3rem / 1 var(--font-heading); font-variant-numeric: lining-nums; color: var(--foreground) }
 
+.levels figcaption { margin: 0; font-size: 0.78rem; color: var(--muted-foreground) }
+
 .flight {
   display: flex;
   align-items: end;
   gap: 2px;
   height: 2.75rem;
+  margin: 0;
   padding: 0;
   border-bottom: 1px solid rgb(255 255 255 / 0.15);
   list-style: none;
@@ -50,7 +53,7 @@
 @media (max-width: 52rem) and (orientation: portrait), (max-width: 38rem), (max-height: 32rem) {
   .player { grid-template-columns: 1fr auto; align-items: baseline; gap: 0.1rem; padding: 0.45rem 0.65rem }
   .score b { font-size: 1.6rem }
-  .flight { display: none }
+  .levels { display: none }
   .supplies { grid-column: span 2 }
   .report { min-height: 4.5rem }
   .report h2 { font-size: 1.25rem }

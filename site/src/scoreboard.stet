@@ -28,11 +28,14 @@ view PlayerCard(player: Player) {
     <p class="score">
       <b>{@steps.size}</b> if @steps.size == 1 { " step" } else { " steps" }
     </p>
-    <ol class="flight" aria-label="Levels of the staircase">
-      for step in @steps key step.level {
-        <li style.height="{step.level * 7 + 30}%">{step.level}</li>
-      }
-    </ol>
+    <figure class="levels">
+      <figcaption>"Levels"</figcaption>
+      <ol class="flight" aria-label="Levels of the staircase">
+        for step in @steps key step.level {
+          <li style.height="{step.level * 7 + 30}%">{step.level}</li>
+        }
+      </ol>
+    </figure>
     <p class="supplies">
       <span>"{session.current.cubes_left(player).with_noun("cube", "cubes")} left"</span>
       <span class.spent={@caps == 0 or session.current.is_cooling()}>

@@ -44,3 +44,12 @@ test "the scores and the beads show each longest staircase, before and after a c
   play(tab, [(2, 1)])
   expect tab.texts(css(".supplies span")) == ["19 cubes left", "3 caps", "20 cubes left", "2 caps"]
 }
+
+test "the bars are labeled as levels, and a phone leaves out the label with the bars" {
+  tab = open_for_two()
+  tab.resize(1280, 800)
+  play(tab, hands.sample_game)
+  expect tab.texts(css(".gold figcaption, .gold li")) == ["Levels", "2", "3", "4"]
+  tab.resize(390, 800)
+  expect tab.texts(css(".gold figcaption, .gold li")) == []
+}
