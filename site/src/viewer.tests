@@ -3,6 +3,10 @@
 import test_tabs { BrowserTab, TestColor, open_tab, wait }
 import ./hands { canvas }
 import ./rules/grid { Spot }
+import ./rules/record { Setup }
+
+pub const desktop = (1280, 800)
+pub const phone = (390, 800)
 
 pub type Gesture =
   | drag(right: F64, down: F64)
@@ -24,6 +28,15 @@ pub type Viewer {
 pub fn Viewer.new() -> Viewer {
   tab = open_tab("/")
   tab.set_frame_rate(5)
+  box = tab.bounding_box(canvas())
+  Viewer { tab, width: box.width, height: box.height }
+}
+
+// Two people who have made these moves, and see the opening view in a window of this size.
+pub fn Viewer.for_two(size: (Int, Int), moves: [(Int, Int)]) -> Viewer {
+  tab = Viewer().tab
+  tab.resize(size.0, size.1)
+  hands.load(tab, Setup { seating: :two_people }, moves)
   box = tab.bounding_box(canvas())
   Viewer { tab, width: box.width, height: box.height }
 }
@@ -97,6 +110,13 @@ pub fn Viewer.click(self, spot: Spot) {
   @tab.point_at(canvas(), x, y)
   @tab.pointer_down()
   @tab.pointer_up()
+}
+
+pub fn Viewer.tap(self, spot: Spot) {
+  (x, y) = @top_of(spot)
+  @tab.finger_down(canvas(), x, y)
+  @tab.finger_up()
+  wait(1s)
 }
 
 fn Viewer.cube_width(self) -> F64 { @zoom * min(@width, @height) / 15.0 }
