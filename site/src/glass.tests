@@ -1,10 +1,11 @@
 // The glassy cube, once a tap, the arrow keys or Hint has chosen its column.
+import random
 import test_tabs { wait }
 import ./hands
 import ./rules/game { Move }
 import ./rules/grid { Spot }
 import ./rules/opponent
-import ./viewer { Viewer, desktop, phone }
+import ./viewer { Viewer, deck, desktop, phone }
 
 with test_tabs
 
@@ -30,4 +31,85 @@ test "a click on the top of a hint's glassy cube places it" {
   wait(1s)
   person.click(position.crystal.next_spot(hinted))
   expect moves(person) == [gold_cube(position.crystal.next_spot(hinted))]
+}
+
+test "a tap or a click anywhere on the glassy cube places it, from any side and any height" {
+  set_time_limit(120s)
+  round = each(0..10)
+  var rng = random.new(round), person = Viewer.for_two(phone, hands.sample_game)
+  position = hands.saved(person.tab).position()
+  column = rng.choice(position.legal_columns()) else panic("there's a move")
+  cube = position.crystal.next_spot(column)
+
+  // The arrows start from the newest cube, at (-4, 0).
+  person.tab.press("left")
+  for _ in -5..column.x { person.tab.press("right") }
+  for _ in 0..column.y.abs() {
+    person.tab.press(if column.y < 0 { "up" } else { "down" })
+  }
+
+  person.make(:keys(rng.below(30), round))
+  person.rest()
+
+  // Near a corner, another column is the most likely to be behind the cube, or in front of it.
+  corner = List.filled_by(3, _ => [-0.42, 0.42][rng.below(2)])
+  point = person.point_in(cube, corner[0], corner[1], corner[2])
+  if round % 2 == 0 { person.tap_at(point) } else { person.click_at(point) }
+  expect moves(person)[6..].map(move => move.spot) == [cube]
+}
+
+// How many times its size a cube would have to be for its outline to reach a point.
+fn size_to_reach(person: Viewer, cube: Spot, point: (F64, F64)) -> F64 {
+  (x, y) = person.point_in(cube, 0.0, 0.0, 0.0)
+  arms = [(0.5, 0.0, 0.0), (0.0, 0.5, 0.0), (0.0, 0.0, 0.5)].map(((east, south, up)) => {
+    end = person.point_in(cube, east, south, up)
+    (end.0 - x, end.1 - y)
+  })
+
+  sizes =
+    arms.map(arm => area(arm, (point.0 - x, point.1 - y)) / arms.sum(other => area(arm, other)))
+  max(sizes[0], max(sizes[1], sizes[2]))
+}
+
+fn area(a: (F64, F64), b: (F64, F64)) -> F64 { (a.0 * b.1 - a.1 * b.0).abs() }
+
+fn light_at(person: Viewer, dot: Spot) -> Int {
+  color = person.color_near(dot, 0.0, 0.0)
+  (color.r + color.g + color.b) * color.a / 255
+}
+
+test "choosing a cube puts out just the other dots that show through it while a mouse hovers" {
+  set_time_limit(120s)
+  var person = Viewer.for_two(desktop, hands.sample_game), rng = random.new(1), put_out = 0
+  person.make(:keys(each(0, 11), each(0, 1)))
+  person.rest()
+  position = hands.saved(person.tab).position()
+  decks = position.legal_columns().map(column => deck(position, column))
+  dots = decks.filter(spot => person.sees_dot(spot))
+  for _ in 0..5 {
+    aimed = rng.choice(dots) else panic("there's a dot in sight")
+    cube = if position.crystal.has(aimed) { aimed.beside(:top) } else { aimed }
+    sizes = dots.map(dot => (dot, size_to_reach(person, cube, person.top_of(dot))))
+
+    // A dot that's right on the outline is neither in nor out.
+    nearby = sizes.filter(((_, size)) => size < 0.92 or 1.08 < size < 3.0)
+    (x, y) = person.top_of(aimed)
+    person.tab.point_at(hands.canvas(), x, y)
+    wait(1s)
+    hovered = nearby.map(((dot, _)) => light_at(person, dot))
+    person.rest()
+    person.tap(aimed)
+    for i, (dot, size) in nearby {
+      if size < 1.0 and dot != aimed {
+        expect light_at(person, dot) < hovered[i] - 30
+        put_out += 1
+      } else {
+        expect light_at(person, dot) == hovered[i]
+      }
+    }
+
+    person.tab.press_in(hands.canvas(), "escape")
+  }
+
+  expect put_out > 0
 }

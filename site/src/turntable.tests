@@ -2,22 +2,12 @@
 import test_tabs { wait }
 import ./hands
 import ./rules/game { Game, Player }
-import ./rules/grid { Column, Spot }
+import ./rules/grid { Column }
 import ./rules/opponent { Strength }
 import ./rules/record { Setup }
-import ./viewer { Gesture, Viewer }
+import ./viewer { Gesture, Viewer, deck }
 
 with test_tabs
-
-// The spot whose top face has the column's dot, if it has one.
-fn deck(position: Game, column: Column) -> Spot {
-  position.crystal.top(column)?.spot else position.crystal.next_spot(column)
-}
-
-fn has_dot(person: Viewer, spot: Spot) -> Bool {
-  color = person.color_near(spot, 0.0, 0.0)
-  color.a > 128 and min(color.r, min(color.g, color.b)) > 200
-}
 
 // Each of these ends steep enough that no column hides another's dot.
 const steep_views: List<List<Gesture>> = [
@@ -38,7 +28,7 @@ test "after a drag, a tilt and a zoom, the dots are still just the legal moves" 
   expect position.moves.size == 5
   beaded = Player.all.flat_map(player => position.staircase(player))
   columns = grid.all_columns().filter(column => not beaded.has(deck(position, column)))
-  expect columns.filter(column => has_dot(person, deck(position, column)))
+  expect columns.filter(column => person.sees_dot(deck(position, column)))
     == columns.filter(column => position.refusal(column) is none)
 }
 

@@ -2,7 +2,8 @@
 // This doesn't use the page's own camera, so that a mistake there shows up.
 import test_tabs { BrowserTab, TestColor, open_tab, wait }
 import ./hands { canvas }
-import ./rules/grid { Spot }
+import ./rules/game { Game }
+import ./rules/grid { Column, Spot }
 import ./rules/record { Setup }
 
 pub const desktop = (1280, 800)
@@ -13,6 +14,7 @@ pub type Gesture =
   | swipe(right: F64, down: F64)
   | pinch(factor: F64)
   | scroll_all_the_way_out
+  | keys(left: Int, down: Int)
   | turn_left
   | look_from_above
 
@@ -74,6 +76,11 @@ pub fn Viewer.make(edit self, gesture: Gesture) {
       for _ in 0..8 { @tab.scroll_by(canvas(), 0.0, 500.0) }
       @zoom = 0.7
     }
+    :keys(left, down) => {
+      for _ in 0..left { @tab.press("a") }
+      for _ in 0..down { @tab.press("s") }
+      (@yaw, @tilt) = (@yaw + 12.0 * F64(left), @tilt - 12.0 * F64(down))
+    }
     :turn_left => {
       @tab.click("Turn left")
       @yaw += 90.0
@@ -96,25 +103,30 @@ pub fn Viewer.rest(self) {
   wait(2s)
 }
 
-// Where the middle of a cube's top face should be.
-pub fn Viewer.top_of(self, spot: Spot) -> (F64, F64) {
-  (x, y, height) = (F64(spot.x), F64(spot.y), F64(spot.level) - 4.0)
+// Where a point should be that's this many cube widths from the center of a cube.
+pub fn Viewer.point_in(self, cube: Spot, east: F64, south: F64, up: F64) -> (F64, F64) {
+  (x, y, height) = (F64(cube.x) + east, F64(cube.y) + south, F64(cube.level) + up - 4.5)
   (yaw, tilt) = (@yaw.to_radians(), @tilt.to_radians())
   (right, near) = (x * yaw.cos() - y * yaw.sin(), x * yaw.sin() + y * yaw.cos())
   down = near * tilt.sin() - height * tilt.cos()
   (@width / 2.0 + right * @cube_width(), @height / 2.0 + down * @cube_width())
 }
 
-pub fn Viewer.click(self, spot: Spot) {
-  (x, y) = @top_of(spot)
-  @tab.point_at(canvas(), x, y)
+// Where the middle of a cube's top face should be.
+pub fn Viewer.top_of(self, spot: Spot) -> (F64, F64) { @point_in(spot, 0.0, 0.0, 0.5) }
+
+pub fn Viewer.click(self, spot: Spot) { @click_at(@top_of(spot)) }
+
+pub fn Viewer.click_at(self, point: (F64, F64)) {
+  @tab.point_at(canvas(), point.0, point.1)
   @tab.pointer_down()
   @tab.pointer_up()
 }
 
-pub fn Viewer.tap(self, spot: Spot) {
-  (x, y) = @top_of(spot)
-  @tab.finger_down(canvas(), x, y)
+pub fn Viewer.tap(self, spot: Spot) { @tap_at(@top_of(spot)) }
+
+pub fn Viewer.tap_at(self, point: (F64, F64)) {
+  @tab.finger_down(canvas(), point.0, point.1)
   @tab.finger_up()
   wait(1s)
 }
@@ -125,4 +137,14 @@ fn Viewer.cube_width(self) -> F64 { @zoom * min(@width, @height) / 15.0 }
 pub fn Viewer.color_near(self, spot: Spot, right: F64, down: F64) -> TestColor {
   (x, y) = @top_of(spot)
   @tab.color_at(canvas(), x + right * @cube_width(), y + down * @cube_width())
+}
+
+pub fn Viewer.sees_dot(self, spot: Spot) -> Bool {
+  color = @color_near(spot, 0.0, 0.0)
+  color.a > 128 and min(color.r, min(color.g, color.b)) > 200
+}
+
+// The spot whose top face has the column's dot, if it has one.
+pub fn deck(position: Game, column: Column) -> Spot {
+  position.crystal.top(column)?.spot else position.crystal.next_spot(column)
 }
