@@ -2,7 +2,8 @@
 // can't hover, so it aims with one tap and places with another.
 import ./picture/camera { Point }
 import ./picture/pieces
-import ./rules/grid { Column, Side }
+import ./picture/scene { Cursor }
+import ./rules/grid { Column, Side, Spot }
 import ./session
 import ./turntable
 
@@ -21,7 +22,12 @@ pub live column: Column? = match @target {
   :chosen(chosen) => chosen
 }
 
-pub live is_chosen = @column is not none and @target is :chosen(_)
+pub live cursor = @column.map(aimed => scene.cursor_at(session.current, aimed)) else Cursor.hidden
+
+live is_chosen = @column is not none and @target is :chosen(_)
+
+// The glassy cube, unless it's only following the mouse.
+pub live chosen_cube: Spot? = if @is_chosen and @cursor is :ghost(cube) { cube.spot } else { none }
 
 task drop_stale_choice {
   restart on session.current, session.setup
@@ -35,6 +41,10 @@ fn column_at(point: Point) -> Column? {
   spot.column()
 }
 
+pub fn is_on_chosen_cube(point: Point) -> Bool {
+  @chosen_cube is some(cube) and pieces.is_on_ghost(cube, turntable.lens, point)
+}
+
 pub fn clear() { @target = :nothing }
 
 // A hint stays put while the mouse travels to it.
@@ -44,6 +54,11 @@ pub fn hover(point: Point?) {
 }
 
 pub fn click(point: Point) {
+  // A click on the chosen cube plays that cube's column, whatever is behind it. So does a tap.
+  claim if old @chosen_cube is some(cube) and pieces.is_on_ghost(cube, old turntable.lens, point) {
+    any session.play(played) returned _ { played == cube.column() }
+  }
+
   // Hovering has shown nothing in that case, so a click that misses the hint mustn't place a cube.
   if @is_chosen { return tap(point) }
   @target = :under_mouse(point)
@@ -51,6 +66,11 @@ pub fn click(point: Point) {
 }
 
 pub fn tap(point: Point) {
+  claim if old @chosen_cube is some(cube) and pieces.is_on_ghost(cube, old turntable.lens, point) {
+    any session.play(played) returned _ { played == cube.column() }
+  }
+
+  if is_on_chosen_cube(point) { return place() }
   tapped = column_at(point) else return clear()
   if tapped == @column { place() } else { @target = :chosen(tapped) }
 }

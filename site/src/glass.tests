@@ -113,3 +113,47 @@ test "choosing a cube puts out just the other dots that show through it while a 
 
   expect put_out > 0
 }
+
+test "a tap on another dot moves the glassy cube, and a drag from that only turns the crystal" {
+  person = Viewer.for_two(phone, [])
+  cube = Spot { x: 0, y: 4, level: 5 }
+  corner = Spot { x: 4, y: -4, level: 4 }
+  person.tap(Spot { x: 4, y: 0, level: 4 })
+  person.tap(cube.beside(:bottom))
+  expect moves(person) == [] and person.sees_dot(corner)
+
+  (x, y) = person.top_of(cube)
+  person.tab.finger_down(hands.canvas(), x, y)
+  person.tab.finger_move(hands.canvas(), x + 90.0, y)
+  person.tab.finger_up()
+  wait(1s)
+  expect moves(person) == [] and not person.sees_dot(corner)
+  person.tab.click("Place it")
+  expect moves(person) == [gold_cube(cube)]
+}
+
+test "a tap off the crystal drops the aim, and so does a drag that starts off the glassy cube" {
+  var person = Viewer.for_two(desktop, [])
+  person.tap(Spot { x: 4, y: 0, level: 4 })
+  expect person.tab.is_visible("Place it")
+  if each(true, false) { person.tap_at((30.0, 150.0)) } else { person.make(:swipe(60.0, 0.0)) }
+  expect moves(person) == [] and not person.tab.is_visible("Place it")
+}
+
+test "a tap just beside the glassy cube only aims anew" {
+  person = Viewer.for_two(desktop, [])
+  cube = Spot { x: 4, y: 0, level: 5 }
+  person.tap(cube.beside(:bottom))
+  person.tap_at(person.point_in(cube, 0.0, 0.6, -0.5))
+  expect moves(person) == []
+  person.tab.click("Place it")
+  expect moves(person) == [gold_cube(cube.beside(:south))]
+}
+
+test "a hovering mouse reaches through its glassy cube, to the column behind" {
+  person = Viewer.for_two(desktop, [])
+  (x, y) = person.top_of(Spot { x: 4, y: 0, level: 4 })
+  person.tab.point_at(hands.canvas(), x, y)
+  person.click(Spot { x: 4, y: 0, level: 5 })
+  expect moves(person) == [gold_cube(Spot { x: 4, y: -1, level: 5 })]
+}

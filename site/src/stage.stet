@@ -10,7 +10,7 @@ import ./picture/pieces
 import ./lamp
 import ./session
 import ./words
-import ./picture/scene { Cursor, Scene }
+import ./picture/scene { Scene }
 
 // A hidden tab gets no frames, and shouldn't leap ahead when it's shown again.
 const longest_frame_ms = 250.0
@@ -20,8 +20,10 @@ var pointers = gestures.Pointers.new()
 // The browser also reports a click after a drag or a tap.
 var is_mouse_click = false
 
+// A drag drops the aim, unless it starts on the chosen cube.
+var drag_keeps_aim = false
+
 live highlights = highlight.of(session.current)
-live cursor = aim.column.map(column => scene.cursor_at(session.current, column)) else Cursor.hidden
 
 live caption = match aim.column {
   some(column) => words.preview(session.current, column)
@@ -44,7 +46,8 @@ fn current_scene() -> Scene {
     lighting: lamp.lighting,
     pieces: aim.visible_pieces,
     highlights: @highlights,
-    cursor: @cursor,
+    cursor: aim.cursor,
+    chosen_cube: aim.chosen_cube,
     shows_levels: turntable.is_overhead,
   }
 }
@@ -67,9 +70,14 @@ fn animate(canvas: HTMLCanvasElement) {
   }
 }
 
+fn press_pointer(event: PointerEvent) {
+  @pointers.press(event)
+  @drag_keeps_aim = aim.is_on_chosen_cube(Point { x: event.x, y: event.y })
+}
+
 fn move_pointer(event: PointerEvent) {
   if @pointers.move(event) is some(motion) {
-    aim.clear()
+    if not @drag_keeps_aim { aim.clear() }
     turntable.follow(motion)
   } else if not event.touch {
     aim.hover(Point { x: event.x, y: event.y })
@@ -92,7 +100,7 @@ pub view Stage() {
   <section class="stage" class.rainbow={lamp.is_rainbow}>
     <div role="presentation" on.click={click(event)}>
       <canvas
-        class.aiming={@cursor is :ghost(_)}
+        class.aiming={aim.cursor is :ghost(_)}
         id="crystal"
         tabindex="0"
         role="application"
@@ -100,7 +108,7 @@ pub view Stage() {
         on.keydown.enter={if not event.repeat { aim.place() }}
         on.keydown.escape={aim.clear()}
         on.mount={await animate(element)}
-        on.pointerdown={if event.button == 0 { @pointers.press(event) }}
+        on.pointerdown={if event.button == 0 { press_pointer(event) }}
         on.pointermove={move_pointer(event)}
         on.pointerup={lift_pointer(event)}
         on.pointerleave={aim.hover(none)}
@@ -111,7 +119,7 @@ pub view Stage() {
     <ViewButtons/>
     <div class="caption">
       <p aria-live="polite">{@caption}</p>
-      if aim.is_chosen and @cursor is :ghost(_) {
+      if aim.chosen_cube is not none {
         <button class="primary small" on.click={aim.place()}>"Place it"</button>
       }
     </div>

@@ -34,9 +34,11 @@ pub fn Viewer.new() -> Viewer {
   Viewer { tab, width: box.width, height: box.height }
 }
 
-// Two people who have made these moves, and see the opening view in a window of this size.
+// Two people who have made these moves, and see the opening view in a window of this size. They ask
+// for less motion, since a glide's frames are slow to paint in a test.
 pub fn Viewer.for_two(size: (Int, Int), moves: [(Int, Int)]) -> Viewer {
   tab = Viewer().tab
+  tab.set_reduced_motion(true)
   tab.resize(size.0, size.1)
   hands.load(tab, Setup { seating: :two_people }, moves)
   box = tab.bounding_box(canvas())

@@ -9,7 +9,9 @@ import ./pieces { Opening }
 
 const warning = "#ff4f8b"
 
-pub fn paint_opening(pen: CanvasRenderingContext2D, opening: Opening, lens: Lens) {
+pub fn paint_opening(pen: CanvasRenderingContext2D, opening: Opening, lens: Lens, chosen: Spot?) {
+  pen.save()
+  mask_chosen_cube(pen, opening.deck, lens, chosen)
   deck = mesh.outline(lens, opening.deck, :top)
   trace_shape(pen, shrunk(deck, 0.88))
   match opening.kind {
@@ -21,6 +23,21 @@ pub fn paint_opening(pen: CanvasRenderingContext2D, opening: Opening, lens: Lens
   trace_shape(pen, shrunk(deck, 0.13))
   pen.fill_style = light.white.css(opacity: 0.8)
   pen.fill()
+  pen.restore()
+}
+
+// A tap on the chosen cube can't reach another column, so no other column's mark is painted there.
+fn mask_chosen_cube(pen: CanvasRenderingContext2D, deck: Spot, lens: Lens, chosen: Spot?) {
+  cube = chosen else return
+  if cube.column() == deck.column() { return }
+  pen.begin_path()
+  pen.rect(0, 0, pen.canvas.client_width, pen.canvas.client_height)
+  for outline in mesh.silhouette(lens, cube) {
+    pen.move_to(outline[0].x, outline[0].y)
+    for corner in outline[1..] { pen.line_to(corner.x, corner.y) }
+  }
+
+  pen.clip(fill_rule: :evenodd)
 }
 
 // A glassy cube, to show where the next one would go.

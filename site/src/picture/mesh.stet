@@ -26,6 +26,11 @@ pub fn outline(lens: Lens, spot: Spot, side: Side) -> List<Point> {
   corners(spot, side).map(corner => lens.project(corner))
 }
 
+// The outlines of a lone cube's faces that are toward the eye. Together they're all that it covers.
+pub fn silhouette(lens: Lens, spot: Spot) -> List<List<Point>> {
+  Side.all.filter(side => lens.sees(side)).map(side => outline(lens, spot, side))
+}
+
 // Whether there's a cube of this sheen here, and no other cube against this side of it.
 pub spec fn is_bare(crystal: Crystal, spot: Spot, side: Side, sheen: Sheen) -> Bool {
   crystal.sheen_at(spot) == sheen and not crystal.has(spot.beside(side))

@@ -105,6 +105,11 @@ pub fn spot_at(pieces: [Piece], lens: Lens, point: Point) -> Spot? {
   decks.min_by(deck => lens.top_of(deck).distance_to(point)) else cube_at(pieces, lens, point)
 }
 
+// The glassy cube is painted over the whole crystal, so every part of it is in sight.
+pub fn is_on_ghost(ghost: Spot, lens: Lens, point: Point) -> Bool {
+  mesh.silhouette(lens, ghost).any(outline => encloses(outline, point))
+}
+
 fn Piece.hides(self, lens: Lens, point: Point) -> Bool { self is :face(_) and @covers(lens, point) }
 
 fn Piece.covers(self, lens: Lens, point: Point) -> Bool {

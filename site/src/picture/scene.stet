@@ -37,6 +37,7 @@ pub data Scene {
   pieces: List<Piece>,
   highlights: List<Highlight>,
   cursor: Cursor,
+  chosen_cube: Spot?,
   shows_levels: Bool,
 }
 
@@ -69,7 +70,7 @@ fn Scene.paint_piece(self, pen: CanvasRenderingContext2D, piece: Piece) {
       facets.paint(pen, face, @lens, @lighting)
       if @shows_levels and face.side == :top { marks.paint_level(pen, face, @lens) }
     }
-    :opening(opening) => marks.paint_opening(pen, opening, @lens)
+    :opening(opening) => marks.paint_opening(pen, opening, @lens, @chosen_cube)
   }
 }
 
