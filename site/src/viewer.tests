@@ -133,7 +133,7 @@ pub fn Viewer.tap_at(self, point: (F64, F64)) {
   wait(1s)
 }
 
-fn Viewer.cube_width(self) -> F64 { @zoom * min(@width, @height) / 15.0 }
+pub fn Viewer.cube_width(self) -> F64 { @zoom * min(@width, @height) / 15.0 }
 
 // The color at this many cube widths across the screen from the middle of a cube's top face.
 pub fn Viewer.color_near(self, spot: Spot, right: F64, down: F64) -> TestColor {

@@ -1,0 +1,93 @@
+// Reads numbers off the canvas, by comparing its pixels with shapes that are drawn here by hand.
+import test_tabs { BrowserTab, TestColor }
+import ./hands
+
+const alphabet = "0123456789()"
+
+// A digit fills the first seven rows, and a bracket the first four columns.
+const shapes = [
+  ".####. .###.. #####. #####. ..###. #####. .####. ###### .####. .####. ..#... .#....",
+  "##..## ..##.. ....## ....## ..###. ##.... ##.... ...##. ##..## ##..## .##... .##...",
+  "##..## ..##.. ....## ....## .#.##. #####. #####. ...##. ##..## ##..## .#.... ..#...",
+  "##..## ..##.. ...##. .####. ##.##. ....## ##..## ..##.. .####. ##..## .#.... ..#...",
+  "##..## ..##.. .###.. ....## #..##. ....## ##..## ..##.. ##..## .##### .#.... ..#...",
+  "##..## ..##.. ###... ....## ###### ....## ##..## .##... ##..## ....## .#.... ..#...",
+  ".####. ###### ###### #####. ...##. #####. .####. .##... .####. .####. .##... .##...",
+  "...... ...... ...... ...... ...... ...... ...... ...... ...... ...... ..#... .#....",
+]
+
+const numbers = ["0", "1", "2", "3", "4", "5", "6", "7", "8", "9", "10", "(2)", "(3)", "(4)", "(5)"]
+
+// A whole number is at least this much like its shape. One with a thread across it is less so.
+const least_likeness = 0.7
+
+// The light that ink and paper have to differ by, out of 255.
+const least_contrast = 70.0
+
+// Its place is from the middle of the number.
+data Pixel { right: F64, down: F64, light: F64 }
+
+// The number that's written around this point, in a font of this many pixels. It's "" if there's
+// nothing to see, and "?" if it can't be read.
+pub fn number_at(tab: BrowserTab, point: (F64, F64), size: F64) -> Text {
+  pixels = pixels_around(tab, point, size)
+  middle = pixels.filter(pixel => pixel.right.hypot(pixel.down) < 0.4 * size)
+  lights = middle.sorted_by(pixel => pixel.light)
+  if lights[lights.size - 1].light - lights[0].light < least_contrast { return "" }
+
+  var best = "?", best_likeness = least_likeness
+  for number in numbers {
+    rows = shapes.map(row => number.bytes.map(char => row_of(char, row)).join(""))
+    for i in 0..49 {
+      shift = (F64(i % 7 - 3) / 2.0, F64(i / 7 - 3) / 2.0)
+      found = likeness(pixels, rows, shift, size)
+      if found > best_likeness { (best, best_likeness) = (number, found) }
+    }
+  }
+
+  best
+}
+
+fn row_of(char: u8, row: Str) -> Text {
+  from = 7 * (alphabet.find(char) else panic("every character has a shape"))
+  if char.is_digit() { "{row[from..from + 6]}." } else { "{row[from..from + 4]}." }
+}
+
+fn pixels_around(tab: BrowserTab, point: (F64, F64), size: F64) -> List<Pixel> {
+  (wide, high) = (size.to_int_clamped(0, 99), (0.6 * size + 1.0).to_int_clamped(0, 99))
+  canvas = tab.bounding_box(hands.canvas())
+  var pixels = List<Pixel>()
+  for row in -high..=high {
+    for column in -wide..=wide {
+      (x, y) = (point.0.floor() + F64(column), point.1.floor() + F64(row))
+      is_on_canvas = 0.0 <= x < canvas.width.floor() and 0.0 <= y < canvas.height.floor()
+      light = if is_on_canvas { light_of(tab.color_at(hands.canvas(), x, y)) } else { 0.0 }
+      pixels.push(Pixel { right: x + 0.5 - point.0, down: y + 0.5 - point.1, light })
+    }
+  }
+
+  pixels
+}
+
+fn light_of(color: TestColor) -> F64 {
+  F64((3 * color.r + 6 * color.g + color.b) * color.a) / 2550.0
+}
+
+// How closely the light follows the shape's ink, from 0 to 1, whether that's light or dark.
+fn likeness(pixels: [Pixel], rows: [Text], shift: (F64, F64), size: F64) -> F64 {
+  width = rows[0].size - 1
+  var samples = List<(F64, F64)>()
+  for pixel in pixels {
+    column = ((pixel.right - shift.0) / (0.096 * size) + F64(width) / 2.0).floor().to_int_clamped()
+    row = ((pixel.down - shift.1) / (0.108 * size) + 3.5).floor().to_int_clamped()
+    if not (-1 <= column <= width and -1 <= row <= 7) { continue }
+    is_ink = column >= 0 and row >= 0 and rows[row][column] == '#'
+    samples.push((F64(Int(is_ink)), pixel.light))
+  }
+
+  count = F64(samples.size)
+  means = (samples.sum(pair => pair.0) / count, samples.sum(pair => pair.1) / count)
+  centered = samples.map(((ink, light)) => (ink - means.0, light - means.1))
+  spread = centered.sum(pair => pair.0 * pair.0) * centered.sum(pair => pair.1 * pair.1)
+  centered.sum(pair => pair.0 * pair.1).abs() / spread.sqrt()
+}
