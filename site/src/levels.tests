@@ -3,6 +3,7 @@ import test_tabs
 import ./hands
 import ./reader
 import ./rules/grid { Spot }
+import ./rules/positions
 import ./viewer { Viewer, desktop, phone }
 
 with test_tabs
@@ -14,10 +15,18 @@ fn from_above(size: (Int, Int), moves: [(Int, Int)]) -> Viewer {
   person
 }
 
-// A level is in its column's southwest corner.
+// The number in any of a column's corners, or else what's in its southwest one.
 fn level_at(person: Viewer, x: Int, y: Int) -> Text {
-  corner = person.point_in(Spot { x, y, level: 0 }, -0.27, 0.27, 0.5)
-  reader.number_at(person.tab, corner, max(0.24 * person.cube_width(), 9.0))
+  (reach, size) = (max(0.27, 8.5 / person.cube_width()), max(0.24 * person.cube_width(), 9.0))
+  var readings = List<Text>()
+  for (east, south) in [(-reach, reach), (reach, reach), (-reach, -reach), (reach, -reach)] {
+    corner = person.point_in(Spot { x, y, level: 0 }, east, south, 0.5)
+    reading = reader.number_at(person.tab, corner, size)
+    if reading != "" and reading != "?" { return reading }
+    readings.push(reading)
+  }
+
+  readings[0]
 }
 
 test "the 3 under the sample game's thread can be read after each quarter turn" {
@@ -28,4 +37,34 @@ test "the 3 under the sample game's thread can be read after each quarter turn" 
     person.make(:turn_left)
     person.rest()
   }
+}
+
+// Each staircase zigzags up the rim, from level 6 to a corner of the fifth terrace at level 10.
+fn towers() -> List<(Int, Int)> {
+  stacks = [(5, 4, 6), (5, 5, 7), (5, 2, 4), (4, 3, 4), (4, 1, 2)]
+  stacks
+    .flat_map(((x, y, cubes)) => List.filled(cubes, (x, y)))
+    .flat_map(((x, y)) => [(x, y), (-y, x)])
+}
+
+fn random_moves(luck: Int) -> List<(Int, Int)> {
+  positions.played_at_random(:large, luck, 40).moves.map(move => (move.spot.x, move.spot.y))
+}
+
+test "no thread, bead, frame or cursor hides a level, however the crystal is turned" {
+  set_time_limit(180s)
+  round = each(0..8)
+  moves = if round < 4 { random_moves(round) } else { towers() }
+  var person = from_above([phone, desktop][round % 2], moves)
+  for _ in 0..round % 4 { person.make(:turn_left) }
+  person.make(:keys([0, 1, 2, 5, 4, 4, 0, 6][round], 0))
+
+  // This leaves the cursor on a cube at or beside the newest.
+  for key in ["left", "right"] { person.tab.press(key) }
+  person.rest()
+
+  crystal = hands.saved(person.tab).position().crystal
+  tops = crystal.uncovered(:gold) + crystal.uncovered(:azure)
+  readings = tops.map(top => (top, level_at(person, top.x, top.y)))
+  expect readings.filter(((top, reading)) => reading != "{top.level}") == []
 }

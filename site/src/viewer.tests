@@ -2,6 +2,7 @@
 // This doesn't use the page's own camera, so that a mistake there shows up.
 import test_tabs { BrowserTab, TestColor, open_tab, wait }
 import ./hands { canvas }
+import ./picture/mesh
 import ./rules/game { Game }
 import ./rules/grid { Column, Spot }
 import ./rules/record { Setup }
@@ -25,6 +26,7 @@ pub type Viewer {
   yaw: F64 = 36.0,
   tilt: F64 = 56.0,
   zoom: F64 = 1.0,
+  cubes_across: F64 = 15.0,
 }
 
 pub fn Viewer.new() -> Viewer {
@@ -42,7 +44,10 @@ pub fn Viewer.for_two(size: (Int, Int), moves: [(Int, Int)]) -> Viewer {
   tab.resize(size.0, size.1)
   hands.load(tab, Setup { seating: :two_people }, moves)
   box = tab.bounding_box(canvas())
-  Viewer { tab, width: box.width, height: box.height }
+
+  // The view pulls back from a tall crystal.
+  bounds = mesh.bounds(hands.saved(tab).position().crystal, :large)
+  Viewer { tab, width: box.width, height: box.height, cubes_across: 2.0 * bounds.radius }
 }
 
 // A button starts a glide, which a drag or a pinch would cut short. So rest between those.
@@ -133,7 +138,7 @@ pub fn Viewer.tap_at(self, point: (F64, F64)) {
   wait(1s)
 }
 
-pub fn Viewer.cube_width(self) -> F64 { @zoom * min(@width, @height) / 15.0 }
+pub fn Viewer.cube_width(self) -> F64 { @zoom * min(@width, @height) / @cubes_across }
 
 // The color at this many cube widths across the screen from the middle of a cube's top face.
 pub fn Viewer.color_near(self, spot: Spot, right: F64, down: F64) -> TestColor {
