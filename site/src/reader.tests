@@ -1,4 +1,5 @@
-// Reads numbers off the canvas, by comparing its pixels with shapes that are drawn here by hand.
+// Reads numbers off the canvas, by comparing its pixels with the shapes below. Those follow
+// DejaVu Sans Bold, so they may need redrawing where the system's font is very different.
 import test_tabs { BrowserTab, TestColor }
 import ./hands
 
@@ -6,13 +7,13 @@ const alphabet = "0123456789()"
 
 // A digit fills the first seven rows, and a bracket the first four columns.
 const shapes = [
-  ".####. .###.. #####. #####. ..###. #####. .####. ###### .####. .####. ..#... .#....",
-  "##..## ..##.. ....## ....## ..###. ##.... ##.... ...##. ##..## ##..## .##... .##...",
-  "##..## ..##.. ....## ....## .#.##. #####. #####. ...##. ##..## ##..## .#.... ..#...",
-  "##..## ..##.. ...##. .####. ##.##. ....## ##..## ..##.. .####. ##..## .#.... ..#...",
-  "##..## ..##.. .###.. ....## #..##. ....## ##..## ..##.. ##..## .##### .#.... ..#...",
-  "##..## ..##.. ###... ....## ###### ....## ##..## .##... ##..## ....## .#.... ..#...",
-  ".####. ###### ###### #####. ...##. #####. .####. .##... .####. .####. .##... .##...",
+  ".+##+. +###.. +###+. +###+. ..+##. +####+ .+###+ +####+ .+##+. .+##+. ..#... .#....",
+  "##++#+ ++##.. ++.+#+ ...+#+ ..###. +#+... .#+.++ .+++#+ +#++#+ +#++#+ .##... .##...",
+  "##..## ..##.. ...+#+ ...+#+ .++##. +###+. +#.... ...##. +#..#+ #+.+#+ .#.... ..#...",
+  "##..## ..##.. ..+##. .+###. +#.##. ++++#+ +#+##+ ..+#+. .####. +#++## .#.... ..#...",
+  "##..## ..##.. .+#+.. ...+#+ #++##+ ....#+ +#++## ..+#.. +#++#+ +++##+ .#.... ..#...",
+  "##++#+ .+##+. +#++.. +..+#+ ###### +..+#+ +#+.#+ .+#+.. +#..#+ .+++#+ .#.... ..#...",
+  ".+##+. +####+ +####+ ####+. ...##. +###+. .+###. .+#... .####. +###+. .##... .##...",
   "...... ...... ...... ...... ...... ...... ...... ...... ...... ...... ..#... .#....",
 ]
 
@@ -40,7 +41,7 @@ pub fn number_at(tab: BrowserTab, point: (F64, F64), size: F64) -> Text {
     rows = shapes.map(row => number.bytes.map(char => row_of(char, row)).join(""))
     for i in 0..49 {
       shift = (F64(i % 7 - 3) / 2.0, F64(i / 7 - 3) / 2.0)
-      found = likeness(pixels, rows, shift, size)
+      found = likeness(pixels, rows, shift, size.round())
       if found > best_likeness { (best, best_likeness) = (number, found) }
     }
   }
@@ -59,10 +60,10 @@ fn pixels_around(tab: BrowserTab, point: (F64, F64), size: F64) -> List<Pixel> {
   var pixels = List<Pixel>()
   for row in -high..=high {
     for column in -wide..=wide {
-      (x, y) = (point.0.floor() + F64(column), point.1.floor() + F64(row))
+      (x, y) = (point.0.floor() + F64(column) + 0.5, point.1.floor() + F64(row) + 0.5)
       is_on_canvas = 0.0 <= x < canvas.width.floor() and 0.0 <= y < canvas.height.floor()
       light = if is_on_canvas { light_of(tab.color_at(hands.canvas(), x, y)) } else { 0.0 }
-      pixels.push(Pixel { right: x + 0.5 - point.0, down: y + 0.5 - point.1, light })
+      pixels.push(Pixel { right: x - point.0, down: y - point.1, light })
     }
   }
 
@@ -78,11 +79,12 @@ fn likeness(pixels: [Pixel], rows: [Text], shift: (F64, F64), size: F64) -> F64 
   width = rows[0].size - 1
   var samples = List<(F64, F64)>()
   for pixel in pixels {
-    column = ((pixel.right - shift.0) / (0.096 * size) + F64(width) / 2.0).floor().to_int_clamped()
+    column = (pixel.right - shift.0) / (0.099 * size) + F64(width - 1) / 2.0
     row = ((pixel.down - shift.1) / (0.108 * size) + 3.5).floor().to_int_clamped()
-    if not (-1 <= column <= width and -1 <= row <= 7) { continue }
-    is_ink = column >= 0 and row >= 0 and rows[row][column] == '#'
-    samples.push((F64(Int(is_ink)), pixel.light))
+    if not (-1.25 <= column <= F64(width) + 0.25 and -1 <= row <= 7) { continue }
+    (left, share) = (column.floor().to_int_clamped(), column.floor_mod(1.0))
+    ink = (1.0 - share) * ink_at(rows, row, left) + share * ink_at(rows, row, left + 1)
+    samples.push((ink, pixel.light))
   }
 
   count = F64(samples.size)
@@ -90,4 +92,13 @@ fn likeness(pixels: [Pixel], rows: [Text], shift: (F64, F64), size: F64) -> F64 
   centered = samples.map(((ink, light)) => (ink - means.0, light - means.1))
   spread = centered.sum(pair => pair.0 * pair.0) * centered.sum(pair => pair.1 * pair.1)
   centered.sum(pair => pair.0 * pair.1).abs() / spread.sqrt()
+}
+
+fn ink_at(rows: [Text], row: Int, column: Int) -> F64 {
+  line = rows.get(row) else return 0.0
+  match line.bytes.get(column) {
+    some('#') => 1.0
+    some('+') => 0.5
+    else => 0.0
+  }
 }
