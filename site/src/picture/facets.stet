@@ -92,9 +92,16 @@ pub fn stroke(pen: CanvasRenderingContext2D, color: Str, width: F64) {
   pen.stroke()
 }
 
+fn font(size: F64) -> Text { "600 {size.round()}px system-ui, sans-serif" }
+
+pub fn width_of(pen: CanvasRenderingContext2D, text: Str, size: F64) -> F64 {
+  pen.font = font(size)
+  pen.measure_text(text).width
+}
+
 // Writes digits, centered on a point.
 pub fn write(pen: CanvasRenderingContext2D, text: Str, at: Point, size: F64, color: Str) {
-  pen.font = "600 {size.round()}px system-ui, sans-serif"
+  pen.font = font(size)
   pen.text_align = :center
   pen.fill_style = color
   pen.fill_text(text, at.x, at.y + 0.36 * size)

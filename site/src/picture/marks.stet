@@ -1,9 +1,9 @@
 // Paints the marks that help with a move.
 import browser
 import ../rules/grid { Side, Spot }
-import ./camera { Lens }
+import ./camera { Lens, Point }
 import ./facets { shrunk, stroke, trace_line, trace_shape }
-import ./light { Color }
+import ./light { Color, Lighting }
 import ./mesh { Face }
 import ./pieces { Opening }
 
@@ -60,10 +60,42 @@ pub fn paint_cross(pen: CanvasRenderingContext2D, deck: Spot, lens: Lens) {
 }
 
 // Heights can't be seen from above, so there each column is labeled with its level.
-pub fn paint_level(pen: CanvasRenderingContext2D, face: Face, lens: Lens) {
-  at = lens.project(
-    camera.center(face.spot).toward(:top, 0.5).toward(:south, 0.27).toward(:west, 0.27)
-  )
-  color = if face.spot.level < 3 and face.sheen == :silver { light.white } else { light.night }
-  facets.write(pen, "{face.spot.level}", at, max(0.24 * lens.scale, 9.0), color.css(opacity: 0.85))
+pub fn paint_level(pen: CanvasRenderingContext2D, face: Face, lens: Lens, lighting: Lighting) {
+  ink = if face.spot.level < 3 and face.sheen == :silver { light.white } else { light.night }
+  paper = light.color_at(face, camera.center(face.spot).toward(:top, 0.5), lens, lighting)
+  paint_label(pen, face.spot, "{face.spot.level}", lens, ink, paper)
+}
+
+// A label is on a patch of plain color, which blots out any thread or frame that runs under it.
+fn paint_label(
+  pen: CanvasRenderingContext2D,
+  spot: Spot,
+  text: Str,
+  lens: Lens,
+  ink: Color,
+  paper: Color,
+) {
+  size = max(0.24 * lens.scale, 9.0)
+  (width, height) = (facets.width_of(pen, text, size) + 0.3 * size, 1.1 * size)
+  corners = label_corners(spot, lens)
+  at = corners.first_where(corner => fits(pen.canvas, corner, width, height)) else corners[0]
+  pen.begin_path()
+  pen.round_rect(at.x - width / 2.0, at.y - height / 2.0, width, height, 0.25 * size)
+  pen.fill_style = paper.css()
+  pen.fill()
+  facets.write(pen, text, at, size, ink.css())
+}
+
+// Where a label may go, from the southwest. On a small cube it's further out, to clear a bead.
+fn label_corners(spot: Spot, lens: Lens) -> List<Point> {
+  reach = (8.5 / lens.scale).clamp(0.27, 0.4)
+  top = camera.center(spot).toward(:top, 0.5)
+  [Side.south, Side.north].flat_map(row => {
+    [Side.west, Side.east].map(end => lens.project(top.toward(row, reach).toward(end, reach)))
+  })
+}
+
+fn fits(canvas: HTMLCanvasElement, middle: Point, width: F64, height: F64) -> Bool {
+  width / 2.0 <= middle.x <= F64(canvas.client_width) - width / 2.0
+    and height / 2.0 <= middle.y <= F64(canvas.client_height) - height / 2.0
 }

@@ -59,6 +59,11 @@ pub fn Scene.paint(self, pen: CanvasRenderingContext2D) {
     :ghost(cube) => marks.paint_ghost(pen, cube.spot, light.tint(cube.sheen), @lens)
     :refused(deck) => marks.paint_cross(pen, deck, @lens)
   }
+
+  // The levels come last, so that nothing can hide one.
+  if @shows_levels {
+    for piece in @pieces { @label_piece(pen, piece) }
+  }
 }
 
 fn Scene.paint_piece(self, pen: CanvasRenderingContext2D, piece: Piece) {
@@ -66,12 +71,13 @@ fn Scene.paint_piece(self, pen: CanvasRenderingContext2D, piece: Piece) {
   claim if piece is :opening(opening) { marks.paint_opening(opening: opening) called }
 
   match piece {
-    :face(face) => {
-      facets.paint(pen, face, @lens, @lighting)
-      if @shows_levels and face.side == :top { marks.paint_level(pen, face, @lens) }
-    }
+    :face(face) => facets.paint(pen, face, @lens, @lighting)
     :opening(opening) => marks.paint_opening(pen, opening, @lens, @chosen_cube)
   }
+}
+
+fn Scene.label_piece(self, pen: CanvasRenderingContext2D, piece: Piece) {
+  if piece is :face(face) and face.side == :top { marks.paint_level(pen, face, @lens, @lighting) }
 }
 
 fn Scene.clear(self, pen: CanvasRenderingContext2D) {
