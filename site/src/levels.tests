@@ -29,6 +29,13 @@ fn level_at(person: Viewer, x: Int, y: Int) -> Text {
   readings[0]
 }
 
+test "a column shows its top cube's level, and an empty one with no dot shows none" {
+  person = from_above(desktop, hands.sample_game)
+  columns = [(0, 0), (0, 1), (0, 3), (4, 4), (0, -4), (5, 0)]
+  expect columns.map(((x, y)) => level_at(person, x, y)) == ["0", "2", "4", "4", "5", ""]
+  expect not person.sees_dot(Spot { x: 5, y: 0, level: 4 })
+}
+
 test "the 3 under the sample game's thread can be read after each quarter turn" {
   set_time_limit(120s)
   var person = from_above(each(desktop, phone), hands.sample_game)

@@ -37,6 +37,7 @@ fn current_scene() -> Scene {
   claim result.highlights == highlight.of(session.current)
   claim result.pieces
     == pieces.back_to_front(pieces.of(session.current, session.awaits_person), result.lens)
+  claim result.shows_levels == turntable.is_overhead
 
   Scene {
     width: turntable.width,

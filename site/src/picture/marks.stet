@@ -61,6 +61,9 @@ pub fn paint_cross(pen: CanvasRenderingContext2D, deck: Spot, lens: Lens) {
 
 // Heights can't be seen from above, so there each column is labeled with its level.
 pub fn paint_level(pen: CanvasRenderingContext2D, face: Face, lens: Lens, lighting: Lighting) {
+  claim paint_label.calls.size == 1
+  claim before paint_label(_, spot, text, _, _, _) { spot == face.spot and text == "{spot.level}" }
+
   ink = if face.spot.level < 3 and face.sheen == :silver { light.white } else { light.night }
   paper = light.color_at(face, camera.center(face.spot).toward(:top, 0.5), lens, lighting)
   paint_label(pen, face.spot, "{face.spot.level}", lens, ink, paper)
@@ -75,6 +78,9 @@ fn paint_label(
   ink: Color,
   paper: Color,
 ) {
+  claim facets.write.calls.size == 1
+  claim before facets.write(_, written, _, _, _) { written == text }
+
   size = max(0.24 * lens.scale, 9.0)
   (width, height) = (facets.width_of(pen, text, size) + 0.3 * size, 1.1 * size)
   corners = label_corners(spot, lens)

@@ -50,6 +50,10 @@ pub fn Scene.paint(self, pen: CanvasRenderingContext2D) {
     @highlights.get(Highlight.paint.calls.size) == staircase and identical(lens, @lens)
   }
 
+  // From above, and only then, every top face is labeled with its level. No other face is.
+  claim Scene.label_piece.calls.size == if @shows_levels { @pieces.size } else { 0 }
+  claim before Scene.label_piece(_, _, piece) { @pieces.get(Scene.label_piece.calls.size) == piece }
+
   @clear(pen)
   for piece in @pieces { @paint_piece(pen, piece) }
   for staircase in @highlights { staircase.paint(pen, @pieces, @lens) }
@@ -77,6 +81,9 @@ fn Scene.paint_piece(self, pen: CanvasRenderingContext2D, piece: Piece) {
 }
 
 fn Scene.label_piece(self, pen: CanvasRenderingContext2D, piece: Piece) {
+  claim if piece is :face(face) and face.side == :top { marks.paint_level(face: face) called }
+  claim before marks.paint_level(_, face, _, _) { piece == :face(face) and face.side == :top }
+
   if piece is :face(face) and face.side == :top { marks.paint_level(pen, face, @lens, @lighting) }
 }
 
