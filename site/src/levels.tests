@@ -2,7 +2,7 @@
 import test_tabs
 import ./hands
 import ./reader
-import ./rules/grid { Spot }
+import ./rules/grid { Column, Spot }
 import ./rules/positions
 import ./viewer { Viewer, desktop, phone }
 
@@ -15,18 +15,27 @@ fn from_above(size: (Int, Int), moves: [(Int, Int)]) -> Viewer {
   person
 }
 
-// The number in any of a column's corners, or else what's in its southwest one.
-fn level_at(person: Viewer, x: Int, y: Int) -> Text {
-  (reach, size) = (max(0.27, 8.5 / person.cube_width()), max(0.24 * person.cube_width(), 9.0))
-  var readings = List<Text>()
-  for (east, south) in [(-reach, reach), (reach, reach), (-reach, -reach), (reach, -reach)] {
-    corner = person.point_in(Spot { x, y, level: 0 }, east, south, 0.5)
-    reading = reader.number_at(person.tab, corner, size)
-    if reading != "" and reading != "?" { return reading }
-    readings.push(reading)
+// A cube's level may be in any of its corners, and an overhang's on any side of its dot.
+fn places(person: Viewer, column: Column) -> List<(F64, F64)> {
+  if hands.saved(person.tab).position().crystal.top(column) is none {
+    ((x, y), gap) = (person.top_of(column.at(0)), max(0.27 * person.cube_width(), 7.5))
+    return [(x, y + gap), (x, y - gap), (x + gap, y + gap), (x - gap, y + gap)]
   }
 
-  readings[0]
+  reach = max(0.27, 8.5 / person.cube_width())
+  corners = [(-reach, reach), (reach, reach), (-reach, -reach), (reach, -reach)]
+  corners.map(((east, south)) => person.point_in(column.at(0), east, south, 0.5))
+}
+
+// This is "" if the column shows nothing, and "?" if what it shows can't be read.
+fn level_at(person: Viewer, x: Int, y: Int) -> Text {
+  var seen = ""
+  for place in places(person, Column { x, y }) {
+    reading = reader.number_at(person.tab, place, max(0.24 * person.cube_width(), 9.0))
+    if reading == "?" { seen = reading } else if reading != "" { return reading }
+  }
+
+  seen
 }
 
 test "a column shows its top cube's level, and an empty one with no dot shows none" {
@@ -34,6 +43,21 @@ test "a column shows its top cube's level, and an empty one with no dot shows no
   columns = [(0, 0), (0, 1), (0, 3), (4, 4), (0, -4), (5, 0)]
   expect columns.map(((x, y)) => level_at(person, x, y)) == ["0", "2", "4", "4", "5", ""]
   expect not person.sees_dot(Spot { x: 5, y: 0, level: 4 })
+}
+
+test "an overhang shows the level that its cube would have, in brackets until that's grown" {
+  person = from_above(each(desktop, phone), hands.sample_game)
+  expect level_at(person, 5, 1) == "(4)"
+  person.click(Spot { x: 5, y: 1, level: 4 })
+  person.rest()
+  expect level_at(person, 5, 1) == "4"
+}
+
+test "a small seed's overhangs are a level lower" {
+  var person = Viewer.for_two(desktop, [], seed: :small)
+  person.make(:look_from_above)
+  person.rest()
+  expect level_at(person, 4, 0) == "(3)"
 }
 
 test "the 3 under the sample game's thread can be read after each quarter turn" {
@@ -70,8 +94,8 @@ test "no thread, bead, frame or cursor hides a level, however the crystal is tur
   for key in ["left", "right"] { person.tab.press(key) }
   person.rest()
 
-  crystal = hands.saved(person.tab).position().crystal
-  tops = crystal.uncovered(:gold) + crystal.uncovered(:azure)
+  position = hands.saved(person.tab).position()
+  tops = position.crystal.uncovered(:gold) + position.crystal.uncovered(:azure)
   readings = tops.map(top => (top, level_at(person, top.x, top.y)))
   expect readings.filter(((top, reading)) => reading != "{top.level}") == []
 }

@@ -7,14 +7,14 @@ const alphabet = "0123456789()"
 
 // A digit fills the first seven rows, and a bracket the first four columns.
 const shapes = [
-  ".+##+. +###.. +###+. +###+. ..+##. +####+ .+###+ +####+ .+##+. .+##+. ..#... .#....",
-  "##++#+ ++##.. ++.+#+ ...+#+ ..###. +#+... .#+.++ .+++#+ +#++#+ +#++#+ .##... .##...",
-  "##..## ..##.. ...+#+ ...+#+ .++##. +###+. +#.... ...##. +#..#+ #+.+#+ .#.... ..#...",
-  "##..## ..##.. ..+##. .+###. +#.##. ++++#+ +#+##+ ..+#+. .####. +#++## .#.... ..#...",
-  "##..## ..##.. .+#+.. ...+#+ #++##+ ....#+ +#++## ..+#.. +#++#+ +++##+ .#.... ..#...",
-  "##++#+ .+##+. +#++.. +..+#+ ###### +..+#+ +#+.#+ .+#+.. +#..#+ .+++#+ .#.... ..#...",
-  ".+##+. +####+ +####+ ####+. ...##. +###+. .+###. .+#... .####. +###+. .##... .##...",
-  "...... ...... ...... ...... ...... ...... ...... ...... ...... ...... ..#... .#....",
+  ".+##+. +###.. +###+. +###+. ..+##. +####+ .+###+ +####+ .+##+. .+##+. ..##.. ##....",
+  "##++#+ ++##.. ++.+#+ ...+#+ ..###. +#+... .#+.++ .+++#+ +#++#+ +#++#+ .+#+.. +#+...",
+  "##..## ..##.. ...+#+ ...+#+ .++##. +###+. +#.... ...##. +#..#+ #+.+#+ .##... .##...",
+  "##..## ..##.. ..+##. .+###. +#.##. ++++#+ +#+##+ ..+#+. .####. +#++## .##... .##...",
+  "##..## ..##.. .+#+.. ...+#+ #++##+ ....#+ +#++## ..+#.. +#++#+ +++##+ .##... .##...",
+  "##++#+ .+##+. +#++.. +..+#+ ###### +..+#+ +#+.#+ .+#+.. +#..#+ .+++#+ .##... .##...",
+  ".+##+. +####+ +####+ ####+. ...##. +###+. .+###. .+#... .####. +###+. .+#+.. +#+...",
+  "...... ...... ...... ...... ...... ...... ...... ...... ...... ...... ..##.. ##....",
 ]
 
 const numbers = ["0", "1", "2", "3", "4", "5", "6", "7", "8", "9", "10", "(2)", "(3)", "(4)", "(5)"]
@@ -36,13 +36,16 @@ pub fn number_at(tab: BrowserTab, point: (F64, F64), size: F64) -> Text {
   lights = middle.sorted_by(pixel => pixel.light)
   if lights[lights.size - 1].light - lights[0].light < least_contrast { return "" }
 
-  var best = "?", best_likeness = least_likeness
+  var best = "?", best_score = 0.0
   for number in numbers {
     rows = shapes.map(row => number.bytes.map(char => row_of(char, row)).join(""))
     for i in 0..49 {
       shift = (F64(i % 7 - 3) / 2.0, F64(i / 7 - 3) / 2.0)
       found = likeness(pixels, rows, shift, size.round())
-      if found > best_likeness { (best, best_likeness) = (number, found) }
+
+      // A "(4)" has a perfect "4" in it, so the longer reading gets a head start.
+      score = found + 0.08 * F64(number.size)
+      if found >= least_likeness and score > best_score { (best, best_score) = (number, score) }
     }
   }
 

@@ -1,8 +1,10 @@
-// Someone who turns the large seed, and keeps track of where things should then be on the canvas.
+// Someone who turns the crystal, and keeps track of where things should then be on the canvas.
 // This doesn't use the page's own camera, so that a mistake there shows up.
 import test_tabs { BrowserTab, TestColor, open_tab, wait }
 import ./hands { canvas }
+import ./picture/camera { Bounds }
 import ./picture/mesh
+import ./rules/crystal { Seed }
 import ./rules/game { Game }
 import ./rules/grid { Column, Spot }
 import ./rules/record { Setup }
@@ -26,7 +28,7 @@ pub type Viewer {
   yaw: F64 = 36.0,
   tilt: F64 = 56.0,
   zoom: F64 = 1.0,
-  cubes_across: F64 = 15.0,
+  bounds: Bounds = Bounds { level: 4.5, radius: 7.5 },
 }
 
 pub fn Viewer.new() -> Viewer {
@@ -38,16 +40,16 @@ pub fn Viewer.new() -> Viewer {
 
 // Two people who have made these moves, and see the opening view in a window of this size. They ask
 // for less motion, since a glide's frames are slow to paint in a test.
-pub fn Viewer.for_two(size: (Int, Int), moves: [(Int, Int)]) -> Viewer {
+pub fn Viewer.for_two(size: (Int, Int), moves: [(Int, Int)], seed: Seed = :large) -> Viewer {
   tab = Viewer().tab
   tab.set_reduced_motion(true)
   tab.resize(size.0, size.1)
-  hands.load(tab, Setup { seating: :two_people }, moves)
+  hands.load(tab, Setup { seed, seating: :two_people }, moves)
   box = tab.bounding_box(canvas())
 
   // The view pulls back from a tall crystal.
-  bounds = mesh.bounds(hands.saved(tab).position().crystal, :large)
-  Viewer { tab, width: box.width, height: box.height, cubes_across: 2.0 * bounds.radius }
+  bounds = mesh.bounds(hands.saved(tab).position().crystal, seed)
+  Viewer { tab, width: box.width, height: box.height, bounds }
 }
 
 // A button starts a glide, which a drag or a pinch would cut short. So rest between those.
@@ -112,7 +114,7 @@ pub fn Viewer.rest(self) {
 
 // Where a point should be that's this many cube widths from the center of a cube.
 pub fn Viewer.point_in(self, cube: Spot, east: F64, south: F64, up: F64) -> (F64, F64) {
-  (x, y, height) = (F64(cube.x) + east, F64(cube.y) + south, F64(cube.level) + up - 4.5)
+  (x, y, height) = (F64(cube.x) + east, F64(cube.y) + south, F64(cube.level) + up - @bounds.level)
   (yaw, tilt) = (@yaw.to_radians(), @tilt.to_radians())
   (right, near) = (x * yaw.cos() - y * yaw.sin(), x * yaw.sin() + y * yaw.cos())
   down = near * tilt.sin() - height * tilt.cos()
@@ -138,7 +140,7 @@ pub fn Viewer.tap_at(self, point: (F64, F64)) {
   wait(1s)
 }
 
-pub fn Viewer.cube_width(self) -> F64 { @zoom * min(@width, @height) / @cubes_across }
+pub fn Viewer.cube_width(self) -> F64 { @zoom * min(@width, @height) / (2.0 * @bounds.radius) }
 
 // The color at this many cube widths across the screen from the middle of a cube's top face.
 pub fn Viewer.color_near(self, spot: Spot, right: F64, down: F64) -> TestColor {

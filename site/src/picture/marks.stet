@@ -62,18 +62,44 @@ pub fn paint_cross(pen: CanvasRenderingContext2D, deck: Spot, lens: Lens) {
 // Heights can't be seen from above, so there each column is labeled with its level.
 pub fn paint_level(pen: CanvasRenderingContext2D, face: Face, lens: Lens, lighting: Lighting) {
   claim paint_label.calls.size == 1
-  claim before paint_label(_, spot, text, _, _, _) { spot == face.spot and text == "{spot.level}" }
+  claim before paint_label(_, text, _, _, _, _) { text == "{face.spot.level}" }
 
   ink = if face.spot.level < 3 and face.sheen == :silver { light.white } else { light.night }
   paper = light.color_at(face, camera.center(face.spot).toward(:top, 0.5), lens, lighting)
-  paint_label(pen, face.spot, "{face.spot.level}", lens, ink, paper)
+  paint_label(pen, "{face.spot.level}", in_corners(face.spot, lens), lens, ink, paper)
 }
 
-// A label is on a patch of plain color, which blots out any thread or frame that runs under it.
+// From the southwest. On a small cube they're further out, to clear a bead.
+fn in_corners(spot: Spot, lens: Lens) -> List<Point> {
+  reach = (8.5 / lens.scale).clamp(0.27, 0.4)
+  top = camera.center(spot).toward(:top, 0.5)
+  [Side.south, Side.north].flat_map(row => {
+    [Side.west, Side.east].map(end => lens.project(top.toward(row, reach).toward(end, reach)))
+  })
+}
+
+// An overhang has no cube yet, so the level that it would have is in brackets.
+pub fn paint_overhang_level(pen: CanvasRenderingContext2D, deck: Spot, lens: Lens) {
+  claim paint_label.calls.size == 1
+  claim before paint_label(_, text, _, _, _, _) { text == "({deck.level})" }
+
+  ink = light.white.mix(light.night, 0.2)
+  paint_label(pen, "({deck.level})", around_dot(deck, lens), lens, ink, light.night)
+}
+
+// Brackets are too wide for a corner, so these start from right under the dot.
+fn around_dot(deck: Spot, lens: Lens) -> List<Point> {
+  (dot, reach) = (lens.top_of(deck), max(0.27 * lens.scale, 7.5))
+  steps = [(0.0, reach), (0.0, -reach), (reach, reach), (-reach, reach)]
+  steps.map(((right, down)) => Point { x: dot.x + right, y: dot.y + down })
+}
+
+// A label goes at the first of its places where the canvas won't cut it off. It's on a patch of
+// plain color, which blots out any thread or frame that runs under it.
 fn paint_label(
   pen: CanvasRenderingContext2D,
-  spot: Spot,
   text: Str,
+  places: [Point],
   lens: Lens,
   ink: Color,
   paper: Color,
@@ -83,22 +109,12 @@ fn paint_label(
 
   size = max(0.24 * lens.scale, 9.0)
   (width, height) = (facets.width_of(pen, text, size) + 0.3 * size, 1.1 * size)
-  corners = label_corners(spot, lens)
-  at = corners.first_where(corner => fits(pen.canvas, corner, width, height)) else corners[0]
+  at = places.first_where(place => fits(pen.canvas, place, width, height)) else places[0]
   pen.begin_path()
   pen.round_rect(at.x - width / 2.0, at.y - height / 2.0, width, height, 0.25 * size)
   pen.fill_style = paper.css()
   pen.fill()
   facets.write(pen, text, at, size, ink.css())
-}
-
-// Where a label may go, from the southwest. On a small cube it's further out, to clear a bead.
-fn label_corners(spot: Spot, lens: Lens) -> List<Point> {
-  reach = (8.5 / lens.scale).clamp(0.27, 0.4)
-  top = camera.center(spot).toward(:top, 0.5)
-  [Side.south, Side.north].flat_map(row => {
-    [Side.west, Side.east].map(end => lens.project(top.toward(row, reach).toward(end, reach)))
-  })
 }
 
 fn fits(canvas: HTMLCanvasElement, middle: Point, width: F64, height: F64) -> Bool {

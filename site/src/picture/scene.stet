@@ -8,7 +8,7 @@ import ./facets
 import ./highlight { Highlight }
 import ./light { Lighting }
 import ./marks
-import ./pieces { Piece }
+import ./pieces { Opening, Piece }
 
 pub type Cursor = hidden | ghost(Cube) | refused(deck: Spot)
 
@@ -50,7 +50,7 @@ pub fn Scene.paint(self, pen: CanvasRenderingContext2D) {
     @highlights.get(Highlight.paint.calls.size) == staircase and identical(lens, @lens)
   }
 
-  // From above, and only then, every top face is labeled with its level. No other face is.
+  // From above, and only then, every top face and overhang is labeled with its level.
   claim Scene.label_piece.calls.size == if @shows_levels { @pieces.size } else { 0 }
   claim before Scene.label_piece(_, _, piece) { @pieces.get(Scene.label_piece.calls.size) == piece }
 
@@ -83,8 +83,19 @@ fn Scene.paint_piece(self, pen: CanvasRenderingContext2D, piece: Piece) {
 fn Scene.label_piece(self, pen: CanvasRenderingContext2D, piece: Piece) {
   claim if piece is :face(face) and face.side == :top { marks.paint_level(face: face) called }
   claim before marks.paint_level(_, face, _, _) { piece == :face(face) and face.side == :top }
+  claim if piece is :opening(opening) and opening.kind == :overhang {
+    marks.paint_overhang_level(deck: opening.deck) called
+  }
 
-  if piece is :face(face) and face.side == :top { marks.paint_level(pen, face, @lens, @lighting) }
+  claim before marks.paint_overhang_level(_, deck, _) {
+    piece == :opening(Opening { deck, kind: :overhang })
+  }
+
+  match piece {
+    :face(face) if face.side == :top => marks.paint_level(pen, face, @lens, @lighting)
+    :opening(opening) if opening.kind == :overhang => marks.paint_overhang_level(pen, opening.deck, @lens)
+    else => {}
+  }
 }
 
 fn Scene.clear(self, pen: CanvasRenderingContext2D) {
