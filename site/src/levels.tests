@@ -99,3 +99,10 @@ test "no thread, bead, frame or cursor hides a level, however the crystal is tur
   readings = tops.map(top => (top, level_at(person, top.x, top.y)))
   expect readings.filter(((top, reading)) => reading != "{top.level}") == []
 }
+
+test "a corner's level stays on the canvas when the crystal is turned halfway to the next side" {
+  var person = from_above(phone, [(5, -4)])
+  person.make(:keys(4, 0))
+  person.rest()
+  expect level_at(person, 5, -5) == "(4)"
+}
