@@ -98,6 +98,10 @@ test "no thread, bead, frame or cursor hides a level, however the crystal is tur
   tops = position.crystal.uncovered(:gold) + position.crystal.uncovered(:azure)
   readings = tops.map(top => (top, level_at(person, top.x, top.y)))
   expect readings.filter(((top, reading)) => reading != "{top.level}") == []
+
+  // Nothing is nearer to the canvas's edge than the overhangs.
+  overhangs = position.legal_columns().filter(column => position.crystal.top(column) is none)
+  expect overhangs.filter(column => level_at(person, column.x, column.y) != "(4)") == []
 }
 
 test "a corner's level stays on the canvas when the crystal is turned halfway to the next side" {
