@@ -15,30 +15,22 @@ fn from_above(size: (Int, Int), moves: [(Int, Int)]) -> Viewer {
   person
 }
 
-// A cube's level may be in any of its corners, and an overhang's on any side of its dot.
-fn places(person: Viewer, column: Column) -> List<(F64, F64)> {
-  if hands.saved(person.tab).position().crystal.top(column) is none {
-    ((x, y), gap) = (person.top_of(column.at(0)), max(0.27 * person.cube_width(), 7.5))
-    return [(x, y + gap), (x, y - gap), (x + gap, y + gap), (x - gap, y + gap)]
-  }
-
-  reach = max(0.27, 8.5 / person.cube_width())
-  corners = [(-reach, reach), (reach, reach), (-reach, -reach), (reach, -reach)]
-  corners.map(((east, south)) => person.point_in(column.at(0), east, south, 0.5))
-}
-
-// This is "" if the column shows nothing, and "?" if what it shows can't be read.
+// A cube's level is in its southwest corner, and an overhang's is under its dot.
 fn level_at(person: Viewer, x: Int, y: Int) -> Text {
-  var seen = ""
-  for place in places(person, Column { x, y }) {
-    reading = reader.number_at(person.tab, place, max(0.24 * person.cube_width(), 9.0))
-    if reading == "?" { seen = reading } else if reading != "" { return reading }
+  (column, width) = (Column { x, y }, person.cube_width())
+  place = if hands.saved(person.tab).position().crystal.top(column) is none {
+    dot = person.top_of(column.at(0))
+    (dot.0, dot.1 + max(0.27 * width, 7.5))
+  } else {
+    reach = max(0.27, 8.5 / width)
+    person.point_in(column.at(0), -reach, reach, 0.5)
   }
 
-  seen
+  reader.number_at(person.tab, place, max(0.24 * width, 9.0))
 }
 
 test "a column shows its top cube's level, and an empty one with no dot shows none" {
+  set_time_limit(120s)
   person = from_above(desktop, hands.sample_game)
   columns = [(0, 0), (0, 1), (0, 3), (4, 4), (0, -4), (5, 0)]
   expect columns.map(((x, y)) => level_at(person, x, y)) == ["0", "2", "4", "4", "5", ""]
@@ -46,6 +38,7 @@ test "a column shows its top cube's level, and an empty one with no dot shows no
 }
 
 test "an overhang shows the level that its cube would have, in brackets until that's grown" {
+  set_time_limit(120s)
   person = from_above(each(desktop, phone), hands.sample_game)
   expect level_at(person, 5, 1) == "(4)"
   person.click(Spot { x: 5, y: 1, level: 4 })

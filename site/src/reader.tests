@@ -7,11 +7,11 @@ const alphabet = "0123456789()"
 
 // A digit fills the first seven rows, and a bracket the first four columns.
 const shapes = [
-  ".+##+. +###.. +###+. +###+. ..+##. +####+ .+###+ +####+ .+##+. .+##+. ..##.. ##....",
-  "##++#+ ++##.. ++.+#+ ...+#+ ..###. +#+... .#+.++ .+++#+ +#++#+ +#++#+ .+#+.. +#+...",
+  ".+##+. +###.. +###+. +###+. ..+##. +####+ .+###+ +####+ .####. .+##+. ..##.. ##....",
+  "##++#+ ++##.. ++.+#+ ...+#+ ..###. +#+... .#+.++ .+++#+ +#..#+ +#++#+ .+#+.. +#+...",
   "##..## ..##.. ...+#+ ...+#+ .++##. +###+. +#.... ...##. +#..#+ #+.+#+ .##... .##...",
   "##..## ..##.. ..+##. .+###. +#.##. ++++#+ +#+##+ ..+#+. .####. +#++## .##... .##...",
-  "##..## ..##.. .+#+.. ...+#+ #++##+ ....#+ +#++## ..+#.. +#++#+ +++##+ .##... .##...",
+  "##..## ..##.. .+#+.. ...+#+ #++##+ ....#+ +#++## ..+#.. +#..#+ +++##+ .##... .##...",
   "##++#+ .+##+. +#++.. +..+#+ ###### +..+#+ +#+.#+ .+#+.. +#..#+ .+++#+ .##... .##...",
   ".+##+. +####+ +####+ ####+. ...##. +###+. .+###. .+#... .####. +###+. .+#+.. +#+...",
   "...... ...... ...... ...... ...... ...... ...... ...... ...... ...... ..##.. ##....",
@@ -39,8 +39,8 @@ pub fn number_at(tab: BrowserTab, point: (F64, F64), size: F64) -> Text {
   var best = "?", best_score = 0.0
   for number in numbers {
     rows = shapes.map(row => number.bytes.map(char => row_of(char, row)).join(""))
-    for i in 0..49 {
-      shift = (F64(i % 7 - 3) / 2.0, F64(i / 7 - 3) / 2.0)
+    for i in 0..15 {
+      shift = (F64(i % 3 - 1) / 2.0, F64(i / 3 - 2) / 2.0)
       found = likeness(pixels, rows, shift, size.round())
 
       // A "(4)" has a perfect "4" in it, so the longer reading gets a head start.
@@ -58,7 +58,7 @@ fn row_of(char: u8, row: Str) -> Text {
 }
 
 fn pixels_around(tab: BrowserTab, point: (F64, F64), size: F64) -> List<Pixel> {
-  (wide, high) = (size.to_int_clamped(0, 99), (0.6 * size + 1.0).to_int_clamped(0, 99))
+  (wide, high) = ((0.9 * size).to_int_clamped(0, 99), (0.5 * size + 1.0).to_int_clamped(0, 99))
   canvas = tab.bounding_box(hands.canvas())
   var pixels = List<Pixel>()
   for row in -high..=high {

@@ -20,7 +20,8 @@ var is_spinning = false
 pub var width = 0.0
 pub var height = 0.0
 
-live needed_bounds = mesh.bounds(session.current.crystal, session.setup.seed)
+live spread = @goal.spread()
+live needed_bounds = mesh.bounds(session.current.crystal, session.setup.seed, spread: @spread)
 var bounds = @needed_bounds
 
 pub live lens = @shown.lens(@bounds, @width, @height)

@@ -140,7 +140,13 @@ pub fn Viewer.tap_at(self, point: (F64, F64)) {
   wait(1s)
 }
 
-pub fn Viewer.cube_width(self) -> F64 { @zoom * min(@width, @height) / (2.0 * @bounds.radius) }
+// From above, the view also pulls back from the fifth terrace's corners as they swing out.
+pub fn Viewer.cube_width(self) -> F64 {
+  yaw = @yaw.to_radians()
+  is_askew = @tilt == 90.0 and @yaw.floor_mod(90.0) != 0.0
+  corners = if is_askew { 2.5 + 5.0 * (yaw.cos().abs() + yaw.sin().abs()) } else { 0.0 }
+  @zoom * min(@width, @height) / (2.0 * max(@bounds.radius, corners))
+}
 
 // The color at this many cube widths across the screen from the middle of a cube's top face.
 pub fn Viewer.color_near(self, spot: Spot, right: F64, down: F64) -> TestColor {

@@ -57,6 +57,15 @@ pub fn Camera.zoomed(self, factor: F64) -> Camera {
   Camera { ..self, zoom: (@zoom * factor).clamp(0.7, 2.2) }
 }
 
+// The view from above is framed closely, so it has to allow for the corners of a turned crystal.
+// This is how many times wider they make it. It comes in over the last few degrees of tilt, so that
+// an unsteady drag doesn't make the view jump.
+pub fn Camera.spread(self) -> F64 {
+  yaw = @yaw.to_radians()
+  steepness = max(1.0 - (overhead - @tilt) / 8.0, 0.0)
+  1.0 + steepness * (yaw.cos().abs() + yaw.sin().abs() - 1.0)
+}
+
 pub fn Camera.approach(self, goal: Camera, share: F64) -> Camera {
   Camera {
     yaw: ease(@yaw, goal.yaw, share),

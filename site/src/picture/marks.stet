@@ -64,18 +64,12 @@ pub fn paint_level(pen: CanvasRenderingContext2D, face: Face, lens: Lens, lighti
   claim paint_label.calls.size == 1
   claim before paint_label(_, text, _, _, _, _) { text == "{face.spot.level}" }
 
-  ink = if face.spot.level < 3 and face.sheen == :silver { light.white } else { light.night }
-  paper = light.color_at(face, camera.center(face.spot).toward(:top, 0.5), lens, lighting)
-  paint_label(pen, "{face.spot.level}", in_corners(face.spot, lens), lens, ink, paper)
-}
-
-// From the southwest. On a small cube they're further out, to clear a bead.
-fn in_corners(spot: Spot, lens: Lens) -> List<Point> {
+  // On a small cube it's further into the corner, to clear a bead.
   reach = (8.5 / lens.scale).clamp(0.27, 0.4)
-  top = camera.center(spot).toward(:top, 0.5)
-  [Side.south, Side.north].flat_map(row => {
-    [Side.west, Side.east].map(end => lens.project(top.toward(row, reach).toward(end, reach)))
-  })
+  top = camera.center(face.spot).toward(:top, 0.5)
+  at = lens.project(top.toward(:south, reach).toward(:west, reach))
+  ink = if face.spot.level < 3 and face.sheen == :silver { light.white } else { light.night }
+  paint_label(pen, "{face.spot.level}", at, lens, ink, light.color_at(face, top, lens, lighting))
 }
 
 // An overhang has no cube yet, so the level that it would have is in brackets.
@@ -83,23 +77,17 @@ pub fn paint_overhang_level(pen: CanvasRenderingContext2D, deck: Spot, lens: Len
   claim paint_label.calls.size == 1
   claim before paint_label(_, text, _, _, _, _) { text == "({deck.level})" }
 
-  ink = light.white.mix(light.night, 0.2)
-  paint_label(pen, "({deck.level})", around_dot(deck, lens), lens, ink, light.night)
+  // It's too wide for a corner, so it goes under the dot.
+  dot = lens.top_of(deck)
+  at = Point { x: dot.x, y: dot.y + max(0.27 * lens.scale, 7.5) }
+  paint_label(pen, "({deck.level})", at, lens, light.white.mix(light.night, 0.2), light.night)
 }
 
-// Brackets are too wide for a corner, so these start from right under the dot.
-fn around_dot(deck: Spot, lens: Lens) -> List<Point> {
-  (dot, reach) = (lens.top_of(deck), max(0.27 * lens.scale, 7.5))
-  steps = [(0.0, reach), (0.0, -reach), (reach, reach), (-reach, reach)]
-  steps.map(((right, down)) => Point { x: dot.x + right, y: dot.y + down })
-}
-
-// A label goes at the first of its places where the canvas won't cut it off. It's on a patch of
-// plain color, which blots out any thread or frame that runs under it.
+// A label is on a patch of plain color, which blots out any thread or frame that runs under it.
 fn paint_label(
   pen: CanvasRenderingContext2D,
   text: Str,
-  places: [Point],
+  at: Point,
   lens: Lens,
   ink: Color,
   paper: Color,
@@ -109,15 +97,9 @@ fn paint_label(
 
   size = max(0.24 * lens.scale, 9.0)
   (width, height) = (facets.width_of(pen, text, size) + 0.3 * size, 1.1 * size)
-  at = places.first_where(place => fits(pen.canvas, place, width, height)) else places[0]
   pen.begin_path()
   pen.round_rect(at.x - width / 2.0, at.y - height / 2.0, width, height, 0.25 * size)
   pen.fill_style = paper.css()
   pen.fill()
   facets.write(pen, text, at, size, ink.css())
-}
-
-fn fits(canvas: HTMLCanvasElement, middle: Point, width: F64, height: F64) -> Bool {
-  width / 2.0 <= middle.x <= F64(canvas.client_width) - width / 2.0
-    and height / 2.0 <= middle.y <= F64(canvas.client_height) - height / 2.0
 }

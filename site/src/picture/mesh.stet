@@ -80,13 +80,14 @@ fn fold_at(crystal: Crystal, neighbor: Spot, side: Side) -> Fold {
 }
 
 // This leaves room for the next terrace, so its dots are in view, and it seldom has to pull back.
-pub fn bounds(crystal: Crystal, seed: Seed) -> Bounds {
+// `spread` is the camera's.
+pub fn bounds(crystal: Crystal, seed: Seed, spread: F64 = 1.0) -> Bounds {
   level = F64(seed.terraces) + 0.5
   var radius = 0.0
   for cube in crystal.cubes() {
     at = camera.center(cube.spot)
     next_terrace = min(max(at.x.abs(), at.y.abs()) + 1.0, F64(grid.radius))
-    radius = max(radius, 1.5 * next_terrace)
+    radius = max(radius, (0.5 + spread) * next_terrace)
     radius = max(radius, at.x.hypot(at.y).hypot(at.z - level) + 0.9)
   }
 

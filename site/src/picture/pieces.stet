@@ -56,7 +56,9 @@ pub fn of(game: Game, shows_openings: Bool) -> List<Piece> {
 
   // Only a column's top cube has a top face, so that's the level that it shows from above.
   claim every piece in result {
-    if piece is :face(face) and face.side == :top { game.crystal.is_uncovered(face.spot, face.sheen) }
+    if piece is :face(face) and face.side == :top {
+      game.crystal.is_uncovered(face.spot, face.sheen)
+    }
   }
 
   faces = mesh.surface(game.crystal).map(face => Piece.face(face))

@@ -117,3 +117,16 @@ test "every cube and dot is on the canvas, in each view that the buttons give" (
     }
   }
 }
+
+test "from above, each column with a level is wholly on the canvas, however it's turned" (
+  luck: u16,
+  cubes: u8,
+  yaw: u16,
+) {
+  seed = Seed.all[luck % 2]
+  game = played_at_random(seed, luck, cubes % 49)
+  view = camera.from_above.turned(F64(yaw), 0.0)
+  lens = view.lens(mesh.bounds(game.crystal, seed, spread: view.spread()), 400.0, 400.0)
+  points = of(game, true).flat_map(piece => mesh.outline(lens, piece.spot(), :top))
+  expect points.all(point => 0.0 <= point.x <= 400.0 and 0.0 <= point.y <= 400.0)
+}
