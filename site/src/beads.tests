@@ -1,9 +1,10 @@
 // The highlighted staircases, as they're read back from the canvas.
 import test_tabs { TestColor }
 import ./hands
+import ./reader
 import ./rules/grid { Spot }
 import ./rules/record { Setup }
-import ./viewer { Gesture, Viewer }
+import ./viewer { Gesture, Viewer, desktop, phone }
 
 with test_tabs
 
@@ -83,4 +84,23 @@ test "the lowest bead of each staircase is the one that says 1" {
   person = after([:look_from_above, :pinch(1.4)])
   expect gold_steps[..3].map(step => says_one(person, step)) == [true, false, false]
   expect azure_steps.map(step => says_one(person, step)) == [true, false, false]
+}
+
+// A bead that's a legal move is white, like the dot that it covers.
+fn is_marked(person: Viewer, step: Spot) -> Bool {
+  beside_number = max(0.14, 4.8 / person.cube_width())
+  brightness(person.color_near(step, -beside_number, 0.0)) > 740
+}
+
+test "in the sample game, the beads read 1, 2 and 3, and just the last two are marked as moves" {
+  set_time_limit(120s)
+  var person = Viewer.for_two(each(desktop, phone), hands.sample_game)
+  steps = [(0, 1, 2), (1, 2, 3), (0, 3, 4)].map(((x, y, level)) => Spot { x, y, level })
+  expect steps.map(step => is_marked(person, step)) == [false, true, true]
+  person.make(:look_from_above)
+  person.rest()
+  expect steps.map(step => is_marked(person, step)) == [false, true, true]
+  size = 1.25 * max(0.21 * person.cube_width(), 7.0)
+  expect steps.map(step => reader.number_at(person.tab, person.top_of(step), size))
+    == ["1", "2", "3"]
 }
