@@ -2,7 +2,9 @@
 import test_tabs { TestColor }
 import ./hands
 import ./reader
+import ./rules/game { Player }
 import ./rules/grid { Spot }
+import ./rules/positions { random_moves }
 import ./rules/record { Setup }
 import ./viewer { Gesture, Viewer, desktop, phone }
 
@@ -103,4 +105,17 @@ test "in the sample game, the beads read 1, 2 and 3, and just the last two are m
   size = 1.25 * max(0.21 * person.cube_width(), 7.0)
   expect steps.map(step => reader.number_at(person.tab, person.top_of(step), size))
     == ["1", "2", "3"]
+}
+
+test "a bead of either sheen is marked just if its column is a legal move, at any stage of a game" {
+  set_time_limit(120s)
+  round = each(0..8)
+  var person = Viewer.for_two([phone, desktop][round / 4], random_moves(round, 13 + 5 * round))
+  person.make(:look_from_above)
+  person.make(:keys(2 * round, round % 2))
+  person.rest()
+  position = hands.saved(person.tab).position()
+  steps = Player.all.flat_map(player => position.staircase(player))
+  expect steps.filter(step => is_marked(person, step))
+    == steps.filter(step => position.legal_columns().any(column => step.column() == column))
 }

@@ -3,7 +3,7 @@ import test_tabs
 import ./hands
 import ./reader
 import ./rules/grid { Column, Spot }
-import ./rules/positions
+import ./rules/positions { random_moves }
 import ./viewer { Viewer, desktop, phone }
 
 with test_tabs
@@ -71,14 +71,10 @@ fn towers() -> List<(Int, Int)> {
     .flat_map(((x, y)) => [(x, y), (-y, x)])
 }
 
-fn random_moves(luck: Int) -> List<(Int, Int)> {
-  positions.played_at_random(:large, luck, 40).moves.map(move => (move.spot.x, move.spot.y))
-}
-
 test "no thread, bead, frame or cursor hides a level, however the crystal is turned" {
   set_time_limit(180s)
   round = each(0..8)
-  moves = if round < 4 { random_moves(round) } else { towers() }
+  moves = if round < 4 { random_moves(round, 40) } else { towers() }
   var person = from_above([phone, desktop][round % 2], moves)
   for _ in 0..round % 4 { person.make(:turn_left) }
   person.make(:keys([0, 1, 2, 5, 4, 4, 0, 6][round], 0))

@@ -19,3 +19,7 @@ pub fn played_at_random(seed: Seed, luck: Int, move_count: Int) -> Game {
 
   position
 }
+
+pub fn random_moves(luck: Int, move_count: Int) -> List<(Int, Int)> {
+  played_at_random(:large, luck, move_count).moves.map(move => (move.spot.x, move.spot.y))
+}
