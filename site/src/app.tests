@@ -36,3 +36,7 @@ test "random clicks and keys never make the page panic" {
   tab.set_frame_rate(4)
   expect tab.run_random_steps(60) succeeds
 }
+
+test "the legend explains a white bead" {
+  expect open_tab("/").has_text(css(".legend"), "A white bead is a step that you can grow on.")
+}

@@ -36,7 +36,7 @@ fn after(gestures: [Gesture]) -> Viewer {
 
 fn brightness(color: TestColor) -> Int { color.r + color.g + color.b }
 
-// A bead is dark beside its number.
+// Beside its number, a bead is dark, unless it's a legal move.
 fn bead_brightness(person: Viewer, spot: Spot) -> Int {
   brightness(person.color_near(spot, -0.14, 0.0))
 }
@@ -52,8 +52,12 @@ test "both longest staircases are beaded and threaded in their own colors, in an
   set_time_limit(120s)
   person = after(each(views))
   cubes = hands.saved(person.tab).position().moves.map(move => move.spot)
+
+  // Each lowest step is on the first terrace, which can't rise any more.
   expect Set.of(cubes.filter(spot => bead_brightness(person, spot) < 120))
-    == Set.of(gold_steps + azure_steps)
+    == Set.of([gold_steps[0], azure_steps[0]])
+  expect Set.of(cubes.filter(spot => is_marked(person, spot)))
+    == Set.of(gold_steps[1..] + azure_steps[1..])
   expect thread_colors(person, gold_steps)
     == List.filled(3, TestColor { r: 255, g: 237, b: 183, a: 255 })
   expect thread_colors(person, azure_steps)
@@ -62,7 +66,7 @@ test "both longest staircases are beaded and threaded in their own colors, in an
 
 test "a step that's behind the next one shows through faintly" {
   person = after([:drag(225.0, 0.0)])
-  expect bead_brightness(person, gold_steps[3]) < 120
+  expect is_marked(person, gold_steps[3])
   on_bead = brightness(person.color_near(gold_steps[0], 0.0, -0.15))
   on_cube = brightness(person.color_near(gold_steps[0], 0.0, -0.3))
   expect 120 < on_bead < on_cube - 80
@@ -75,17 +79,16 @@ test "the staircases show through the crystal from underneath" {
   expect threads.filter(color => color.g < 85) == []
 }
 
-// Of the digits 0 to 3, only a 1 has an unbroken stroke down its middle.
-fn says_one(person: Viewer, spot: Spot) -> Bool {
-  heights = List.filled_by(9, i => F64(i - 4) / 60.0)
-  heights.all(down => brightness(person.color_near(spot, 0.0, down)) > 300)
+fn numbers(person: Viewer, steps: [Spot]) -> List<Text> {
+  size = 1.25 * max(0.21 * person.cube_width(), 7.0)
+  steps.map(step => reader.number_at(person.tab, person.top_of(step), size))
 }
 
 test "the lowest bead of each staircase is the one that says 1" {
   set_time_limit(120s)
   person = after([:look_from_above, :pinch(1.4)])
-  expect gold_steps[..3].map(step => says_one(person, step)) == [true, false, false]
-  expect azure_steps.map(step => says_one(person, step)) == [true, false, false]
+  expect numbers(person, gold_steps) == ["1", "2", "3", "4"]
+  expect numbers(person, azure_steps) == ["1", "2", "3"]
 }
 
 // A bead that's a legal move is white, like the dot that it covers.
@@ -102,9 +105,7 @@ test "in the sample game, the beads read 1, 2 and 3, and just the last two are m
   person.make(:look_from_above)
   person.rest()
   expect steps.map(step => is_marked(person, step)) == [false, true, true]
-  size = 1.25 * max(0.21 * person.cube_width(), 7.0)
-  expect steps.map(step => reader.number_at(person.tab, person.top_of(step), size))
-    == ["1", "2", "3"]
+  expect numbers(person, steps) == ["1", "2", "3"]
 }
 
 test "a bead of either sheen is marked just if its column is a legal move, at any stage of a game" {

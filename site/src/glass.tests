@@ -157,3 +157,17 @@ test "a hovering mouse reaches through its glassy cube, to the column behind" {
   person.click(Spot { x: 4, y: 0, level: 5 })
   expect moves(person) == [gold_cube(Spot { x: 4, y: -1, level: 5 })]
 }
+
+test "a white bead stands for a dot, so it's dark behind a chosen cube" {
+  var person = Viewer.for_two(desktop, [(4, 1), (4, 0)])
+  person.make(:keys(11, 0))
+  person.rest()
+  (step, cube) = (Spot { x: 4, y: 1, level: 5 }, Spot { x: 4, y: 0, level: 6 })
+  (x, y) = person.top_of(cube.beside(:bottom))
+  person.tab.point_at(hands.canvas(), x, y)
+  wait(1s)
+  expect person.color_near(step, -0.14, 0.0).r == 255
+  person.rest()
+  person.tap(cube.beside(:bottom))
+  expect moves(person).size == 2 and person.color_near(step, -0.14, 0.0).r < 170
+}

@@ -23,6 +23,8 @@
   color: var(--gold);
 }
 
+.bead.white { border-color: white; color: var(--night); background: white }
+
 .help { width: min(38rem, 100vw - 2rem); max-width: none }
 .help h2 { outline: none }
 .help footer { display: flex; justify-content: end }

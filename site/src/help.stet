@@ -10,6 +10,9 @@ pub view Legend() {
     <li>
       <i class="bead" aria-hidden="true">"3"</i>"Beads count the steps of a longest staircase."
     </li>
+    <li>
+      <i class="bead white" aria-hidden="true">"3"</i>"A white bead is a step that you can grow on."
+    </li>
     <li><i class="frame"></i>"A pink frame is a rival’s cube that you can cap."</li>
   </ul>
 }

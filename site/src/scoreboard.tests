@@ -6,14 +6,15 @@ with test_tabs
 // Gold climbs from (1, 0) to (4, 2). Azure's cubes are all at one level.
 const opening = [(4, 2), (-4, 0), (3, 1), (-4, 1), (2, 0), (-4, 2), (1, 0)]
 
-// A bead is dark beside its number.
-fn has_bead(tab: BrowserTab, x: Int, y: Int) -> Bool {
+// This looks beside a bead's number.
+fn bead_at(tab: BrowserTab, x: Int, y: Int) -> Text {
   color = hands.color_at(tab, F64(x) - 0.14, F64(y))
-  color.r + color.g + color.b < 120
+  brightness = color.r + color.g + color.b
+  if brightness < 120 { "dark" } else if brightness > 740 { "white" } else { "none" }
 }
 
-fn gold_beads(tab: BrowserTab) -> List<Bool> {
-  [(1, 0), (2, 0), (3, 1), (4, 2)].map(((x, y)) => has_bead(tab, x, y))
+fn gold_beads(tab: BrowserTab) -> List<Text> {
+  [(1, 0), (2, 0), (3, 1), (4, 2)].map(((x, y)) => bead_at(tab, x, y))
 }
 
 test "nobody has scored at the start" {
@@ -27,7 +28,7 @@ test "the scores and the beads show each longest staircase, before and after a c
   play(tab, opening)
   expect tab.texts(css(".score")) == ["4 steps", "1 step"]
   expect tab.texts(css(".gold li")) == ["2", "3", "4", "5"]
-  expect gold_beads(tab) == [true, true, true, true]
+  expect gold_beads(tab) == ["dark", "white", "white", "white"]
   expect tab.is_visible("Azure to move")
 
   hands.hover(tab, 2, 0)
@@ -35,7 +36,7 @@ test "the scores and the beads show each longest staircase, before and after a c
   play(tab, [(2, 0)])
   expect tab.texts(css(".score")) == ["2 steps", "1 step"]
   expect tab.texts(css(".gold li")) == ["4", "5"]
-  expect gold_beads(tab) == [false, false, true, true]
+  expect gold_beads(tab) == ["none", "none", "white", "white"]
   expect tab.texts(css(".supplies span")) == ["20 cubes left", "3 caps", "20 cubes left", "2 caps"]
   expect tab.is_visible("Azure played a cap at level 4.")
 

@@ -8,7 +8,7 @@ import ../rules/stairs
 import ./camera { Lens, Point }
 import ./facets { stroke, trace_line }
 import ./light { Color }
-import ./pieces { Piece }
+import ./pieces { Opening, OpeningKind, Piece }
 
 // A step that's behind other cubes still shows through faintly.
 const hidden_opacity = 0.35
@@ -29,13 +29,14 @@ pub fn of(game: Game) -> List<Highlight> {
   Player.all.map(player => Highlight { sheen: player.sheen, steps: game.staircase(player) })
 }
 
-pub fn Highlight.paint(self, pen: CanvasRenderingContext2D, drawn: [Piece], lens: Lens) {
+pub fn Highlight.paint(self, pen: CanvasRenderingContext2D, drawn: [Piece], lens: Lens, chosen: Spot?) {
   // Each step gets one bead, and they count from 1 at the foot.
   claim paint_bead.calls.size == @steps.size
-  claim before paint_bead(_, at, _, _, number) {
+  claim before paint_bead(_, at, _, _, number, is_white) {
     number == paint_bead.calls.size + 1
       and @steps.get(number - 1) is some(step)
       and identical(at, lens.top_of(step))
+      and is_white == covers_a_dot(step, drawn, lens, chosen)
   }
 
   color = light.tint(@sheen).mix(light.white, 0.6)
@@ -53,19 +54,34 @@ pub fn Highlight.paint(self, pen: CanvasRenderingContext2D, drawn: [Piece], lens
 
   for i, point in points {
     pen.global_alpha = opacities[i]
-    paint_bead(pen, point, max(0.21 * lens.scale, 7.0), color, i + 1)
+    is_white = covers_a_dot(@steps[i], drawn, lens, chosen)
+    paint_bead(pen, point, max(0.21 * lens.scale, 7.0), color, i + 1, is_white)
   }
 
   pen.global_alpha = 1
 }
 
-fn paint_bead(pen: CanvasRenderingContext2D, at: Point, radius: F64, color: Color, number: Int) {
+// A bead that covers a dot stands in for it. No dot shows through another column's chosen cube.
+fn covers_a_dot(step: Spot, drawn: [Piece], lens: Lens, chosen: Spot?) -> Bool {
+  spec has_dot = any kind: OpeningKind { drawn.has(:opening(Opening { deck: step, kind })) }
+  claim if result { has_dot }
+  claim if chosen is none { result == has_dot }
+
+  if chosen is some(cube) and cube.column() != step.column() {
+    if pieces.is_on_ghost(cube, lens, lens.top_of(step)) { return false }
+  }
+
+  drawn.any(piece => piece is :opening(opening) and opening.deck == step)
+}
+
+fn paint_bead(pen: CanvasRenderingContext2D, at: Point, radius: F64, color: Color, number: Int, is_white: Bool) {
   claim any facets.write(_, text, _, _, _) returned _ { text == "{number}" }
 
+  (ink, paper) = if is_white { (light.night, light.white) } else { (color, light.night) }
   pen.begin_path()
   pen.arc(at.x, at.y, radius, 0, tau)
-  pen.fill_style = light.night.css()
+  pen.fill_style = paper.css()
   pen.fill()
-  stroke(pen, color.css(), radius / 6.0)
-  facets.write(pen, "{number}", at, 1.25 * radius, color.css())
+  stroke(pen, ink.css(), radius / 6.0)
+  facets.write(pen, "{number}", at, 1.25 * radius, ink.css())
 }

@@ -46,8 +46,8 @@ pub fn Scene.paint(self, pen: CanvasRenderingContext2D) {
   claim Scene.paint_piece.calls.size == @pieces.size
   claim before Scene.paint_piece(_, _, piece) { @pieces.get(Scene.paint_piece.calls.size) == piece }
   claim Highlight.paint.calls.size == @highlights.size
-  claim before Highlight.paint(staircase, _, _, lens) {
-    @highlights.get(Highlight.paint.calls.size) == staircase and identical(lens, @lens)
+  claim before Highlight.paint(staircase, _, drawn, lens, _) {
+    @highlights.get(Highlight.paint.calls.size) == staircase and drawn == @pieces and identical(lens, @lens)
   }
 
   // From above, and only then, every top face and overhang is labeled with its level.
@@ -56,7 +56,7 @@ pub fn Scene.paint(self, pen: CanvasRenderingContext2D) {
 
   @clear(pen)
   for piece in @pieces { @paint_piece(pen, piece) }
-  for staircase in @highlights { staircase.paint(pen, @pieces, @lens) }
+  for staircase in @highlights { staircase.paint(pen, @pieces, @lens, @chosen_cube) }
 
   match @cursor {
     :hidden => {}
