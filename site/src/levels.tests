@@ -15,15 +15,15 @@ fn from_above(size: (Int, Int), moves: [(Int, Int)]) -> Viewer {
   person
 }
 
-// A cube's level is in its southwest corner, and an overhang's is under its dot.
+// A cube's level is in its southwest corner. An overhang's is under its dot or over it, whichever
+// is nearer to that corner.
 fn level_at(person: Viewer, x: Int, y: Int) -> Text {
   (column, width) = (Column { x, y }, person.cube_width())
-  place = if hands.saved(person.tab).position().crystal.top(column) is none {
-    dot = person.top_of(column.at(0))
-    (dot.0, dot.1 + max(0.27 * width, 7.5))
-  } else {
-    reach = max(0.27, 8.5 / width)
-    person.point_in(column.at(0), -reach, reach, 0.5)
+  reach = max(0.27, 8.0 / width)
+  var place = person.point_in(column.at(0), -reach, reach, 0.5)
+  if hands.saved(person.tab).position().crystal.top(column) is none {
+    (dot, gap) = (person.top_of(column.at(0)), max(0.27 * width, 7.5))
+    place = (dot.0, if place.1 < dot.1 { dot.1 - gap } else { dot.1 + gap })
   }
 
   reader.number_at(person.tab, place, max(0.24 * width, 9.0))
@@ -98,4 +98,13 @@ test "a corner's level stays on the canvas when the crystal is turned halfway to
   person.make(:keys(4, 0))
   person.rest()
   expect level_at(person, 5, -5) == "(4)"
+}
+
+test "on a phone's smallest cubes, no overhang's level runs into one on the rim" {
+  set_time_limit(180s)
+  var person = from_above(phone, towers())
+  person.make(:keys(each(8, 13, 15, 16, 22, 23), 0))
+  person.rest()
+  silver = hands.saved(person.tab).position().crystal.uncovered(:silver)
+  expect silver.filter(top => top.level == 4 and level_at(person, top.x, top.y) != "4") == []
 }

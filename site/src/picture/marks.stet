@@ -65,7 +65,7 @@ pub fn paint_level(pen: CanvasRenderingContext2D, face: Face, lens: Lens, lighti
   claim before paint_label(_, text, _, _, _, _) { text == "{face.spot.level}" }
 
   // On a small cube it's further into the corner, to clear a bead.
-  reach = (8.5 / lens.scale).clamp(0.27, 0.4)
+  reach = (8.0 / lens.scale).clamp(0.27, 0.4)
   top = camera.center(face.spot).toward(:top, 0.5)
   at = lens.project(top.toward(:south, reach).toward(:west, reach))
   ink = if face.spot.level < 3 and face.sheen == :silver { light.white } else { light.night }
@@ -77,9 +77,11 @@ pub fn paint_overhang_level(pen: CanvasRenderingContext2D, deck: Spot, lens: Len
   claim paint_label.calls.size == 1
   claim before paint_label(_, text, _, _, _, _) { text == "({deck.level})" }
 
-  // It's too wide for a corner, so it goes under the dot.
-  dot = lens.top_of(deck)
-  at = Point { x: dot.x, y: dot.y + max(0.27 * lens.scale, 7.5) }
+  // It's too wide for a corner, so it goes under the dot. When a turn has brought the cubes' levels
+  // to the top, it goes over the dot, to stay clear of them.
+  (dot, gap) = (lens.top_of(deck), max(0.27 * lens.scale, 7.5))
+  is_southwest_up = lens.up.y > lens.up.x
+  at = Point { x: dot.x, y: if is_southwest_up { dot.y - gap } else { dot.y + gap } }
   paint_label(pen, "({deck.level})", at, lens, light.white.mix(light.night, 0.2), light.night)
 }
 
@@ -96,7 +98,7 @@ fn paint_label(
   claim before facets.write(_, written, _, _, _) { written == text }
 
   size = max(0.24 * lens.scale, 9.0)
-  (width, height) = (facets.width_of(pen, text, size) + 0.3 * size, 1.1 * size)
+  (width, height) = (facets.width_of(pen, text, size) + 0.2 * size, 1.1 * size)
   pen.begin_path()
   pen.round_rect(at.x - width / 2.0, at.y - height / 2.0, width, height, 0.25 * size)
   pen.fill_style = paper.css()
