@@ -1,11 +1,13 @@
 import widgets/tooltips { Tooltips }
 import ./buttons { GameButtons }
-import ./chimes
+import ./chimes { Speaker, WebAudio }
 import ./help { Legend }
 import ./keys
 import ./scoreboard { Scoreboard }
 import ./session
 import ./stage { Stage }
+
+with Speaker = WebAudio {}
 
 // The game is only saved by the function that first looks for another tab's changes.
 claim never uses Storage.set except [session.save, chimes.toggle]

@@ -1,0 +1,30 @@
+import test_tabs
+import ./hands { play }
+
+with test_tabs, Speaker = Silence {}
+
+type Silence {}
+
+Silence is Speaker {
+  fn wake(self) {}
+  fn chime(self, _pitch: F64) {}
+}
+
+// The notes so far, in hertz. A browser would play none until it had been woken.
+fn heard() -> List<F64> {
+  expect before Speaker.chime(_) { Speaker.wake called }
+  Speaker.chime.calls.map(call => call.args.pitch.round())
+}
+
+test "a cube chimes just when the sound is on" {
+  tab = hands.open_for_two()
+  play(tab, [(3, 0)])
+  expect heard() == [440.0]
+  tab.click("Mute")
+  play(tab, [(0, 2)])
+  expect heard() == [440.0]
+  tab.click("Unmute")
+  play(tab, [(-4, 0)])
+  expect heard() == [440.0, 523.0]
+  expect hands.saved(tab).columns.size == 3
+}
