@@ -1,4 +1,4 @@
-import test_tabs
+import test_tabs { wait }
 import ./hands { play }
 
 with test_tabs, Speaker = Silence {}
@@ -27,4 +27,12 @@ test "a cube chimes just when the sound is on" {
   play(tab, [(-4, 0)])
   expect heard() == [440.0, 523.0]
   expect hands.saved(tab).columns.size == 3
+}
+
+test "the page's opening cube chimes" {
+  tab = hands.open_against_page()
+  hands.start(tab, "The page goes first")
+  wait(2s)
+  expect hands.saved(tab).columns.size == 1
+  expect heard().size == 1
 }
