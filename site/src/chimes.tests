@@ -1,5 +1,6 @@
 import test_tabs { wait }
 import ./hands { play }
+import ./rules/record { Seating }
 
 with test_tabs, Speaker = Silence {}
 
@@ -35,4 +36,20 @@ test "the page's opening cube chimes" {
   wait(2s)
   expect hands.saved(tab).columns.size == 1
   expect heard().size == 1
+}
+
+test "whoever goes first, each cube chimes once, or none does if the page is muted" {
+  (seating, is_muted) = (each(Seating.all), each(false, true))
+  tab = hands.open_against_page()
+  if is_muted { tab.click("Mute") }
+  hands.start(tab, seating.title)
+  wait(2s)
+  play(tab, [(1, 0), (-1, 0)])
+  cubes = hands.saved(tab).columns.size
+  expect cubes >= 2 and heard().size == if is_muted { 0 } else { cubes }
+}
+
+test "the cubes chime in the game that a visitor finds, with no need to start one" {
+  play(hands.open_against_page(), [(1, 0)])
+  expect heard().size == 2
 }
