@@ -28,6 +28,7 @@ fn save(next: Record) {
 }
 
 pub fn start(choices: Setup) {
+  chimes.wake()
   save(Record { setup: Setup { ..choices, luck: Random.below(1_000_000) } })
 }
 
