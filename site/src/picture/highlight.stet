@@ -29,7 +29,13 @@ pub fn of(game: Game) -> List<Highlight> {
   Player.all.map(player => Highlight { sheen: player.sheen, steps: game.staircase(player) })
 }
 
-pub fn Highlight.paint(self, pen: CanvasRenderingContext2D, drawn: [Piece], lens: Lens, chosen: Spot?) {
+pub fn Highlight.paint(
+  self,
+  pen: CanvasRenderingContext2D,
+  drawn: [Piece],
+  lens: Lens,
+  chosen: Spot?,
+) {
   // Each step gets one bead, and they count from 1 at the foot.
   claim paint_bead.calls.size == @steps.size
   claim before paint_bead(_, at, _, _, number, is_white) {
@@ -74,7 +80,14 @@ fn covers_a_dot(step: Spot, drawn: [Piece], lens: Lens, chosen: Spot?) -> Bool {
   drawn.any(piece => piece is :opening(opening) and opening.deck == step)
 }
 
-fn paint_bead(pen: CanvasRenderingContext2D, at: Point, radius: F64, color: Color, number: Int, is_white: Bool) {
+fn paint_bead(
+  pen: CanvasRenderingContext2D,
+  at: Point,
+  radius: F64,
+  color: Color,
+  number: Int,
+  is_white: Bool,
+) {
   claim any facets.write(_, text, _, _, _) returned _ { text == "{number}" }
 
   (ink, paper) = if is_white { (light.night, light.white) } else { (color, light.night) }

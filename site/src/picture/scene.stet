@@ -47,7 +47,9 @@ pub fn Scene.paint(self, pen: CanvasRenderingContext2D) {
   claim before Scene.paint_piece(_, _, piece) { @pieces.get(Scene.paint_piece.calls.size) == piece }
   claim Highlight.paint.calls.size == @highlights.size
   claim before Highlight.paint(staircase, _, drawn, lens, _) {
-    @highlights.get(Highlight.paint.calls.size) == staircase and drawn == @pieces and identical(lens, @lens)
+    @highlights.get(Highlight.paint.calls.size) == staircase
+      and drawn == @pieces
+      and identical(lens, @lens)
   }
 
   // From above, and only then, every top face and overhang is labeled with its level.
@@ -93,7 +95,8 @@ fn Scene.label_piece(self, pen: CanvasRenderingContext2D, piece: Piece) {
 
   match piece {
     :face(face) if face.side == :top => marks.paint_level(pen, face, @lens, @lighting)
-    :opening(opening) if opening.kind == :overhang => marks.paint_overhang_level(pen, opening.deck, @lens)
+    :opening(opening) if opening.kind == :overhang =>
+      marks.paint_overhang_level(pen, opening.deck, @lens)
     else => {}
   }
 }
