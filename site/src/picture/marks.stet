@@ -30,6 +30,9 @@ pub fn paint_opening(pen: CanvasRenderingContext2D, opening: Opening, lens: Lens
 fn mask_chosen_cube(pen: CanvasRenderingContext2D, deck: Spot, lens: Lens, chosen: Spot?) {
   cube = chosen else return
   if cube.column() == deck.column() { return }
+
+  // Clipping is slow, and a cube and a mark that are this far apart can't overlap.
+  if lens.top_of(deck).distance_to(lens.project(camera.center(cube))) > 1.6 * lens.scale { return }
   pen.begin_path()
   pen.rect(0, 0, pen.canvas.client_width, pen.canvas.client_height)
   for outline in mesh.silhouette(lens, cube) {
