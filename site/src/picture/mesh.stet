@@ -80,7 +80,7 @@ fn fold_at(crystal: Crystal, neighbor: Spot, side: Side) -> Fold {
 }
 
 // This leaves room for the next terrace, so its dots are in view, and it seldom has to pull back.
-// `spread` is the camera's.
+// It leaves more as `spread` grows, which comes from Camera.spread.
 pub fn bounds(crystal: Crystal, seed: Seed, spread: F64 = 1.0) -> Bounds {
   level = F64(seed.terraces) + 0.5
   var radius = 0.0
