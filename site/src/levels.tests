@@ -47,7 +47,7 @@ test "an overhang shows the level that its cube would have, in brackets until th
 }
 
 test "a small seed's overhangs are a level lower" {
-  var person = Viewer.for_two(desktop, [], seed: :small)
+  var person = Viewer.for_two(desktop, [], funnel: :small)
   person.make(:look_from_above)
   person.rest()
   expect level_at(person, 4, 0) == "(3)"

@@ -1,6 +1,6 @@
 // The dialog that sets up a game.
 import widgets/dialog
-import ./rules/crystal { Seed }
+import ./rules/crystal { Funnel }
 import ./rules/opponent { Strength }
 import ./rules/record { Seating }
 import ./session
@@ -36,9 +36,9 @@ pub view NewGame(on.close) {
       </label>
       <label>
         "Seed crystal"
-        <select value={edit @choices.seed}>
-          for seed in Seed.all {
-            <option value={seed.name}>"{seed.terraces} terraces"</option>
+        <select value={edit @choices.funnel}>
+          for funnel in Funnel.all {
+            <option value={funnel.name}>"{funnel.terraces} terraces"</option>
           }
         </select>
       </label>

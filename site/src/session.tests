@@ -142,7 +142,7 @@ test "a new game has the strength and the seed that were chosen" {
   wait(2s)
   hands.play(tab, [(2, 0), (2, 1), (1, 0), (2, -1), (0, 1), (0, -1)])
   stored = record.parse(tab.stored(:local, "game") else "") else panic("the game was saved")
-  expect (stored.setup.strength, stored.setup.seed, stored.columns.size) == (:gentle, :small, 12)
+  expect (stored.setup.strength, stored.setup.funnel, stored.columns.size) == (:gentle, :small, 12)
   var differs_from_keen = false
   for i in 1..12 by 2 {
     position = game.replay(:small, stored.columns[..i])

@@ -47,7 +47,7 @@ test "the view from above can be switched on and off" {
 
 test "from above, a small seed's fifth terrace doesn't run off the canvas" {
   tab = hands.open_against_page()
-  hands.load(tab, Setup { seed: :small, seating: :two_people }, [(0, 4), (0, 4), (0, 5)])
+  hands.load(tab, Setup { funnel: :small, seating: :two_people }, [(0, 4), (0, 4), (0, 5)])
   box = tab.bounding_box(css("canvas"))
   expect tab.color_at(css("canvas"), box.width / 2.0, box.height - 2.0).a == 0
 }

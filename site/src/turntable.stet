@@ -21,7 +21,7 @@ pub var width = 0.0
 pub var height = 0.0
 
 live spread = @goal.spread()
-live needed_bounds = mesh.bounds(session.current.crystal, session.setup.seed, spread: @spread)
+live needed_bounds = mesh.bounds(session.current.crystal, session.setup.funnel, spread: @spread)
 var bounds = @needed_bounds
 
 pub live lens = @shown.lens(@bounds, @width, @height)

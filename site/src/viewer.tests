@@ -4,7 +4,7 @@ import test_tabs { BrowserTab, TestColor, open_tab, wait }
 import ./hands { canvas }
 import ./picture/camera { Bounds }
 import ./picture/mesh
-import ./rules/crystal { Seed }
+import ./rules/crystal { Funnel }
 import ./rules/game { Game }
 import ./rules/grid { Column, Spot }
 import ./rules/record { Setup }
@@ -40,15 +40,15 @@ pub fn Viewer.new() -> Viewer {
 
 // Two people who have made these moves, and see the opening view in a window of this size. They ask
 // for less motion, since a glide's frames are slow to paint in a test.
-pub fn Viewer.for_two(size: (Int, Int), moves: [(Int, Int)], seed: Seed = :large) -> Viewer {
+pub fn Viewer.for_two(size: (Int, Int), moves: [(Int, Int)], funnel: Funnel = :large) -> Viewer {
   tab = Viewer().tab
   tab.set_reduced_motion(true)
   tab.resize(size.0, size.1)
-  hands.load(tab, Setup { seed, seating: :two_people }, moves)
+  hands.load(tab, Setup { funnel, seating: :two_people }, moves)
   box = tab.bounding_box(canvas())
 
   // The view pulls back from a tall crystal.
-  bounds = mesh.bounds(hands.saved(tab).position().crystal, seed)
+  bounds = mesh.bounds(hands.saved(tab).position().crystal, funnel)
   Viewer { tab, width: box.width, height: box.height, bounds }
 }
 

@@ -1,5 +1,5 @@
 // The crystal's surface, as faces to draw.
-import ../rules/crystal { Crystal, Cube, Seed, Sheen }
+import ../rules/crystal { Crystal, Cube, Funnel, Sheen }
 import ../rules/grid { Side, Spot }
 import ./camera { Bounds, Lens, Point, Vector }
 
@@ -81,8 +81,8 @@ fn fold_at(crystal: Crystal, neighbor: Spot, side: Side) -> Fold {
 
 // This leaves room for the next terrace, so its dots are in view, and it seldom has to pull back.
 // It leaves more as `spread` grows, which comes from Camera.spread.
-pub fn bounds(crystal: Crystal, seed: Seed, spread: F64 = 1.0) -> Bounds {
-  level = F64(seed.terraces) + 0.5
+pub fn bounds(crystal: Crystal, funnel: Funnel, spread: F64 = 1.0) -> Bounds {
+  level = F64(funnel.terraces) + 0.5
   var radius = 0.0
   for cube in crystal.cubes() {
     at = camera.center(cube.spot)

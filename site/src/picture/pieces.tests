@@ -1,4 +1,4 @@
-import ../rules/crystal { Seed }
+import ../rules/crystal { Funnel }
 import ../rules/game { Game }
 import ../rules/grid { Spot }
 import ../rules/positions { played, played_at_random }
@@ -82,7 +82,7 @@ fn is_behind(dot: Spot, cube: Spot, lens: Lens) -> Bool {
 }
 
 test "pointing at a dot that no cube hides picks that dot" (luck: u16, yaw: u16, tilt: u8) {
-  game = played_at_random(Seed.all[luck % 2], luck, 40)
+  game = played_at_random(Funnel.all[luck % 2], luck, 40)
   lens = lens_on(game, Camera { yaw: F64(yaw), tilt: F64(90 - tilt % 90) })
   drawn = back_to_front(of(game, true), lens)
   cubes = game.crystal.cubes()
@@ -102,11 +102,11 @@ test "every cube and dot is on the canvas, in each view that the buttons give" (
   cubes: u8,
   quarters: u8,
 ) {
-  seed = Seed.all[luck % 2]
-  game = played_at_random(seed, luck, cubes % 49)
+  funnel = Funnel.all[luck % 2]
+  game = played_at_random(funnel, luck, cubes % 49)
   for view in [Camera {}, camera.from_above] {
     lens =
-      view.turned(90.0 * F64(quarters), 0.0).lens(mesh.bounds(game.crystal, seed), 400.0, 400.0)
+      view.turned(90.0 * F64(quarters), 0.0).lens(mesh.bounds(game.crystal, funnel), 400.0, 400.0)
     for piece in of(game, true) {
       points = match piece {
         :face(face) => mesh.outline(lens, face.spot, face.side)
@@ -123,10 +123,10 @@ test "from above, each column with a level is wholly on the canvas, however it's
   cubes: u8,
   yaw: u16,
 ) {
-  seed = Seed.all[luck % 2]
-  game = played_at_random(seed, luck, cubes % 49)
+  funnel = Funnel.all[luck % 2]
+  game = played_at_random(funnel, luck, cubes % 49)
   view = camera.from_above.turned(F64(yaw), 0.0)
-  lens = view.lens(mesh.bounds(game.crystal, seed, spread: view.spread()), 400.0, 400.0)
+  lens = view.lens(mesh.bounds(game.crystal, funnel, spread: view.spread()), 400.0, 400.0)
   points = of(game, true).flat_map(piece => mesh.outline(lens, piece.spot(), :top))
   expect points.all(point => 0.0 <= point.x <= 400.0 and 0.0 <= point.y <= 400.0)
 }

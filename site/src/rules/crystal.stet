@@ -12,20 +12,20 @@ pub data Cube { spot: Spot, sheen: Sheen }
 // Why a column can't take another cube.
 pub type Obstacle = detached | not_on_edge | terrace_full
 
-// The silver crystal that a game starts from.
-pub table Seed | terraces: Int {
-  small        | 3
-  large        | 4
+// The silver shape that every seed is made from.
+pub table Funnel | terraces: Int {
+  small          | 3
+  large          | 4
 }
 
-Seed is Json
+Funnel is Json
 
 // Each column is a stack of cubes, listed upward from the floor of its terrace.
 pub type Crystal { stacks: List<List<Sheen>> }
   claim @stacks.size == grid.width * grid.width
   // The middle column is just the seed's one cube, so the hollow is never filled or roofed over.
   claim @stacks[@stacks.size / 2].size == 1
-  // Every seed reaches the third terrace, and is at most two cubes thick.
+  // Every funnel reaches the third terrace, and is at most two cubes thick.
   claim every column: Column {
     if column.terrace() == 3 { @stacks[column.index()].size >= 2 }
   }
@@ -37,25 +37,31 @@ fn floor(column: Column) -> Int { max(column.terrace() - 1, 0) }
 // The rim outgrows the center: terrace n can rise n levels above the seed's slope.
 fn ceiling(column: Column) -> Int { 2 * column.terrace() }
 
-// Terrace n of a seed has cubes at levels n - 1 and n, and nothing is below level 0.
-pub spec fn Seed.fills(self, spot: Spot) -> Bool {
+// Terrace n of a funnel has cubes at levels n - 1 and n, and nothing is below level 0.
+pub spec fn Funnel.fills(self, spot: Spot) -> Bool {
   terrace = max(spot.x.abs(), spot.y.abs())
   terrace <= @terraces and spot.level >= 0 and terrace - 1 <= spot.level <= terrace
 }
 
-pub fn Crystal.new(seed: Seed) -> Crystal {
+pub fn Crystal.new(funnel: Funnel) -> Crystal {
   claim every spot: Spot {
-    if seed.fills(spot) { result.sheen_at(spot) == :silver } else { not result.has(spot) }
+    if funnel.fills(spot) { result.sheen_at(spot) == :silver } else { not result.has(spot) }
   }
 
   claim result.count_of(:gold) == 0 and result.count_of(:azure) == 0
 
-  Crystal { stacks: grid.all_columns().map(column => seed_stack(column.terrace(), seed)) }
+  Crystal { stacks: grid.all_columns().map(column => funnel_stack(column.terrace(), funnel)) }
 }
 
-// The seed's walls are two cubes thick, so that each terrace shares faces with the next.
-fn seed_stack(terrace: Int, seed: Seed) -> List<Sheen> {
-  if terrace == 0 { [:silver] } else if terrace <= seed.terraces { [:silver, :silver] } else { [] }
+// The funnel's walls are two cubes thick, so that each terrace shares faces with the next.
+fn funnel_stack(terrace: Int, funnel: Funnel) -> List<Sheen> {
+  if terrace == 0 {
+    [:silver]
+  } else if terrace <= funnel.terraces {
+    [:silver, :silver]
+  } else {
+    []
+  }
 }
 
 pub fn Crystal.sheen_at(self, spot: Spot) -> Sheen? {

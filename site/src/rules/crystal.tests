@@ -1,7 +1,7 @@
 import ./grid { Column, Spot }
 
-fn grown(seed: Seed, columns: [(grid.Offset, grid.Offset)]) -> Crystal {
-  var crystal = Crystal(seed)
+fn grown(funnel: Funnel, columns: [(grid.Offset, grid.Offset)]) -> Crystal {
+  var crystal = Crystal(funnel)
   for (x, y) in columns { crystal.grow(Column { x, y }, :gold) }
 
   crystal

@@ -1,5 +1,5 @@
 // Turns, caps and who wins.
-import ./crystal { Crystal, Obstacle, Seed, Sheen }
+import ./crystal { Crystal, Obstacle, Funnel, Sheen }
 import ./grid { Column, Spot }
 import ./stairs
 
@@ -44,26 +44,28 @@ pub type Game { pub readonly crystal: Crystal, pub readonly moves: List<Move> = 
   claim @crystal.count_of(:gold) == (@moves.size + 1) / 2
   claim @crystal.count_of(:azure) == @moves.size / 2
 
-pub fn Game.new(seed: Seed) -> Game {
-  claim result.crystal == Crystal(seed) and result.moves.is_empty()
+pub fn Game.new(funnel: Funnel) -> Game {
+  claim result.crystal == Crystal(funnel) and result.moves.is_empty()
 
-  Game { crystal: Crystal(seed) }
+  Game { crystal: Crystal(funnel) }
 }
 
 // Plays these columns in order, as far as the first that isn't legal.
-pub fn replay(seed: Seed, columns: [Column]) -> Game {
+pub fn replay(funnel: Funnel, columns: [Column]) -> Game {
   claim result.moves.size <= columns.size
   claim every i, move in result.moves { move.spot.column() == columns[i] }
   claim if columns.get(result.moves.size) is some(next) { result.refusal(next) is not none }
   claim every spot: Spot {
-    (result.crystal.sheen_at(spot) == :silver) == seed.fills(spot)
+    (result.crystal.sheen_at(spot) == :silver) == funnel.fills(spot)
   }
 
-  var game = Game(seed)
+  var game = Game(funnel)
   for done, column in columns {
     // The game has all the moves so far, and its seed is untouched.
     invariant game.moves.size == done
-    invariant every spot: Spot { (game.crystal.sheen_at(spot) == :silver) == seed.fills(spot) }
+    invariant every spot: Spot {
+      (game.crystal.sheen_at(spot) == :silver) == funnel.fills(spot)
+    }
 
     game.play(column) catch _ { break }
   }

@@ -1,4 +1,4 @@
-import ./crystal { Seed }
+import ./crystal { Funnel }
 import ./grid { Column, Spot }
 import ./positions { played, played_at_random }
 
@@ -21,7 +21,7 @@ test "the crystal cools when each player has three cubes left" {
 }
 
 test "a game lasts for all 48 cubes, and leaves the center as the one lowest place" {
-  game = played_at_random(each(Seed.small, Seed.large), each(0..10), 48)
+  game = played_at_random(each(Funnel.small, Funnel.large), each(0..10), 48)
   expect game.outcome() is not none
   for column in grid.all_columns() {
     if game.crystal.top(column) is some(cube) {

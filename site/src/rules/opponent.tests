@@ -1,10 +1,10 @@
-import ./crystal { Seed }
+import ./crystal { Funnel }
 import ./game { Game, Outcome }
 import ./grid { Column }
 import ./positions { played, played_at_random }
 
-fn match_between(gold: Strength, azure: Strength, seed: Seed, luck: Int) -> Game {
-  var position = Game(seed)
+fn match_between(gold: Strength, azure: Strength, funnel: Funnel, luck: Int) -> Game {
+  var position = Game(funnel)
   while choose(position, if position.turn() == :gold { gold } else { azure }, luck)
       is some(column) {
     position.play(column)
@@ -71,6 +71,6 @@ test "it finds a move at any point of a game" (
   strength: Strength,
 ) {
   set_time_limit(120s)
-  position = played_at_random(Seed.all[game_luck % 2], game_luck, cubes % 48)
+  position = played_at_random(Funnel.all[game_luck % 2], game_luck, cubes % 48)
   expect choose(position, strength, luck) is not none
 }

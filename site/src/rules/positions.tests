@@ -1,6 +1,6 @@
 // Games for other tests to start from.
 import random
-import ./crystal { Seed }
+import ./crystal { Funnel }
 import ./game { Game }
 import ./grid { Column }
 
@@ -11,8 +11,8 @@ pub fn played(moves: [(Int, Int)]) -> Game {
   position
 }
 
-pub fn played_at_random(seed: Seed, luck: Int, move_count: Int) -> Game {
-  var rng = random.new(luck), position = Game(seed)
+pub fn played_at_random(funnel: Funnel, luck: Int, move_count: Int) -> Game {
+  var rng = random.new(luck), position = Game(funnel)
   for _ in 0..move_count {
     position.play(rng.choice(position.legal_columns()) else panic("there's always room to grow"))
   }

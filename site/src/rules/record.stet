@@ -1,6 +1,6 @@
 // All that it takes to rebuild a game: how it was set up, and its moves.
 import json { Json }
-import ./crystal { Seed }
+import ./crystal { Funnel }
 import ./game { Game, Player }
 import ./grid { Column }
 import ./opponent { Strength }
@@ -14,7 +14,7 @@ pub table Seating | page: Player? | title: Str {
 
 // The opponent breaks its ties by `luck`, so that one game differs from the next.
 pub data Setup {
-  seed: Seed = :large,
+  funnel: Funnel = :large,
   seating: Seating = :person_first,
   strength: Strength = :keen,
   luck: Int = 0,
@@ -23,10 +23,10 @@ pub data Setup {
 pub data Record { setup: Setup = Setup {}, columns: List<Column> = [] }
 
 Seating is Json
-Setup is Json
+Setup is Json { funnel as "seed" }
 Record is Json
 
-pub fn Record.position(self) -> Game { game.replay(@setup.seed, @columns) }
+pub fn Record.position(self) -> Game { game.replay(@setup.funnel, @columns) }
 
 // Saved text may have been changed by hand, so this is none unless all of its moves are legal.
 pub fn parse(text: Str) -> Record? {
