@@ -72,6 +72,7 @@ fn change(whose: Str, before: Int, after: Int) -> Text {
 
 fn explain(refusal: Refusal, column: Column) -> Text {
   match refusal {
+    :blocked(:flaw) => "Nothing grows on a flaw."
     :blocked(:terrace_full) if column.terrace() == 0 => "The center never grows."
     :blocked(:terrace_full) => "This terrace can’t rise any higher here. Try nearer the rim."
     :blocked(:not_on_edge) => "There’s no exposed edge here for a cube to grow on."

@@ -10,7 +10,7 @@ pub type Sheen = silver | gold | azure
 pub data Cube { spot: Spot, sheen: Sheen }
 
 // Why a column can't take another cube.
-pub type Obstacle = detached | not_on_edge | terrace_full
+pub type Obstacle = flaw | detached | not_on_edge | terrace_full
 
 // The silver shape that every seed is made from.
 pub table Funnel | terraces: Int {
@@ -21,7 +21,7 @@ pub table Funnel | terraces: Int {
 Funnel is Json
 
 // Each column is a stack of cubes, listed upward from the floor of its terrace.
-pub type Crystal { stacks: List<List<Sheen>> }
+pub type Crystal { stacks: List<List<Sheen>>, pub readonly flaws: List<Column> }
   claim @stacks.size == grid.width * grid.width
   // The middle column is just the seed's one cube, so the hollow is never filled or roofed over.
   claim @stacks[@stacks.size / 2].size == 1
@@ -30,6 +30,10 @@ pub type Crystal { stacks: List<List<Sheen>> }
     if column.terrace() == 3 { @stacks[column.index()].size >= 2 }
   }
   claim every stack in @stacks { stack.count_of(:silver) <= 2 }
+  // Nothing ever grows on a flaw, which stays as the funnel's two silver cubes.
+  claim every flaw in @flaws {
+    1 <= flaw.terrace() <= 3 and @stacks[flaw.index()] == [:silver, :silver]
+  }
 
 // Each terrace starts a level above the one inside it, so the crystal flares like a funnel.
 fn floor(column: Column) -> Int { max(column.terrace() - 1, 0) }
@@ -43,14 +47,19 @@ pub spec fn Funnel.fills(self, spot: Spot) -> Bool {
   terrace <= @terraces and spot.level >= 0 and terrace - 1 <= spot.level <= terrace
 }
 
-pub fn Crystal.new(funnel: Funnel) -> Crystal {
+pub fn Crystal.new(funnel: Funnel, flaws: [Column] = []) -> Crystal {
+  proved require every flaw in flaws { 1 <= flaw.terrace() <= 3 }
+  claim result.flaws == flaws
   claim every spot: Spot {
     if funnel.fills(spot) { result.sheen_at(spot) == :silver } else { not result.has(spot) }
   }
 
   claim result.count_of(:gold) == 0 and result.count_of(:azure) == 0
 
-  Crystal { stacks: grid.all_columns().map(column => funnel_stack(column.terrace(), funnel)) }
+  Crystal {
+    stacks: grid.all_columns().map(column => funnel_stack(column.terrace(), funnel)),
+    flaws,
+  }
 }
 
 // The funnel's walls are two cubes thick, so that each terrace shares faces with the next.
@@ -168,6 +177,7 @@ pub fn Crystal.cubes(self) -> List<Cube> {
 // The rim rule: a new cube grows from a face that has an exposed edge. That's the face that it
 // stands on or, if it overhangs, one that it clings to. This is none if the column may grow.
 pub fn Crystal.obstacle(self, column: Column) -> Obstacle? {
+  if @flaws.has(column) { return :flaw }
   spot = @next_spot(column)
   if spot.level > ceiling(column) { return :terrace_full }
   if @has(spot.beside(:bottom)) {
@@ -212,7 +222,8 @@ pub fn Crystal.grow(edit self, column: Column, sheen: Sheen) fails Obstacle {
   spec before = old self
   spec spot = before.next_spot(column)
 
-  claim succeeds == before.meets_rim_rule(spot)
+  claim succeeds == (before.meets_rim_rule(spot) and not before.flaws.has(column))
+  claim @flaws == before.flaws
 
   // No cube floats, and none replaces another.
   claim if succeeds {

@@ -44,3 +44,11 @@ test "each terrace takes one cube more than the one inside it" {
 
   expect crystal.grow(Column { x, y: 0 }, :azure) fails Obstacle.terrace_full
 }
+
+test "nothing grows on a flaw, but an overhang may hang from one" {
+  flaw = Column { x: 3, y: 0 }
+  var crystal = Crystal(:small, flaws: [flaw])
+  expect crystal.grow(flaw, each(Sheen.gold, Sheen.azure)) fails Obstacle.flaw
+  expect crystal.cubes() == Crystal(:small).cubes()
+  expect crystal.obstacle(Column { x: 4, y: 0 }) is none
+}

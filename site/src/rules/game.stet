@@ -103,7 +103,8 @@ pub fn Game.refusal(self, column: Column) -> Refusal? {
   spec caps_played = @moves.count(move => move.is_cap and move.player == @turn())
   spec may_cap = caps_played < caps_each and @moves.size < 2 * (cubes_each - cooling_cubes)
   spec fits = @moves.size < 2 * cubes_each and @crystal.meets_rim_rule(@crystal.next_spot(column))
-  claim (result is none) == (fits and (may_cap or not @is_cap(column)))
+  claim (result is none)
+    == (fits and not @crystal.flaws.has(column) and (may_cap or not @is_cap(column)))
 
   if @moves_left() == 0 { return :no_cubes_left }
   if @crystal.obstacle(column) is some(obstacle) { return :blocked(obstacle) }
