@@ -25,11 +25,10 @@ pub type Crystal { stacks: List<List<Sheen>>, pub readonly flaws: List<Column> }
   claim @stacks.size == grid.width * grid.width
   // The middle column is just the seed's one cube, so the hollow is never filled or roofed over.
   claim @stacks[@stacks.size / 2].size == 1
-  // Every funnel reaches the third terrace, and is at most two cubes thick.
+  // Every funnel reaches the third terrace.
   claim every column: Column {
     if column.terrace() == 3 { @stacks[column.index()].size >= 2 }
   }
-  claim every stack in @stacks { stack.count_of(:silver) <= 2 }
   // Nothing ever grows on a flaw, which stays as the funnel's two silver cubes.
   claim every flaw in @flaws {
     1 <= flaw.terrace() <= 3 and @stacks[flaw.index()] == [:silver, :silver]
@@ -55,6 +54,7 @@ pub fn Crystal.new(funnel: Funnel, flaws: [Column] = []) -> Crystal {
   }
 
   claim result.count_of(:gold) == 0 and result.count_of(:azure) == 0
+  claim result.extra_silver() == 0
 
   Crystal {
     stacks: grid.all_columns().map(column => funnel_stack(column.terrace(), funnel)),
@@ -86,6 +86,11 @@ pub fn Crystal.has(self, spot: Spot) -> Bool { @sheen_at(spot) is not none }
 pub spec fn Crystal.count_of(self, sheen: Sheen) -> Int {
   @stacks.sum(stack => stack.count_of(sheen))
 }
+
+// A funnel is two cubes thick. This counts the silver cubes beyond that, which only spurs can be.
+pub spec fn Crystal.extra_silver(self) -> Int { @stacks.sum(stack => extra_silver_in(stack)) }
+
+spec fn extra_silver_in(stack: [Sheen]) -> Int { max(stack.count_of(:silver) - 2, 0) }
 
 // Where this column's next cube would go.
 pub fn Crystal.next_spot(self, column: Column) -> Spot {
@@ -218,7 +223,6 @@ pub spec fn Crystal.meets_rim_rule(self, spot: Spot) -> Bool {
 
 // This is the only way that a crystal changes.
 pub fn Crystal.grow(edit self, column: Column, sheen: Sheen) fails Obstacle {
-  proved require sheen != :silver
   spec before = old self
   spec spot = before.next_spot(column)
 
@@ -238,6 +242,7 @@ pub fn Crystal.grow(edit self, column: Column, sheen: Sheen) fails Obstacle {
     }
   }
 
+  claim @extra_silver() <= before.extra_silver() + Int(sheen == :silver)
   claim if fails { identical(self, before) }
 
   if @obstacle(column) is some(obstacle) { fail obstacle }
