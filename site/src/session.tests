@@ -5,6 +5,7 @@ import ./rules/game
 import ./rules/grid { Column }
 import ./rules/opponent { Strength }
 import ./rules/record { Record, Setup }
+import ./rules/seeds { Seed }
 
 with test_tabs
 
@@ -145,7 +146,7 @@ test "a new game has the strength and the seed that were chosen" {
   expect (stored.setup.strength, stored.setup.funnel, stored.columns.size) == (:gentle, :small, 12)
   var differs_from_keen = false
   for i in 1..12 by 2 {
-    position = game.replay(:small, stored.columns[..i])
+    position = game.replay(Seed { funnel: :small }, stored.columns[..i])
     expect opponent.choose(position, :gentle, stored.setup.luck) == stored.columns[i]
     if opponent.choose(position, :keen, stored.setup.luck) != stored.columns[i] {
       differs_from_keen = true

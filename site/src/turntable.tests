@@ -55,7 +55,7 @@ const rounds = [
 test "however the view is dragged, tilted and zoomed, the game goes as it would with no view" {
   set_time_limit(180s)
   setup = Setup { strength: each(Strength.all), luck: 7 }
-  var person = Viewer(), expected = Game(:large)
+  var person = Viewer(), expected = Game(setup.seed())
   hands.load(person.tab, setup, [])
   for round in rounds {
     person.make(round.before)

@@ -2,6 +2,7 @@ import ../rules/crystal { Funnel }
 import ../rules/game { Game }
 import ../rules/grid { Spot }
 import ../rules/positions { played, played_at_random }
+import ../rules/seeds { SeedNumber }
 import ./camera { Camera, Lens, Point }
 import ./mesh
 
@@ -10,7 +11,7 @@ fn lens_on(game: Game, camera: Camera) -> Lens {
 }
 
 test "from straight above, each of the seed's columns shows one face, lowest first" {
-  game = Game(:small)
+  game = played([])
   drawn = back_to_front(of(game, false), lens_on(game, Camera { tilt: 90.0 }))
   levels = drawn.map(piece => piece.spot().level)
   expect levels == [0] + List.filled(8, 1) + List.filled(16, 2) + List.filled(24, 3)
@@ -81,8 +82,13 @@ fn is_behind(dot: Spot, cube: Spot, lens: Lens) -> Bool {
   enters <= leaves
 }
 
-test "pointing at a dot that no cube hides picks that dot" (luck: u16, yaw: u16, tilt: u8) {
-  game = played_at_random(Funnel.all[luck % 2], luck, 40)
+test "pointing at a dot that no cube hides picks that dot" (
+  luck: u16,
+  yaw: u16,
+  tilt: u8,
+  number: SeedNumber?,
+) {
+  game = played_at_random(Funnel.all[luck % 2], luck, 40, number: number)
   lens = lens_on(game, Camera { yaw: F64(yaw), tilt: F64(90 - tilt % 90) })
   drawn = back_to_front(of(game, true), lens)
   cubes = game.crystal.cubes()
@@ -101,9 +107,10 @@ test "every cube and dot is on the canvas, in each view that the buttons give" (
   luck: u16,
   cubes: u8,
   quarters: u8,
+  number: SeedNumber?,
 ) {
   funnel = Funnel.all[luck % 2]
-  game = played_at_random(funnel, luck, cubes % 49)
+  game = played_at_random(funnel, luck, cubes % 49, number: number)
   for view in [Camera {}, camera.from_above] {
     lens =
       view.turned(90.0 * F64(quarters), 0.0).lens(mesh.bounds(game.crystal, funnel), 400.0, 400.0)
@@ -122,9 +129,10 @@ test "from above, each column with a level is wholly on the canvas, however it's
   luck: u16,
   cubes: u8,
   yaw: u16,
+  number: SeedNumber?,
 ) {
   funnel = Funnel.all[luck % 2]
-  game = played_at_random(funnel, luck, cubes % 49)
+  game = played_at_random(funnel, luck, cubes % 49, number: number)
   view = camera.from_above.turned(F64(yaw), 0.0)
   lens = view.lens(mesh.bounds(game.crystal, funnel, spread: view.spread()), 400.0, 400.0)
   points = of(game, true).flat_map(piece => mesh.outline(lens, piece.spot(), :top))

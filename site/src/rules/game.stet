@@ -1,6 +1,7 @@
 // Turns, caps and who wins.
-import ./crystal { Crystal, Obstacle, Funnel, Sheen }
+import ./crystal { Crystal, Obstacle, Sheen }
 import ./grid { Column, Spot }
+import ./seeds { Seed }
 import ./stairs
 
 pub const cubes_each = 24
@@ -43,28 +44,34 @@ pub type Game { pub readonly crystal: Crystal, pub readonly moves: List<Move> = 
   }
   claim @crystal.count_of(:gold) == (@moves.size + 1) / 2
   claim @crystal.count_of(:azure) == @moves.size / 2
+  claim @crystal.extra_silver() <= seeds.spur_count
+  // No move is ever on a flaw.
+  claim every move in @moves {
+    every flaw in @crystal.flaws { move.spot.column() != flaw }
+  }
 
-pub fn Game.new(funnel: Funnel) -> Game {
-  claim result.crystal == Crystal(funnel) and result.moves.is_empty()
+pub fn Game.new(seed: Seed) -> Game {
+  claim result.crystal == seed.crystal() and result.moves.is_empty()
 
-  Game { crystal: Crystal(funnel) }
+  Game { crystal: seed.crystal() }
 }
 
 // Plays these columns in order, as far as the first that isn't legal.
-pub fn replay(funnel: Funnel, columns: [Column]) -> Game {
+pub fn replay(seed: Seed, columns: [Column]) -> Game {
   claim result.moves.size <= columns.size
   claim every i, move in result.moves { move.spot.column() == columns[i] }
   claim if columns.get(result.moves.size) is some(next) { result.refusal(next) is not none }
+  claim result.crystal.flaws == seed.crystal().flaws
   claim every spot: Spot {
-    (result.crystal.sheen_at(spot) == :silver) == funnel.fills(spot)
+    (result.crystal.sheen_at(spot) == :silver) == seed.crystal().has(spot)
   }
 
-  var game = Game(funnel)
+  var game = Game(seed)
   for done, column in columns {
     // The game has all the moves so far, and its seed is untouched.
-    invariant game.moves.size == done
+    invariant game.moves.size == done and game.crystal.flaws == seed.crystal().flaws
     invariant every spot: Spot {
-      (game.crystal.sheen_at(spot) == :silver) == funnel.fills(spot)
+      (game.crystal.sheen_at(spot) == :silver) == seed.crystal().has(spot)
     }
 
     game.play(column) catch _ { break }
@@ -130,6 +137,7 @@ pub fn Game.play(edit self, column: Column) fails Refusal {
   claim succeeds == (before.refusal(column) is none)
   claim if fails { identical(self, before) }
   claim if succeeds { before.crystal.meets_rim_rule(spot) }
+  claim @crystal.flaws == before.crystal.flaws
   claim if succeeds { @crystal.sheen_at(spot) == before.turn().sheen }
   claim if succeeds {
     @moves == before.moves + [Move { player: before.turn(), spot, is_cap: before.is_cap(column) }]

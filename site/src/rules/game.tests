@@ -1,6 +1,7 @@
 import ./crystal { Funnel }
 import ./grid { Column, Spot }
 import ./positions { played, played_at_random }
+import ./seeds { Seed, SeedNumber }
 
 test "covering a rival costs a cap, and covering yourself or the seed doesn't" {
   game = played([(3, 0), (3, 0), (0, 3), (3, 0)])
@@ -32,7 +33,7 @@ test "a game lasts for all 48 cubes, and leaves the center as the one lowest pla
 
 test "a replay stops at a move that isn't legal" {
   columns = [Column { x: 3, y: 0 }, Column { x: 0, y: 0 }, Column { x: 2, y: 0 }]
-  expect replay(:small, columns) == played([(3, 0)])
+  expect replay(Seed { funnel: :small }, columns) == played([(3, 0)])
 }
 
 fn flight(from: Int, to: Int) -> List<Spot> {
@@ -44,4 +45,53 @@ test "length wins, and height only breaks a tie" {
   expect judge(flight(2, 4), flight(3, 5)) == :higher(:azure)
   expect judge(flight(4, 6), flight(3, 5)) == :higher(:gold)
   expect judge(flight(2, 4), flight(2, 4)) == :draw
+}
+
+test "spurs and flaws change the opening moves, but not the players' cubes or caps" {
+  (funnel, number, moves) =
+    each<(Funnel, SeedNumber?, Int)>((:large, 217, 97), (:small, 217, 65), (:large, none, 104))
+  game = Game(Seed { funnel, number })
+  expect game.legal_columns().size == moves and game.turn() == :gold
+  for player in Player.all {
+    expect (game.cubes_left(player), game.caps_left(player)) == (24, 3)
+    expect game.staircase(player) == []
+  }
+}
+
+test "an overhang hangs from a flaw alone" {
+  game = played([(2, 4)], seed: Seed { funnel: :small, number: 217 })
+  cube = Spot { x: 2, y: 4, level: 3 }
+  expect game.moves.map(move => move.spot) == [cube]
+  expect grid.Side.all.filter(side => game.crystal.has(cube.beside(side))) == [:north]
+  expect game.refusal(Column { x: 2, y: 3 }) == :blocked(:flaw)
+}
+
+test "a spur is nobody's step, covering it isn't a cap, and it counts toward the height limit" {
+  game = played([(1, 0), (2, 1)], seed: Seed { funnel: :large, number: 217 })
+  expect game.staircase(:gold) == [Spot { x: 1, y: 0, level: 2 }]
+  expect game.moves[1]
+    == Move { player: :azure, spot: Spot { x: 2, y: 1, level: 4 }, is_cap: false }
+  expect game.caps_left(:azure) == 3
+  expect game.refusal(Column { x: -2, y: -1 }) == :blocked(:terrace_full)
+}
+
+test "on any seed, a game lasts for all 48 cubes, and leaves the flaws as they were" (
+  funnel: Funnel,
+  number: SeedNumber,
+  luck: u16,
+) {
+  game = played_at_random(funnel, luck, 48, number: number)
+  expect game.outcome() is not none and game.crystal.flaws.size == 6
+  for flaw in game.crystal.flaws { expect game.crystal.top(flaw) == Crystal(funnel).top(flaw) }
+}
+
+// The level matters, since on seed 2819 every open column's opposite is open too.
+test "every seed has an opening move whose mirror image isn't a move" {
+  set_time_limit(180s)
+  funnel = each(Funnel.all)
+  for number in 1..=seeds.last_number {
+    game = Game(Seed { funnel, number })
+    spots = game.legal_columns().map(column => game.crystal.next_spot(column))
+    expect spots.any(spot => not spots.has(Spot { ..spot, x: -spot.x, y: -spot.y }))
+  }
 }

@@ -2,9 +2,10 @@ import ./crystal { Funnel }
 import ./game { Game, Outcome }
 import ./grid { Column }
 import ./positions { played, played_at_random }
+import ./seeds { Seed, SeedNumber }
 
 fn match_between(gold: Strength, azure: Strength, funnel: Funnel, luck: Int) -> Game {
-  var position = Game(funnel)
+  var position = Game(Seed { funnel })
   while choose(position, if position.turn() == :gold { gold } else { azure }, luck)
       is some(column) {
     position.play(column)
@@ -23,7 +24,7 @@ test "a keen opponent caps the one step that can't be replaced in a move" {
 test "at every strength, it breaks a staircase in the course of a game" {
   set_time_limit(120s)
   finished = match_between(:gentle, each(Strength.all), :small, 1)
-  var position = Game(:small), breaks = 0
+  var position = Game(Seed { funnel: :small }), breaks = 0
   for move in finished.moves {
     before = position.staircase(:gold).size
     position.play(move.spot.column() else panic("the move was legal"))
@@ -69,8 +70,9 @@ test "it finds a move at any point of a game" (
   cubes: u8,
   luck: Int,
   strength: Strength,
+  number: SeedNumber?,
 ) {
   set_time_limit(120s)
-  position = played_at_random(Funnel.all[game_luck % 2], game_luck, cubes % 48)
+  position = played_at_random(Funnel.all[game_luck % 2], game_luck, cubes % 48, number: number)
   expect choose(position, strength, luck) is not none
 }

@@ -4,6 +4,7 @@ import ./crystal { Funnel }
 import ./game { Game, Player }
 import ./grid { Column }
 import ./opponent { Strength }
+import ./seeds { Seed, SeedNumber }
 
 // Which side the page plays, if either.
 pub table Seating | page: Player? | title: Str {
@@ -15,6 +16,7 @@ pub table Seating | page: Player? | title: Str {
 // The opponent breaks its ties by `luck`, so that one game differs from the next.
 pub data Setup {
   funnel: Funnel = :large,
+  seed_number: SeedNumber? = none,
   seating: Seating = :person_first,
   strength: Strength = :keen,
   luck: Int = 0,
@@ -26,7 +28,9 @@ Seating is Json
 Setup is Json { funnel as "seed" }
 Record is Json
 
-pub fn Record.position(self) -> Game { game.replay(@setup.funnel, @columns) }
+pub fn Setup.seed(self) -> Seed { Seed { funnel: @funnel, number: @seed_number } }
+
+pub fn Record.position(self) -> Game { game.replay(@setup.seed(), @columns) }
 
 // Saved text may have been changed by hand, so this is none unless all of its moves are legal.
 pub fn parse(text: Str) -> Record? {
