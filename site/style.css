@@ -26,8 +26,8 @@ main {
   background: radial-gradient(ellipse at 64% 50%, #241a48, var(--night) 68%);
 }
 
-main > header { grid-area: title; padding-top: 1.75rem }
-main > header p { margin: 0.5rem 0 0; color: var(--muted-foreground) }
+main > header { grid-area: title; display: grid; grid-template-columns: 1fr auto; align-items: last baseline; padding-top: 1.75rem }
+main > header p { grid-column: span 2; margin: 0.5rem 0 0; color: var(--muted-foreground) }
 
 h1 {
   width: fit-content;
@@ -42,12 +42,15 @@ h1 {
 
 h1 small { display: block; font-size: 0.42em; font-style: italic; letter-spacing: 0; color: var(--foreground) }
 
+.seed-name { padding: 0.1rem 0.6rem; border: 1px solid rgb(183 155 255 / 0.35); border-radius: 1rem; font-size: 0.82rem; white-space: nowrap }
+
 .controls { grid-area: controls; align-self: start; display: grid; grid-template-columns: 1fr 1fr; gap: 0.75rem }
 .controls button:not(.primary) { background: rgb(183 155 255 / 0.13) }
 .controls button:not(.primary, :disabled):hover { background: rgb(183 155 255 / 0.24) }
 
 dialog { background: #19132e; border-color: rgb(183 155 255 / 0.2) }
 dialog h2 { font: 500 1.7rem var(--font-heading) }
+.seed-number small { display: block; margin-top: 0.35rem }
 
 .stage { grid-area: stage; position: sticky; top: 0; height: 100dvh }
 .stage canvas { position: absolute; inset: 0; width: 100%; height: 100%; cursor: grab; touch-action: none }

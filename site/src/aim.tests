@@ -54,6 +54,7 @@ test "a double click on any button that goes away does no more than one click" {
   tab = open_for_two()
   tab.scroll_by(canvas(), 0.0, -100.0)
   tab.click(opener)
+  if button == "Start" { tab.type("Seed number", "") }
   wait(1s)
   tab.double_click(button)
   expect hands.saved(tab).columns.size == cubes

@@ -6,6 +6,7 @@ import ./keys
 import ./scoreboard { Scoreboard }
 import ./session
 import ./stage { Stage }
+import ./words
 
 with Speaker = WebAudio {}
 
@@ -16,6 +17,7 @@ view Page() {
   <main class="dark" on.keydown={keys.press(event)}>
     <header>
       <h1><small>"Staircases of "</small>"Bismuth"</h1>
+      <span class="seed-name">{words.seed_name(session.setup.seed())}</span>
       <p>"Grow a crystal at its edges. The longest climb wins."</p>
     </header>
     <Scoreboard/>

@@ -40,3 +40,13 @@ test "random clicks and keys never make the page panic" {
 test "the legend explains a white bead" {
   expect open_tab("/").has_text(css(".legend"), "A white bead is a step that you can grow on.")
 }
+
+test "the seed's name is on the first screen, clear of the title, at any size" {
+  (width, height) = each((1280, 800), (390, 800), (320, 660), (800, 390))
+  tab = open_tab("/")
+  tab.resize(width, height)
+  expect tab.is_visible("Plain seed")
+  name = tab.bounding_box(css(".seed-name"))
+  expect name.x + name.width <= F64(width) and name.y + name.height <= F64(height)
+  expect not name.overlaps(tab.bounding_box(css("h1")))
+}

@@ -5,11 +5,12 @@ import ./chimes
 import ./help { Help }
 import ./lamp
 import ./new_game { NewGame }
+import ./rules/record { Setup }
 import ./session
 import ./turntable
 
 pub view GameButtons() {
-  var is_setting_up = false
+  var proposal: Setup? = none
   var shows_help = false
 
   <div class="controls">
@@ -23,13 +24,13 @@ pub view GameButtons() {
     >
       <Icon name={icons.lightbulb}/>"Hint"
     </button>
-    <button class.primary={session.outcome is not none} on.click={@is_setting_up = true}>
+    <button class.primary={session.outcome is not none} on.click={@proposal = new_game.on_another_seed(session.setup)}>
       <Icon name={icons.gem}/>"New game"
     </button>
     <button on.click={@shows_help = true}><Icon name={icons.book_open}/>"How to play"</button>
   </div>
   if @shows_help { <Help on.close={@shows_help = false}/> }
-  if @is_setting_up { <NewGame on.close={@is_setting_up = false}/> }
+  if @proposal is some(proposal) { <NewGame proposal={proposal} on.close={@proposal = none}/> }
 }
 
 pub view ViewButtons() {

@@ -24,9 +24,11 @@ pub fn open_for_two() -> BrowserTab {
   tab
 }
 
-pub fn start(tab: BrowserTab, players: Str) {
+// With no number, it's on the plain seed.
+pub fn start(tab: BrowserTab, players: Str, seed_number: Str = "") {
   tab.click("New game")
   tab.type("Players", players)
+  tab.type("Seed number", seed_number)
   tab.click("Start")
 }
 
@@ -102,5 +104,7 @@ pub fn sheen_at(tab: BrowserTab, x: Int, y: Int) -> Text {
   if color.a < 255 { return "air" }
   if color.r > color.b + 90 { "gold" } else if color.b > color.r + 120 { "azure" } else { "silver" }
 }
+
+pub fn seed_name(tab: BrowserTab) -> Text { tab.texts(css(".seed-name")).join("") }
 
 pub fn caption(tab: BrowserTab) -> Text { tab.texts(css(".caption p")).join("") }

@@ -1,5 +1,8 @@
 import test_tabs { BrowserTab, css, wait }
 import ./hands
+import ./rules/opponent { Strength }
+import ./rules/record { Setup }
+import ./rules/seeds { Seed }
 
 with test_tabs
 
@@ -29,4 +32,66 @@ test "a finished crystal has its own warning, and Cancel keeps it and its result
   expect warnings(tab) == ["This melts your finished crystal."]
   expect hands.saved(tab) == finished
   expect tab.texts(css(".report > *")) == ["Azure wins", "A staircase of 6 steps beats one of 5."]
+}
+
+const mistake = "Use a number from 1 to 9999."
+
+test "an entry that's no seed's number is explained, and starts nothing" {
+  set_time_limit(120s)
+  tab = hands.open_for_two()
+  hands.play(tab, [(4, 0)])
+  before = hands.saved(tab)
+  tab.click("New game")
+  expect not tab.is_visible(mistake)
+  for entry in ["0", "10000", "-3", "2.5", "abc"] {
+    tab.type("Seed number", entry)
+    expect tab.is_visible(mistake)
+    tab.click("Start")
+    wait(1s)
+    expect tab.is_visible(mistake) and tab.is_focused("Seed number")
+    expect hands.saved(tab) == before
+  }
+
+  tab.type("Seed number", "5")
+  expect not tab.is_visible(mistake)
+}
+
+test "a number starts its seed, and a blank starts the plain one" {
+  set_time_limit(120s)
+  tab = hands.open_against_page()
+  expect hands.seed_name(tab) == "Plain seed"
+  for (entry, name, moves) in [
+    (" 0217 ", "Seed 217", 97), ("", "Plain seed", 104), ("9999", "Seed 9999", 97),
+    ("  ", "Plain seed", 104),
+  ] {
+    hands.start(tab, "Two people", seed_number: entry)
+    wait(1s)
+    expect hands.seed_name(tab) == name
+    expect hands.saved(tab).position().legal_columns().size == moves
+  }
+}
+
+test "the dialog offers another random number each time, and says what a blank means" {
+  set_time_limit(120s)
+  tab = hands.open_against_page()
+  var offered = List<Text>()
+  for _ in 0..4 {
+    tab.click("New game")
+    expect tab.has_text(css("dialog"), "Leave it blank for the plain seed")
+    offered.push(tab.value("Seed number"))
+    tab.click("Start")
+    wait(1s)
+    expect hands.seed_name(tab) == "Seed {offered[offered.size - 1]}"
+  }
+
+  expect Set.of(offered).size == 4
+}
+
+test "a seed is the same whatever the players, the strength and the view" {
+  set_time_limit(120s)
+  tab = hands.open_against_page()
+  hands.load(tab, Setup { strength: each(Strength.gentle, Strength.ruthless), luck: 3 }, [])
+  tab.click("Turn left")
+  hands.start(tab, each("I go first", "Two people"), seed_number: "217")
+  expect hands.saved(tab).position().crystal == Seed { funnel: :large, number: 217 }.crystal()
 }

@@ -139,6 +139,7 @@ test "a new game has the strength and the seed that were chosen" {
   tab.click("New game")
   tab.type("The page’s strength", "Gentle")
   tab.type("Seed crystal", "3 terraces")
+  tab.type("Seed number", "")
   tab.click("Start")
   wait(2s)
   hands.play(tab, [(2, 0), (2, 1), (1, 0), (2, -1), (0, 1), (0, -1)])
@@ -211,4 +212,44 @@ test "whatever is asked of a tab that's behind, it keeps the newer game and show
   wait(2s)
   expect hands.saved(tab) == newer
   expect (sheen_at(tab, 4, 0), sheen_at(tab, 0, 4)) == ("silver", "gold")
+}
+
+test "a reload and Undo keep the seed" {
+  set_time_limit(120s)
+  tab = open_against_page()
+  hands.start(tab, "Two people", seed_number: "217")
+  wait(2s)
+  hands.play(tab, [(1, 0), (2, 1), (0, 2), (0, -2)])
+  expect hands.caption(tab) == "Nothing grows on a flaw."
+  expect tab.texts(css(".supplies span")) == ["22 cubes left", "3 caps", "23 cubes left", "3 caps"]
+  tab.reload()
+  for _ in 0..3 { tab.click("Undo") }
+  expect tab.is_disabled("Undo") and hands.seed_name(tab) == "Seed 217"
+  expect hands.saved(tab).position() == game.Game(Seed { funnel: :large, number: 217 })
+}
+
+// Opens the page where these moves were saved, on the seed that these members of JSON give.
+fn open_saved(seed: Str, moves: [(Int, Int)]) -> BrowserTab {
+  columns = json.encode(moves.map(((x, y)) => Column { x, y }))
+  tab = test_tabs.open_tab("/")
+  text = `{"setup":{SEED,"seating":"two_people","strength":"keen","luck":7},"columns":MOVES}`
+  tab.store(:local, "game", text.replace("SEED", seed).replace("MOVES", columns))
+  tab.reload()
+  tab
+}
+
+test "a game that was saved before seeds had numbers opens as plain" {
+  tab = open_saved(`"seed":"large"`, hands.sample_game)
+  expect hands.seed_name(tab) == "Plain seed"
+  expect tab.texts(css(".gold .score")) == ["3 steps"] and cubes_left(tab) == ["21", "21"]
+}
+
+test "a saved game is dropped if it has a move on a flaw, or a bad number" {
+  (number, first_move, name, cubes) = each(
+    (217, (1, 0), "Seed 217", "23"),
+    (217, (0, -2), "Plain seed", "24"),
+    (10_000, (1, 0), "Plain seed", "24"),
+  )
+  tab = open_saved(`"seed":"large","seed_number":` + "{number}", [first_move])
+  expect hands.seed_name(tab) == name and cubes_left(tab) == [cubes, "24"]
 }

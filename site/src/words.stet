@@ -2,10 +2,15 @@
 import ./rules/game { Game, Outcome, Player, Refusal }
 import ./rules/grid { Column }
 import ./rules/record { Seating }
+import ./rules/seeds { Seed }
 
 pub fn name(player: Player, seating: Seating) -> Str {
   page = seating.page else return player.title
   if player == page { "The page" } else { "You" }
+}
+
+pub fn seed_name(seed: Seed) -> Text {
+  if seed.number is some(number) { "Seed {number}" } else { "Plain seed" }
 }
 
 pub fn headline(position: Game, seating: Seating) -> Text {

@@ -1,5 +1,6 @@
 // The crystals that a game can start from. Links and saved games hold only a seed's number, so the
 // recipe here must never change.
+import unicode
 import ./crystal { Crystal, Funnel }
 import ./grid { Column, Spot }
 
@@ -11,6 +12,11 @@ pub type SeedNumber = Int where 1 <= it <= last_number
 
 // With no number, it's the plain seed, which is just the funnel.
 pub data Seed { funnel: Funnel, number: SeedNumber? = none }
+
+// Reads a number as a person might type it, with spaces around it or zeros before it.
+pub fn parse_number(text: Str) -> SeedNumber? {
+  SeedNumber.of(try unicode.trim(text).bytes.parse_digits(10))
+}
 
 // The same size and number always give the same crystal.
 pub fn Seed.crystal(self) -> Crystal uses nothing {

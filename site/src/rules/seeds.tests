@@ -62,3 +62,14 @@ test "every seed is the one that the recipe gives" {
 
   expect sum == expected
 }
+
+test "a number is read whatever spaces and zeros it has" (number: SeedNumber, zeros: u8) {
+  space = each("", " ", "\t ", "\u{a0}")
+  expect parse_number("{space}{"0".repeat(zeros)}{number}{space}") == number
+}
+
+test "nothing else is a seed's number" {
+  text =
+    each("", "0", "000", "10000", "-3", "+3", "2.5", "1e3", "2 17", "abc", "18446744073709551833")
+  expect parse_number(text) is none
+}
