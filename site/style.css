@@ -7,6 +7,8 @@
   --night: #0b0818;
   --gold: #ffd24a;
   --azure: #4cc4ff;
+  --tarnish: #33261f;
+  --rust: #e0764a;
   --rainbow: #ffd84d, #ff8a3d, #f75fae, #a970ff, #4c8dff, #1fd3ea, #52e88c;
 }
 
@@ -42,7 +44,7 @@ h1 {
 
 h1 small { display: block; font-size: 0.42em; font-style: italic; letter-spacing: 0; color: var(--foreground) }
 
-.seed-name { padding: 0.1rem 0.6rem; border: 1px solid rgb(183 155 255 / 0.35); border-radius: 1rem; font-size: 0.82rem; white-space: nowrap }
+.seed-name { padding: 0.1rem 0.6rem; border: 1px solid rgb(183 155 255 / 0.35); border-radius: 1rem; font-size: 0.82rem; line-height: 1.2; white-space: nowrap }
 
 .controls { grid-area: controls; align-self: start; display: grid; grid-template-columns: 1fr 1fr; gap: 0.75rem }
 .controls button:not(.primary) { background: rgb(183 155 255 / 0.13) }

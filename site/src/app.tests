@@ -50,3 +50,11 @@ test "the seed's name is on the first screen, clear of the title, at any size" {
   expect name.x + name.width <= F64(width) and name.y + name.height <= F64(height)
   expect not name.overlaps(tab.bounding_box(css("h1")))
 }
+
+test "the legend explains flaws, and the rules explain flaws and spurs" {
+  tab = open_tab("/")
+  expect tab.has_text(css(".legend"), "A dark, cracked column is a flaw, where nothing grows.")
+  tab.click("How to play")
+  expect tab.has_text(role(:dialog), "A flaw is a dark, cracked column on which nothing grows")
+  expect tab.has_text(role(:dialog), "A spur is an extra silver cube.")
+}

@@ -24,13 +24,18 @@ pub view GameButtons() {
     >
       <Icon name={icons.lightbulb}/>"Hint"
     </button>
-    <button class.primary={session.outcome is not none} on.click={@proposal = new_game.on_another_seed(session.setup)}>
+    <button
+      class.primary={session.outcome is not none}
+      on.click={@proposal = new_game.on_another_seed(session.setup)}
+    >
       <Icon name={icons.gem}/>"New game"
     </button>
     <button on.click={@shows_help = true}><Icon name={icons.book_open}/>"How to play"</button>
   </div>
   if @shows_help { <Help on.close={@shows_help = false}/> }
-  if @proposal is some(proposal) { <NewGame proposal={proposal} on.close={@proposal = none}/> }
+  if @proposal is some(proposal) {
+    <NewGame proposal={proposal} on.close={@proposal = none}/>
+  }
 }
 
 pub view ViewButtons() {

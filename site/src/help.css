@@ -14,6 +14,15 @@
 .dot { width: 0.4rem; rotate: 45deg; background: white }
 .frame { width: 0.9rem; rotate: 45deg; border: 2px solid #ff4f8b }
 
+.flaw {
+  width: 1.1rem;
+  border: 1px solid rgb(255 255 255 / 0.45);
+  background:
+    linear-gradient(35deg, transparent 44%, var(--rust) 0 56%, transparent 0),
+    linear-gradient(125deg, transparent 42%, var(--rust) 0 58%, transparent 0) top right / 60% 55% no-repeat,
+    var(--tarnish);
+}
+
 .bead {
   width: 1.25rem;
   border: 2px solid;
@@ -37,4 +46,6 @@
 .silver { fill: #6f6694 }
 .gold { fill: var(--gold) }
 .azure { fill: var(--azure) }
+.tarnish { fill: var(--tarnish) }
+.crack { fill: none; stroke: var(--rust); stroke-width: 0.09 }
 .room { fill: none; stroke: var(--gold); stroke-dasharray: 0.125 }

@@ -14,6 +14,7 @@ pub view Legend() {
       <i class="bead white" aria-hidden="true">"3"</i>"A white bead is a step that you can grow on."
     </li>
     <li><i class="frame"></i>"A pink frame is a rival’s cube that you can cap."</li>
+    <li><i class="flaw"></i>"A dark, cracked column is a flaw, where nothing grows."</li>
   </ul>
 }
 
@@ -37,6 +38,11 @@ pub view Help(on.close) {
       "A cube on top of a rival’s is a cap, and takes that step away. You each have {caps_each}. "
       "The crystal cools at the end, so your last {cooling_cubes} cubes can’t be caps."
     </Rule>
+    <Rule title="Work around flaws and spurs" stacks={["s", "ff", "sssss", "ssss"]}>
+      "A numbered seed has six flaws and eight spurs. A flaw is a dark, cracked column on which "
+      "nothing grows, though an overhang may hang from it. A spur is an extra silver cube. It’s "
+      "nobody’s step, and covering it isn’t a cap, but it counts toward its terrace’s height limit."
+    </Rule>
     <details>
       <summary>"Keyboard"</summary>
       <p>"Aim with the arrow keys, and press Enter to place a cube."</p>
@@ -47,13 +53,16 @@ pub view Help(on.close) {
 }
 
 // Each stack is drawn from the bottom up, with a letter for each cube: s for silver, g for gold, a
-// for azure, and o for room to grow.
+// for azure, f for a flaw, and o for room to grow.
 view Rule(title: Str, stacks: [Str], children: view()) {
   <section class="rule">
     <svg viewBox="-0.1 -0.1 {stacks.size}.2 5.2" aria-hidden="true">
       for x, stack in stacks key x {
         for level in 0..stack.size {
           <rect class={cube_class(stack[level])} x={x} y={4 - level} width="1" height="1"/>
+          if stack[level] == 'f' {
+            <path class="crack" d="M{x}.1 {4 - level}.2l.3 .1 .1 .3 .4 .25m-.4 -.25l.3 -.45"/>
+          }
         }
       }
     </svg>
@@ -65,6 +74,7 @@ view Rule(title: Str, stacks: [Str], children: view()) {
 table cube_class(letter: u8) -> Literal {
   'g'  => "gold"
   'a'  => "azure"
+  'f'  => "tarnish"
   'o'  => "room"
   else => "silver"
 }

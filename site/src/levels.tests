@@ -108,3 +108,15 @@ test "on a phone's smallest cubes, no overhang's level runs into one on the rim"
   silver = hands.saved(person.tab).position().crystal.uncovered(:silver)
   expect silver.filter(top => top.level == 4 and level_at(person, top.x, top.y) != "4") == []
 }
+
+test "flaws and spurs show their levels, and a flaw has no dot" {
+  set_time_limit(120s)
+  var person = Viewer.for_two(each(desktop, phone), [], seed_number: 217)
+  person.make(:look_from_above)
+  person.rest()
+  flaws = [(1, 1), (2, -2), (0, -2), (3, -3), (-3, 2), (2, 3)]
+  expect flaws.map(((x, y)) => level_at(person, x, y)) == ["1", "2", "2", "3", "3", "3"]
+  expect [(4, -2), (-2, -1), (5, -3)].map(((x, y)) => level_at(person, x, y)) == ["5", "4", "4"]
+  expect not flaws.any(((x, y)) => person.sees_dot(Spot { x, y, level: 0 }))
+  expect person.sees_dot(Spot { x: 1, y: -2, level: 0 })
+}

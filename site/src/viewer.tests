@@ -8,6 +8,7 @@ import ./rules/crystal { Funnel }
 import ./rules/game { Game }
 import ./rules/grid { Column, Spot }
 import ./rules/record { Setup }
+import ./rules/seeds { SeedNumber }
 
 pub const desktop = (1280, 800)
 pub const phone = (390, 800)
@@ -40,11 +41,11 @@ pub fn Viewer.new() -> Viewer {
 
 // Two people who have made these moves, and see the opening view in a window of this size. They ask
 // for less motion, since a glide's frames are slow to paint in a test.
-pub fn Viewer.for_two(size: (Int, Int), moves: [(Int, Int)], funnel: Funnel = :large) -> Viewer {
+pub fn Viewer.for_two(size: (Int, Int), moves: [(Int, Int)], funnel: Funnel = :large, seed_number: SeedNumber? = none) -> Viewer {
   tab = Viewer().tab
   tab.set_reduced_motion(true)
   tab.resize(size.0, size.1)
-  hands.load(tab, Setup { funnel, seating: :two_people }, moves)
+  hands.load(tab, Setup { funnel, seed_number, seating: :two_people }, moves)
   box = tab.bounding_box(canvas())
 
   // The view pulls back from a tall crystal.

@@ -4,13 +4,24 @@ import ./camera { Lens, Point }
 import ./light { Color, Lighting }
 import ./mesh { Face, Fold }
 
+// Each crack is a line of points, as shares of the way across a face and down it. They keep out of
+// the corner where a level is written.
+const cracks: List<List<(F64, F64)>> = [
+  [(0.04, 0.2), (0.26, 0.34), (0.38, 0.24), (0.52, 0.48), (0.72, 0.54), (0.76, 0.74), (0.95, 0.86)],
+  [(0.52, 0.48), (0.68, 0.3), (0.66, 0.16), (0.8, 0.05)],
+  [(0.52, 0.48), (0.46, 0.66), (0.58, 0.78), (0.54, 0.96)],
+]
+
 pub fn paint(pen: CanvasRenderingContext2D, face: Face, lens: Lens, lighting: Lighting) {
+  claim paint_cracks.calls.size == if face.is_flawed { 1 } else { 0 }
+
   corners = mesh.corners(face.spot, face.side)
   points = corners.map(corner => lens.project(corner))
   near = light.color_at(face, corners[0], lens, lighting)
   far = light.color_at(face, corners[2], lens, lighting)
   paint_film(pen, face, points, near, far)
   if face.sheen != :silver { paint_growth_lines(pen, points) }
+  if face.is_flawed { paint_cracks(pen, points, max(0.045 * lens.scale, 1.5)) }
 
   trace_folds(pen, face, points, :walled)
   stroke(pen, light.night.css(opacity: 0.45), 1.5)
@@ -20,7 +31,7 @@ pub fn paint(pen: CanvasRenderingContext2D, face: Face, lens: Lens, lighting: Li
     stroke(pen, light.white.css(), 0.06 * lens.scale)
   }
 
-  if face.side == :top and face.folds[0] == :exposed {
+  if face.side == :top and face.folds[0] == :exposed and not face.is_flawed {
     glint = lighting.rainbow * light.twinkle(face.spot, lighting.seconds)
     paint_glint(pen, points[0], glint * lens.scale)
   }
@@ -59,6 +70,16 @@ fn paint_growth_lines(pen: CanvasRenderingContext2D, points: [Point]) {
     pen.fill_style = "rgb(90 0 110 / 0.09)"
     pen.fill()
     stroke(pen, light.white.css(opacity: 0.22), 1.0)
+  }
+}
+
+fn paint_cracks(pen: CanvasRenderingContext2D, points: [Point], width: F64) {
+  for crack in cracks {
+    trace_line(pen, crack.map(((across, down)) => {
+      points[0].mix(points[1], across).mix(points[3].mix(points[2], across), down)
+    }))
+
+    stroke(pen, light.rust.css(), width)
   }
 }
 

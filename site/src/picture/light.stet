@@ -8,12 +8,14 @@ import ./mesh { Face }
 pub data Color { red: F64, green: F64, blue: F64 }
 
 // `heat` and `rainbow` go from 0 to 1. The newest cube starts white hot. Rainbow light drifts with
-// the `seconds`, and colors everything but the `steps` of the two staircases.
+// the `seconds`, and colors everything but the flaws and the `steps` of the two staircases.
 pub data Lighting { newest: Spot?, heat: F64, rainbow: F64, seconds: F64, steps: List<Spot> }
 
 pub const white = rgb(0xffffff)
 pub const night = rgb(0x0b0818)
 const shadow = rgb(0x240a3c)
+pub const rust = rgb(0xe0764a)
+const tarnish = rgb(0x33261f)
 
 const silver_film = [0xa9a4c6, 0xc47fbe, 0x8877cf, 0x6fb0b0].map(rgb)
 const gold_film = [0xffd24a, 0xffa733, 0xffe680, 0xf5c02c].map(rgb)
@@ -53,6 +55,11 @@ pub fn tint(sheen: Sheen, phase: F64 = 0.0) -> Color {
 
 // The color at one point of a face.
 pub fn color_at(face: Face, at: Vector, lens: Lens, lighting: Lighting) -> Color {
+  // A flaw has lost its film, so it's the same dull color in any light.
+  if face.is_flawed {
+    return if face.side == :top { tarnish } else { tarnish.mix(night, 0.35) }
+  }
+
   slant = camera.normal(face.side).dot(lens.right)
   phase = 0.15 * at.z + 0.05 * at.dot(lens.right) + 0.03 * at.dot(lens.up) + 0.14 * slant
   var film = tint(face.sheen, phase: phase)

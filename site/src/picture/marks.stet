@@ -71,7 +71,8 @@ pub fn paint_level(pen: CanvasRenderingContext2D, face: Face, lens: Lens, lighti
   reach = (8.0 / lens.scale).clamp(0.27, 0.4)
   top = camera.center(face.spot).toward(:top, 0.5)
   at = lens.project(top.toward(:south, reach).toward(:west, reach))
-  ink = if face.spot.level < 3 and face.sheen == :silver { light.white } else { light.night }
+  is_dark = face.is_flawed or (face.spot.level < 3 and face.sheen == :silver)
+  ink = if is_dark { light.white } else { light.night }
   paint_label(pen, "{face.spot.level}", at, lens, ink, light.color_at(face, top, lens, lighting))
 }
 

@@ -7,7 +7,7 @@ import ./camera { Bounds, Lens, Point, Vector }
 pub type Fold = exposed | flat | walled
 
 // Fold i is along the edge from corner i to the next corner.
-pub data Face { spot: Spot, side: Side, sheen: Sheen, folds: List<Fold> }
+pub data Face { spot: Spot, side: Side, sheen: Sheen, is_flawed: Bool, folds: List<Fold> }
 
 // The four sides around a face, in order. An upright face's begin with its top.
 table borders(side: Side) -> [Side; 4] {
@@ -45,6 +45,7 @@ pub spec fn has_bare_faces(faces: [Face], crystal: Crystal, spot: Spot) -> Bool 
 // Every face that no other cube covers.
 pub fn surface(crystal: Crystal) -> List<Face> {
   claim every face in result { is_bare(crystal, face.spot, face.side, face.sheen) }
+  claim every face in result { face.is_flawed == crystal.is_flawed(face.spot) }
   claim every cube: Cube {
     if crystal.holds(cube) { has_bare_faces(result, crystal, cube.spot) }
   }
@@ -54,6 +55,7 @@ pub fn surface(crystal: Crystal) -> List<Face> {
   for done, cube in cubes {
     // Only bare faces are listed, and none has been missed on the cubes so far.
     invariant every face in faces { is_bare(crystal, face.spot, face.side, face.sheen) }
+    invariant every face in faces { face.is_flawed == crystal.is_flawed(face.spot) }
     invariant every earlier in cubes[..done] { has_bare_faces(faces, crystal, earlier.spot) }
 
     faces.append(bare_faces(crystal, cube))
@@ -71,7 +73,7 @@ fn bare_faces(crystal: Crystal, cube: Cube) -> List<Face> {
 
 fn face_of(crystal: Crystal, cube: Cube, side: Side) -> Face {
   folds = borders(side).map(border => fold_at(crystal, cube.spot.beside(border), side))
-  Face { spot: cube.spot, side, sheen: cube.sheen, folds }
+  Face { spot: cube.spot, side, sheen: cube.sheen, is_flawed: crystal.is_flawed(cube.spot), folds }
 }
 
 fn fold_at(crystal: Crystal, neighbor: Spot, side: Side) -> Fold {

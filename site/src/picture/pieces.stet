@@ -54,6 +54,11 @@ pub fn of(game: Game, shows_openings: Bool) -> List<Piece> {
     }
   }
 
+  // The faces that are marked as flawed are just those of the flaws.
+  claim every piece in result {
+    if piece is :face(face) { face.is_flawed == game.crystal.is_flawed(face.spot) }
+  }
+
   // Only a column's top cube has a top face, so that's the level that it shows from above.
   claim every piece in result {
     if piece is :face(face) and face.side == :top {

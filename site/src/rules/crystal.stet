@@ -83,6 +83,13 @@ pub fn Crystal.sheen_at(self, spot: Spot) -> Sheen? {
 
 pub fn Crystal.has(self, spot: Spot) -> Bool { @sheen_at(spot) is not none }
 
+// Whether this spot is in a flaw's column.
+pub fn Crystal.is_flawed(self, spot: Spot) -> Bool {
+  claim result == any flaw in @flaws { flaw.x == spot.x and flaw.y == spot.y }
+
+  spot.column() is some(column) and @flaws.has(column)
+}
+
 pub spec fn Crystal.count_of(self, sheen: Sheen) -> Int {
   @stacks.sum(stack => stack.count_of(sheen))
 }
