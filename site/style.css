@@ -47,6 +47,7 @@ h1 small { display: block; font-size: 0.42em; font-style: italic; letter-spacing
 .seed-name { padding: 0.1rem 0.6rem; border: 1px solid rgb(183 155 255 / 0.35); border-radius: 1rem; font-size: 0.82rem; line-height: 1.2; white-space: nowrap }
 
 .controls { grid-area: controls; align-self: start; display: grid; grid-template-columns: 1fr 1fr; gap: 0.75rem }
+.controls > button:last-of-type:nth-of-type(odd) { grid-column: span 2 }
 .controls button:not(.primary) { background: rgb(183 155 255 / 0.13) }
 .controls button:not(.primary, :disabled):hover { background: rgb(183 155 255 / 0.24) }
 

@@ -31,6 +31,11 @@ pub view GameButtons() {
       <Icon name={icons.gem}/>"New game"
     </button>
     <button on.click={@shows_help = true}><Icon name={icons.book_open}/>"How to play"</button>
+    if session.outcome is not none {
+      <button on.click={@proposal = session.setup.rematch()}>
+        <Icon name={icons.repeat}/>"Rematch"
+      </button>
+    }
   </div>
   if @shows_help { <Help on.close={@shows_help = false}/> }
   if @proposal is some(proposal) {

@@ -107,4 +107,9 @@ pub fn sheen_at(tab: BrowserTab, x: Int, y: Int) -> Text {
 
 pub fn seed_name(tab: BrowserTab) -> Text { tab.texts(css(".seed-name")).join("") }
 
+// What the open New game dialog has in its fields.
+pub fn choices(tab: BrowserTab) -> List<Text> {
+  ["Seed number", "Seed crystal", "The page’s strength", "Players"].map(field => tab.value(field))
+}
+
 pub fn caption(tab: BrowserTab) -> Text { tab.texts(css(".caption p")).join("") }

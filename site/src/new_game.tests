@@ -1,8 +1,9 @@
 import test_tabs { BrowserTab, css, wait }
 import ./hands
 import ./rules/opponent { Strength }
-import ./rules/record { Setup }
-import ./rules/seeds { Seed }
+import ./rules/positions { played_at_random }
+import ./rules/record { Seating, Setup }
+import ./rules/seeds { Seed, SeedNumber }
 
 with test_tabs
 
@@ -94,4 +95,53 @@ test "a seed is the same whatever the players, the strength and the view" {
   tab.click("Turn left")
   hands.start(tab, each("I go first", "Two people"), seed_number: "217")
   expect hands.saved(tab).position().crystal == Seed { funnel: :large, number: 217 }.crystal()
+}
+
+fn load_random_game(tab: BrowserTab, settings: Setup, move_count: Int) {
+  position = played_at_random(settings.funnel, 1, move_count, number: settings.seed_number)
+  hands.load(tab, settings, position.moves.map(move => (move.spot.x, move.spot.y)))
+}
+
+test "a finished game offers a rematch on its seed, in which the page goes first" {
+  set_time_limit(120s)
+  tab = hands.open_against_page()
+  tab.set_reduced_motion(true)
+  load_random_game(tab, Setup { funnel: :small, seed_number: 217, strength: :gentle }, 46)
+  expect not tab.is_visible("Rematch")
+  tab.click("Hint")
+  wait(1s)
+  tab.click("Place it")
+  expect not tab.is_visible("Rematch")
+  wait(2s)
+
+  tab.click("Rematch")
+  expect hands.choices(tab) == ["217", "small", "gentle", "page_first"]
+  expect tab.texts(css("dialog p")) == ["This melts your finished crystal."]
+  tab.click("Start")
+  wait(2s)
+  rematch = hands.saved(tab)
+  expect rematch.setup.seed() == Seed { funnel: :small, number: 217 }
+  expect rematch.position().moves.map(move => move.player) == [:gold]
+  expect tab.is_visible("Your move") and not tab.is_visible("Rematch")
+}
+
+test "a rematch swaps sides only against the page, keeps a plain seed, and can be canceled" {
+  set_time_limit(120s)
+  (seating, seed_number, expected) = each<(Seating, SeedNumber?, List<Text>)>(
+    (:page_first, none, ["", "large", "ruthless", "person_first"]),
+    (:two_people, 5, ["5", "large", "ruthless", "two_people"]),
+  )
+  tab = hands.open_against_page()
+  tab.set_reduced_motion(true)
+  load_random_game(tab, Setup { seating, seed_number, strength: :ruthless }, 48)
+  finished = hands.saved(tab)
+  tab.click("Rematch")
+  expect hands.choices(tab) == expected
+  tab.click("Cancel")
+  expect hands.saved(tab) == finished
+
+  // New game doesn't inherit the rematch's choices.
+  wait(1s)
+  tab.click("New game")
+  expect tab.value("Players") == seating.name and tab.value("Seed number") != expected[0]
 }

@@ -30,6 +30,20 @@ Record is Json
 
 pub fn Setup.seed(self) -> Seed { Seed { funnel: @funnel, number: @seed_number } }
 
+// The same seed and settings, except that against the page, the other side goes first.
+pub fn Setup.rematch(self) -> Setup {
+  claim result == Setup { ..self, seating: result.seating }
+  claim result.seating.page == @seating.page?.rival()
+
+  seating: Seating = match @seating {
+    :person_first => :page_first
+    :page_first => :person_first
+    :two_people => :two_people
+  }
+
+  Setup { ..self, seating }
+}
+
 pub fn Record.position(self) -> Game { game.replay(@setup.seed(), @columns) }
 
 // Saved text may have been changed by hand, so this is none unless all of its moves are legal.
