@@ -1,14 +1,16 @@
+import widgets/toasts { ToastList }
 import widgets/tooltips { Tooltips }
 import ./buttons { GameButtons }
 import ./chimes { Speaker, WebAudio }
 import ./help { Legend }
 import ./keys
+import ./link { BrowserClipboard, Copier }
 import ./scoreboard { Scoreboard }
 import ./session
 import ./stage { Stage }
 import ./words
 
-with Speaker = WebAudio {}
+with Speaker = WebAudio {}, Copier = BrowserClipboard {}
 
 // The game is only saved by the function that first looks for another tab's changes.
 claim never uses Storage.set except [session.save, chimes.toggle]
@@ -24,6 +26,7 @@ view Page() {
     <Stage/>
     <GameButtons/>
     <Legend/>
+    <ToastList/>
     <Tooltips/>
   </main>
 }

@@ -4,14 +4,20 @@ import ./aim
 import ./chimes
 import ./help { Help }
 import ./lamp
+import ./link
 import ./new_game { NewGame }
 import ./rules/record { Setup }
 import ./session
 import ./turntable
 
 pub view GameButtons() {
-  var proposal: Setup? = none
+  var proposal: Setup? = link.on_linked_seed(session.setup)
   var shows_help = false
+
+  fn close_new_game() {
+    @proposal = none
+    link.forget()
+  }
 
   <div class="controls">
     <button disabled={not session.can_undo} on.click={session.undo()}>
@@ -31,6 +37,11 @@ pub view GameButtons() {
       <Icon name={icons.gem}/>"New game"
     </button>
     <button on.click={@shows_help = true}><Icon name={icons.book_open}/>"How to play"</button>
+    if session.setup.seed_number is some(number) {
+      <button on.click={link.copy_to_clipboard(number, session.setup.funnel)}>
+        <Icon name={icons.link}/>"Copy link"
+      </button>
+    }
     if session.outcome is not none {
       <button on.click={@proposal = session.setup.rematch()}>
         <Icon name={icons.repeat}/>"Rematch"
@@ -39,7 +50,7 @@ pub view GameButtons() {
   </div>
   if @shows_help { <Help on.close={@shows_help = false}/> }
   if @proposal is some(proposal) {
-    <NewGame proposal={proposal} on.close={@proposal = none}/>
+    <NewGame proposal={proposal} on.close={close_new_game()}/>
   }
 }
 
