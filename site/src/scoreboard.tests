@@ -54,3 +54,21 @@ test "the bars are labeled as levels, and a phone leaves out the label with the 
   tab.resize(390, 800)
   expect tab.texts(css(".gold figcaption, .gold li")) == []
 }
+
+test "on seed 217, spurs score nothing, and a preview tells of a new top level or of no change" {
+  set_time_limit(120s)
+  tab = hands.open_against_page()
+  hands.start(tab, "Two people", seed_number: "217")
+  wait(2s)
+  play(tab, [(1, 0)])
+  expect tab.texts(css(".score")) == ["1 step", "0 steps"]
+  play(tab, [(2, 1)])
+  expect tab.is_visible("Azure grew a cube at level 4.")
+  expect tab.texts(css(".azure .supplies span")) == ["23 cubes left", "3 caps"]
+  hands.hover(tab, 0, -1)
+  expect caption(tab) == "A cube at level 2. Neither score changes yet."
+  hands.hover(tab, 0, 2)
+  expect caption(tab) == "A cube at level 3. Your staircase ends at level 3, not 2."
+  play(tab, [(0, 2)])
+  expect tab.texts(css(".gold li")) == ["3"]
+}

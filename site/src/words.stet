@@ -1,6 +1,6 @@
 // What the page says about a game.
 import ./rules/game { Game, Outcome, Player, Refusal }
-import ./rules/grid { Column }
+import ./rules/grid { Column, Spot }
 import ./rules/record { Seating }
 import ./rules/seeds { Seed }
 
@@ -65,14 +65,24 @@ pub fn preview(position: Game, column: Column) -> Text {
   next.play(column) catch refusal { return explain(refusal, column) }
   (mover, rival) = (position.turn(), position.turn().rival())
   kind = if position.is_cap(column) { "A cap" } else { "A cube" }
-  yours = change("Your", position.staircase(mover).size, next.staircase(mover).size)
-  theirs = change("Their", position.staircase(rival).size, next.staircase(rival).size)
-  "{kind} at level {position.crystal.next_spot(column).level}.{yours}{theirs}"
+  yours = change("Your", position.staircase(mover), next.staircase(mover))
+  theirs = change("Their", position.staircase(rival), next.staircase(rival))
+  neither = if yours.is_empty() and theirs.is_empty() { " Neither score changes yet." } else { "" }
+  "{kind} at level {position.crystal.next_spot(column).level}.{yours}{theirs}{neither}"
 }
 
-fn change(whose: Str, before: Int, after: Int) -> Text {
-  if after == before { return "" }
-  " {whose} staircase {if after > before { "grows" } else { "drops" }} from {before} to {after}."
+fn change(whose: Str, before: [Spot], after: [Spot]) -> Text {
+  // It's silent just if the staircase keeps both its length and its top level.
+  claim result.is_empty()
+    == (after.size == before.size and after.last()?.level == before.last()?.level)
+
+  if after.size != before.size {
+    verb = if after.size > before.size { "grows" } else { "drops" }
+    return " {whose} staircase {verb} from {before.size} to {after.size}."
+  }
+
+  (was, will_be) = (game.summit(before), game.summit(after))
+  if will_be == was { "" } else { " {whose} staircase ends at level {will_be}, not {was}." }
 }
 
 fn explain(refusal: Refusal, column: Column) -> Text {

@@ -22,3 +22,24 @@ test "a win by height is told from the person's side" {
   expect detail(position, :person_first)
     == "Both staircases have 2 steps, but ending at level 5 beats level 3."
 }
+
+test "a preview tells of each staircase's new length or, if that stays, its new top level" {
+  (moves, (x, y), expected) = each<(List<(Int, Int)>, (Int, Int), Text)>(
+    ([], (1, 0), "A cube at level 2. Your staircase grows from 0 to 1."),
+    ([(3, 0), (-3, 0)], (0, 1), "A cube at level 2. Neither score changes yet."),
+    ([(3, 0), (-3, 0)], (0, 3), "A cube at level 4. Neither score changes yet."),
+    ([(3, 0), (-3, 0)], (3, 0), "A cube at level 5. Your staircase ends at level 5, not 4."),
+    (
+      [(3, 0), (-3, 0)],
+      (-3, 0),
+      "A cap at level 5. Your staircase ends at level 5, not 4. Their staircase drops from 1 to 0.",
+    ),
+    (
+      [(3, 0), (-3, 0), (3, 0), (0, 1)],
+      (-3, 0),
+      "A cap at level 5. Their staircase ends at level 2, not 4.",
+    ),
+    ([(3, 0), (-3, 0), (3, 0), (0, 2)], (0, 2), "A cap at level 4. Neither score changes yet."),
+  )
+  expect preview(played(moves), Column { x, y }) == expected
+}
