@@ -41,7 +41,12 @@ pub fn Viewer.new() -> Viewer {
 
 // Two people who have made these moves, and see the opening view in a window of this size. They ask
 // for less motion, since a glide's frames are slow to paint in a test.
-pub fn Viewer.for_two(size: (Int, Int), moves: [(Int, Int)], funnel: Funnel = :large, seed_number: SeedNumber? = none) -> Viewer {
+pub fn Viewer.for_two(
+  size: (Int, Int),
+  moves: [(Int, Int)],
+  funnel: Funnel = :large,
+  seed_number: SeedNumber? = none,
+) -> Viewer {
   tab = Viewer().tab
   tab.set_reduced_motion(true)
   tab.resize(size.0, size.1)

@@ -8,7 +8,7 @@ import ../rules/stairs
 import ./camera { Lens, Point }
 import ./facets { stroke, trace_line }
 import ./light { Color }
-import ./pieces { Opening, OpeningKind, Piece }
+import ./pieces { Opening, Piece }
 
 // A step that's behind other cubes still shows through faintly.
 const hidden_opacity = 0.35
@@ -69,7 +69,7 @@ pub fn Highlight.paint(
 
 // A bead that covers a dot stands in for it. No dot shows through another column's chosen cube.
 fn covers_a_dot(step: Spot, drawn: [Piece], lens: Lens, chosen: Spot?) -> Bool {
-  spec has_dot = any kind: OpeningKind { drawn.has(:opening(Opening { deck: step, kind })) }
+  spec has_dot = any opening: Opening { opening.deck == step and drawn.has(:opening(opening)) }
   claim if result { has_dot }
   claim if chosen is none { result == has_dot }
 

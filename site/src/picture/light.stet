@@ -15,6 +15,7 @@ pub const white = rgb(0xffffff)
 pub const night = rgb(0x0b0818)
 const shadow = rgb(0x240a3c)
 pub const rust = rgb(0xe0764a)
+pub const glass = rgb(0x8f9bd0)
 const tarnish = rgb(0x33261f)
 
 const silver_film = [0xa9a4c6, 0xc47fbe, 0x8877cf, 0x6fb0b0].map(rgb)

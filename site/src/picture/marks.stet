@@ -17,13 +17,33 @@ pub fn paint_opening(pen: CanvasRenderingContext2D, opening: Opening, lens: Lens
   match opening.kind {
     :ledge => {}
     :cap => stroke(pen, warning, 0.05 * lens.scale)
-    :overhang => stroke(pen, light.white.css(opacity: 0.12), 1.0)
+    :overhang => stroke(pen, light.white.css(opacity: 0.12 * (1.0 - slant(lens))), 1.0)
   }
+
+  if opening.wall is some(wall) { paint_ledge(pen, opening.deck, wall, lens) }
 
   trace_shape(pen, shrunk(deck, 0.13))
   pen.fill_style = light.white.css(opacity: 0.8)
   pen.fill()
   pen.restore()
+}
+
+// This is 0 from straight above, and reaches 1 about 24 degrees from there.
+fn slant(lens: Lens) -> F64 { min(2.5 * lens.up.z, 1.0) }
+
+// From a slant, a bare dot would seem to be painted on the wall, so it's set on a wedge of glass
+// that juts out from there. From above there's no wall to see, and a thin frame takes its place.
+fn paint_ledge(pen: CanvasRenderingContext2D, deck: Spot, wall: Side, lens: Lens) {
+  strength = slant(lens)
+  if strength < 0.01 { return }
+  for side in Side.all {
+    if side == wall or not lens.sees(side) { continue }
+    trace_shape(pen, mesh.ledge_outline(lens, deck, wall, side))
+    shade = if side == :top { 0.0 } else { 0.8 + 0.15 * camera.normal(side).dot(lens.right) }
+    pen.fill_style = light.glass.mix(light.night, shade).css(opacity: 0.6 * strength)
+    pen.fill()
+    stroke(pen, light.white.css(opacity: (0.65 - 0.5 * shade) * strength), 1.0)
+  }
 }
 
 // A tap on the chosen cube can't reach another column, so no other column's mark is painted there.
@@ -32,7 +52,7 @@ fn mask_chosen_cube(pen: CanvasRenderingContext2D, deck: Spot, lens: Lens, chose
   if cube.column() == deck.column() { return }
 
   // Clipping is slow, and a cube and a mark that are this far apart can't overlap.
-  if lens.top_of(deck).distance_to(lens.project(camera.center(cube))) > 1.6 * lens.scale { return }
+  if lens.top_of(deck).distance_to(lens.project(camera.center(cube))) > 1.7 * lens.scale { return }
   pen.begin_path()
   pen.rect(0, 0, pen.canvas.client_width, pen.canvas.client_height)
   for outline in mesh.silhouette(lens, cube) {

@@ -9,6 +9,9 @@ pub type Fold = exposed | flat | walled
 // Fold i is along the edge from corner i to the next corner.
 pub data Face { spot: Spot, side: Side, sheen: Sheen, is_flawed: Bool, folds: List<Fold> }
 
+// The wall shows between one ledge and the next.
+const ledge_width = 0.6
+
 // The four sides around a face, in order. An upright face's begin with its top.
 table borders(side: Side) -> [Side; 4] {
   :top or :bottom  => [:north, :east, :south, :west]
@@ -24,6 +27,22 @@ pub fn corners(spot: Spot, side: Side) -> List<Vector> {
 
 pub fn outline(lens: Lens, spot: Spot, side: Side) -> List<Point> {
   corners(spot, side).map(corner => lens.project(corner))
+}
+
+// One face of a ledge, which is level with the top of its spot and is thickest against its wall.
+pub fn ledge_outline(lens: Lens, spot: Spot, wall: Side, side: Side) -> List<Point> {
+  top = camera.center(spot).toward(:top, 0.5)
+  corners(Spot { x: 0, y: 0, level: 0 }, side).map(corner => {
+    is_at_wall = corner.dot(camera.normal(wall)) > 0.0
+    depth = if corner.z > 0.0 { 0.0 } else if is_at_wall { 0.5 } else { 0.16 }
+    at = Vector {
+      x: top.x + ledge_width * corner.x,
+      y: top.y + ledge_width * corner.y,
+      z: top.z - depth,
+    }
+
+    lens.project(if is_at_wall { at.toward(wall, (1.0 - ledge_width) / 2.0) } else { at })
+  })
 }
 
 // The outlines of a lone cube's faces that are toward the eye. Together they're all that it covers.

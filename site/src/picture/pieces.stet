@@ -8,8 +8,9 @@ import ./mesh { Face }
 pub type OpeningKind = ledge | cap | overhang
 
 // The mark for a legal move, which is drawn on top of `deck`. That's the cube that the new one
-// would stand on, or for an overhang, the empty spot itself.
-pub data Opening { deck: Spot, kind: OpeningKind }
+// would stand on, or for an overhang, the empty spot itself. An overhang's mark juts out from the
+// cube on its `wall` side.
+pub data Opening { deck: Spot, kind: OpeningKind, wall: Side? = none }
 
 pub type Piece = face(Face) | opening(Opening)
 
@@ -33,7 +34,8 @@ pub spec fn show_crystal(pieces: [Piece], crystal: Crystal) -> Bool {
 spec fn marks_a_move(opening: Opening, game: Game) -> Bool {
   column = opening.deck.column() else return false
   (crystal, deck) = (game.crystal, opening.deck)
-  game.refusal(column) is none and match opening.kind {
+  wall = if opening.kind == :overhang { wall_beside(crystal, deck) } else { none }
+  game.refusal(column) is none and opening.wall == wall and match opening.kind {
     :ledge => crystal.is_uncovered(deck, :silver) or crystal.is_uncovered(deck, game.turn().sheen)
     :cap => crystal.is_uncovered(deck, game.turn().rival().sheen)
     :overhang => crystal.top(column) is none and deck == crystal.next_spot(column)
@@ -74,8 +76,23 @@ pub fn of(game: Game, shows_openings: Bool) -> List<Piece> {
 fn opening_at(game: Game, column: Column) -> Opening {
   match game.crystal.top(column) {
     some(cube) => Opening { deck: cube.spot, kind: if game.is_cap(column) { :cap } else { :ledge } }
-    none => Opening { deck: game.crystal.next_spot(column), kind: :overhang }
+    none => {
+      deck = game.crystal.next_spot(column)
+      Opening { deck, kind: :overhang, wall: wall_beside(game.crystal, deck) }
+    }
   }
+}
+
+// The side on which a cube touches this spot. Of several, it's the one that's most toward the
+// center.
+fn wall_beside(crystal: Crystal, spot: Spot) -> Side? {
+  claim if result is some(side) { crystal.has(spot.beside(side)) }
+  claim if result is none {
+    every side: Side { not crystal.has(spot.beside(side)) }
+  }
+
+  walls = Side.all.filter(side => crystal.has(spot.beside(side)))
+  walls.min_by(side => side.dx * spot.x + side.dy * spot.y)
 }
 
 fn Piece.spot(self) -> Spot {

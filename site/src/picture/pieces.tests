@@ -1,6 +1,6 @@
 import ../rules/crystal { Funnel }
 import ../rules/game { Game }
-import ../rules/grid { Spot }
+import ../rules/grid { Column, Spot }
 import ../rules/positions { played, played_at_random }
 import ../rules/seeds { SeedNumber }
 import ./camera { Camera, Lens, Point }
@@ -22,6 +22,19 @@ test "the marks are on the lips of the terraces, around the rim, and on a rival'
   kinds =
     all.filter_map(piece => if piece is :opening(opening) { some(opening.kind) } else { none })
   expect OpeningKind.all.map(kind => kinds.count(other => other == kind)) == [4 + 12 + 23, 1, 28]
+}
+
+test "an overhang's ledge juts out from the rim or, at a corner, from its neighbor" {
+  game = played([(4, 3)])
+  walls = [(4, 2), (0, -4), (4, 4), (3, 0)].map(((x, y)) => opening_at(game, Column { x, y }).wall)
+  expect walls == [some(:west), some(:south), some(:north), none]
+}
+
+test "every overhang has a wall to jut from" (luck: u16, cubes: u8, number: SeedNumber?) {
+  game = played_at_random(Funnel.all[luck % 2], luck, cubes % 48, number: number)
+  for opening in game.legal_columns().map(column => opening_at(game, column)) {
+    expect (opening.wall is some(wall) and wall.rise == 0) == (opening.kind == :overhang)
+  }
 }
 
 // Walks in from the eye in tiny steps, until it's inside a cube.

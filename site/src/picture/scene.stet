@@ -8,7 +8,7 @@ import ./facets
 import ./highlight { Highlight }
 import ./light { Lighting }
 import ./marks
-import ./pieces { Opening, Piece }
+import ./pieces { Piece }
 
 pub type Cursor = hidden | ghost(Cube) | refused(deck: Spot)
 
@@ -90,7 +90,7 @@ fn Scene.label_piece(self, pen: CanvasRenderingContext2D, piece: Piece) {
   }
 
   claim before marks.paint_overhang_level(_, deck, _) {
-    piece == :opening(Opening { deck, kind: :overhang })
+    piece is :opening(opening) and opening.deck == deck and opening.kind == :overhang
   }
 
   match piece {

@@ -27,5 +27,6 @@ pub fn played_at_random(
 }
 
 pub fn random_moves(luck: Int, move_count: Int, number: SeedNumber? = none) -> List<(Int, Int)> {
-  played_at_random(:large, luck, move_count, number: number).moves.map(move => (move.spot.x, move.spot.y))
+  played_at_random(:large, luck, move_count, number: number).moves
+    .map(move => (move.spot.x, move.spot.y))
 }
