@@ -74,6 +74,12 @@ pub fn of(game: Game, shows_openings: Bool) -> List<Piece> {
 }
 
 fn opening_at(game: Game, column: Column) -> Opening {
+  claim result.deck.column() == column
+  claim if game.refusal(column) is none { marks_a_move(result, game) }
+  claim every other: Opening {
+    if marks_a_move(other, game) and other.deck.column() == column { other == result }
+  }
+
   match game.crystal.top(column) {
     some(cube) => Opening { deck: cube.spot, kind: if game.is_cap(column) { :cap } else { :ledge } }
     none => {

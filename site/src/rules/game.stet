@@ -126,7 +126,12 @@ pub fn Game.legal_columns(self) -> List<Column> {
   // Nobody is ever stuck, even with no caps left.
   claim result.is_empty() == (@moves.size == 2 * cubes_each)
 
-  proof crystal.has_room(@crystal, @turn().sheen, @turn().rival().sheen)
+  prove if @moves_left() > 0 {
+    any column: Column { @crystal.is_open(column, @turn().rival().sheen) }
+  } by {
+    crystal.has_room(@crystal, @turn().sheen, @turn().rival().sheen)
+  }
+
   grid.all_columns().filter(column => @refusal(column) is none)
 }
 

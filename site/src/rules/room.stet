@@ -2,7 +2,9 @@
 //
 // If the fourth terrace has a gap, or the fifth is half built, a new column can start there.
 // Otherwise the rim is a whole ring of at least 32 columns, and each has an exposed edge. To close
-// one takes a cube of the rival's or four of the mover's, and they don't have enough between them.
+// one takes a cube of the rival's, or four that are the mover's or spurs. The rival's 24 close 24,
+// and the mover's 23 and the eight spurs are one cube short of closing eight more. No flaw is this
+// far out, and a new column can hang from one, so the flaws make no difference.
 part of crystal
 
 pub spec fn Crystal.is_open(self, column: Column, rival: Sheen) -> Bool {
@@ -11,7 +13,7 @@ pub spec fn Crystal.is_open(self, column: Column, rival: Sheen) -> Bool {
 
 pub proof fn has_room(crystal: Crystal, mover: Sheen, rival: Sheen) {
   require mover != :silver and rival != :silver and mover != rival
-  require 4 * crystal.count_of(rival) + crystal.count_of(mover) < 4 * 32
+  require 4 * crystal.count_of(rival) + crystal.count_of(mover) + crystal.extra_silver() < 4 * 32
   claim any column: Column { crystal.is_open(column, rival) }
 
   if is_closed(crystal, rival) {
@@ -48,14 +50,14 @@ proof fn third_terrace_is_there(crystal: Crystal, column: Column) {
 // A column's lowest cube has air beneath it, so an empty column next to it could always start.
 proof fn neighbor_is_begun(crystal: Crystal, rival: Sheen, a: Column, b: Column) {
   require is_closed(crystal, rival)
-  require a.terrace() == b.terrace() and (a.x - b.x).abs() + (a.y - b.y).abs() == 1
+  require a.terrace() == b.terrace() >= 4 and (a.x - b.x).abs() + (a.y - b.y).abs() == 1
   claim if is_begun(crystal, a.x, a.y) { is_begun(crystal, b.x, b.y) }
 
   prove not crystal.is_open(b, rival)
 }
 
 proof fn ring_is_whole_or_empty(crystal: Crystal, rival: Sheen, terrace: grid.Offset) {
-  require is_closed(crystal, rival)
+  require is_closed(crystal, rival) and terrace >= 4
   claim every column: Column {
     if column.terrace() == terrace {
       is_begun(crystal, column.x, column.y) == is_begun(crystal, terrace, terrace)
@@ -68,7 +70,7 @@ proof fn ring_is_whole_or_empty(crystal: Crystal, rival: Sheen, terrace: grid.Of
 proof fn walk_to_corner(crystal: Crystal, rival: Sheen, from: Column) {
   spec terrace = from.terrace()
 
-  require is_closed(crystal, rival)
+  require is_closed(crystal, rival) and terrace >= 4
   decreases 2 * grid.radius - from.x - from.y
 
   claim is_begun(crystal, from.x, from.y) == is_begun(crystal, terrace, terrace)
@@ -96,7 +98,7 @@ spec fn is_rim(crystal: Crystal, terrace: Int) -> Bool {
 }
 
 spec fn cost(stack: [Sheen], mover: Sheen, rival: Sheen) -> Int {
-  4 * stack.count_of(rival) + stack.count_of(mover)
+  4 * stack.count_of(rival) + stack.count_of(mover) + extra_silver_in(stack)
 }
 
 proof fn sheens_add_up(stack: [Sheen]) {
@@ -143,7 +145,7 @@ const fifth_size: Int = terraces.count(terrace => terrace == 5)
 proof fn closing_is_dear(crystal: Crystal, mover: Sheen, rival: Sheen, rim: Int) {
   require mover != :silver and rival != :silver and mover != rival
   require is_rim(crystal, rim) and is_closed(crystal, rival)
-  claim 4 * crystal.count_of(rival) + crystal.count_of(mover) >= 4 * 32
+  claim 4 * crystal.count_of(rival) + crystal.count_of(mover) + crystal.extra_silver() >= 4 * 32
 
   closing_the_first(crystal, mover, rival, rim, crystal.stacks.size)
   prove fourth_size == 32 and fifth_size == 40
@@ -156,6 +158,7 @@ proof fn closing_the_first(crystal: Crystal, mover: Sheen, rival: Sheen, rim: In
   require is_rim(crystal, rim) and is_closed(crystal, rival) and 0 <= count <= crystal.stacks.size
   claim 4 * crystal.stacks[..count].sum(stack => stack.count_of(rival))
       + crystal.stacks[..count].sum(stack => stack.count_of(mover))
+      + crystal.stacks[..count].sum(stack => extra_silver_in(stack))
     >= 4 * terraces[..count].count(terrace => terrace == rim)
 
   if count > 0 {

@@ -39,20 +39,40 @@ pub fn Seed.crystal(self) -> Crystal uses nothing {
 
   var dice = Dice { r: @number else return Crystal(@funnel) }
   var crystal = Crystal(@funnel, flaws: draw_flaws(edit dice))
-  for _ in 0..spur_count { grow_spur(edit crystal, edit dice) }
+  spec bare = crystal
+  for grown in 0..spur_count {
+    // Each round has added one silver cube, and changed nothing else.
+    invariant crystal.flaws == bare.flaws and crystal.extra_silver() <= grown
+    invariant crystal.count_of(:silver) == bare.count_of(:silver) + grown
+    invariant crystal.count_of(:gold) == 0 and crystal.count_of(:azure) == 0
+    invariant every spot: Spot {
+      if bare.has(spot) or crystal.has(spot) { crystal.sheen_at(spot) == :silver }
+    }
+
+    grow_spur(edit crystal, edit dice)
+  }
 
   crystal
 }
 
 spec fn are_six_flaws(flaws: [Column]) -> Bool {
-  flaws.map(flaw => flaw.terrace()) == [1, 2, 2, 3, 3, 3] and every later in 0..flaws.size {
-    every earlier in 0..later { flaws[earlier] != flaws[later] }
+  flaws.map(flaw => flaw.terrace()) == [1, 2, 2, 3, 3, 3] and are_distinct(flaws)
+}
+
+spec fn are_distinct(columns: [Column]) -> Bool {
+  every later in 0..columns.size {
+    every earlier in 0..later { columns[earlier] != columns[later] }
   }
 }
 
 fn draw_flaws(edit dice: Dice) -> List<Column> {
+  claim are_six_flaws(result)
+
   var flaws = List<Column>()
-  for terrace in flaw_terraces {
+  for drawn, terrace in flaw_terraces {
+    invariant flaws.size == drawn and are_distinct(flaws)
+    invariant every i in 0..drawn { flaws[i].terrace() == flaw_terraces[i] }
+
     flaws.push(dice.draw(column => column.terrace() == terrace and not flaws.has(column)))
   }
 
