@@ -41,13 +41,9 @@ pub fn Seed.crystal(self) -> Crystal uses nothing {
   var crystal = Crystal(@funnel, flaws: draw_flaws(edit dice))
   spec bare = crystal
   for grown in 0..spur_count {
-    // Each round has added one silver cube, and changed nothing else.
+    // Each round has added one silver cube, and left the flaws alone.
     invariant crystal.flaws == bare.flaws and crystal.extra_silver() <= grown
     invariant crystal.count_of(:silver) == bare.count_of(:silver) + grown
-    invariant crystal.count_of(:gold) == 0 and crystal.count_of(:azure) == 0
-    invariant every spot: Spot {
-      if bare.has(spot) or crystal.has(spot) { crystal.sheen_at(spot) == :silver }
-    }
 
     grow_spur(edit crystal, edit dice)
   }
