@@ -55,6 +55,21 @@ pub fn longest(crystal: Crystal, sheen: Sheen) -> List<Spot> {
   if treads.is_empty() { [] } else { longest_from(treads, treads) }
 }
 
+// Of this sheen's staircases through a cube, one with the most steps, and then one that ends
+// highest. It's empty if the cube is covered, or isn't of this sheen.
+pub fn longest_through(crystal: Crystal, sheen: Sheen, cube: Spot) -> List<Spot> {
+  claim is_staircase(result, crystal, sheen)
+  claim if crystal.is_uncovered(cube, sheen) { result.has(cube) } else { result.is_empty() }
+  claim every other: List<Spot> {
+    if is_staircase(other, crystal, sheen) and other.has(cube) { matches_or_beats(result, other) }
+  }
+
+  treads = crystal.uncovered(sheen)
+  if not treads.has(cube) { return [] }
+  (lower, upper) = (longest_to([cube], treads), longest_from([cube], treads))
+  lower + upper[1..]
+}
+
 // The treads that are one step up from any of `feet`.
 pub fn one_step_up(feet: [Spot], treads: [Spot]) -> List<Spot> {
   claim every tread: Spot {
@@ -92,4 +107,26 @@ fn longest_from(feet: [Spot], treads: [Spot]) -> List<Spot> {
 
   first = feet.first_where(foot => climbs(foot, rest[0])) else panic("a foot led there")
   [first] + rest
+}
+
+spec fn rises_to(steps: [Spot], tops: [Spot], treads: [Spot]) -> Bool {
+  steps.size > 0
+    and tops.has(steps[steps.size - 1])
+    and every i in 1..steps.size { treads.has(steps[i - 1]) and is_step(steps[i - 1], steps[i]) }
+}
+
+// Goes down from all the tops at once until no step is left, and then traces one way back up.
+fn longest_to(tops: [Spot], treads: [Spot]) -> List<Spot> {
+  proved require tops.size > 0
+  claim rises_to(result, tops, treads)
+  claim every other: List<Spot> {
+    if rises_to(other, tops, treads) { other.size <= result.size }
+  }
+
+  next = treads.filter(tread => tops.any(top => climbs(tread, top)))
+  if next.is_empty() { return [tops[0]] }
+
+  rest = longest_to(next, treads)
+  last = tops.first_where(top => climbs(rest[rest.size - 1], top)) else panic("a top led there")
+  rest + [last]
 }

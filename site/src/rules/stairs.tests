@@ -45,7 +45,7 @@ fn best_by_walking(from: Spot, treads: [Spot]) -> (Int, Int) {
   best
 }
 
-test "the search agrees with trying every path" (luck: u16, tries: u8) {
+fn grown_at_random(luck: u16, tries: u8) -> Crystal {
   var rng = random.new(luck), crystal = Crystal(:large)
   for _ in 0..tries {
     column = grid.all_columns()[rng.below(121)]
@@ -53,10 +53,62 @@ test "the search agrees with trying every path" (luck: u16, tries: u8) {
     if crystal.obstacle(column) is none { crystal.grow(column, sheen) }
   }
 
-  treads = crystal.cubes()
-    .filter(cube => cube.sheen == :gold and not crystal.has(cube.spot.beside(:top)))
+  crystal
+}
+
+fn treads_of(crystal: Crystal, sheen: Sheen) -> List<Spot> {
+  crystal.cubes()
+    .filter(cube => cube.sheen == sheen and not crystal.has(cube.spot.beside(:top)))
     .map(cube => cube.spot)
+}
+
+test "the search agrees with trying every path" (luck: u16, tries: u8) {
+  crystal = grown_at_random(luck, tries)
+  treads = treads_of(crystal, :gold)
   found = longest(crystal, :gold)
   expected = treads.map(tread => best_by_walking(tread, treads)).max()
   expect found.last().map(summit => (Int(found.size), summit.level)) == expected
+}
+
+test "a staircase through a cube goes as far down and up as it can, past any dead end" {
+  crystal = grown([
+    (3, -1, :gold), (2, -1, :gold), (3, 2, :gold), (3, 2, :gold), (3, 1, :gold), (2, 1, :gold),
+    (2, 0, :gold), (2, 0, :azure), (1, 0, :gold),
+  ])
+  through = longest_through(crystal, :gold, Spot { x: 1, y: 0, level: 2 })
+  expect through.map(step => (step.x, step.y)) == [(1, 0), (2, 1), (3, 1), (3, 2)]
+  expect longest_through(crystal, :gold, Spot { x: 2, y: -1, level: 3 }).map(step => step.level)
+    == [2, 3, 4]
+  expect longest_through(crystal, :gold, Spot { x: 2, y: 0, level: 3 }) == []
+  expect longest_through(crystal, :gold, Spot { x: 2, y: 0, level: 4 }) == []
+}
+
+// Every path up from this tread, whether or not it could go further.
+fn paths_from(foot: Spot, treads: [Spot]) -> List<List<Spot>> {
+  var paths: List<List<Spot>> = [[foot]]
+  for to in treads {
+    if to.level == foot.level + 1 and (to.x - foot.x).abs() <= 1 and (to.y - foot.y).abs() <= 1 {
+      for rest in paths_from(to, treads) { paths.push([foot] + rest) }
+    }
+  }
+
+  paths
+}
+
+// The slow way to list a sheen's staircases.
+pub fn all_staircases(crystal: Crystal, sheen: Sheen) -> List<List<Spot>> {
+  treads = treads_of(crystal, sheen)
+  treads.flat_map(foot => paths_from(foot, treads))
+}
+
+test "the search through a cube agrees with trying every path" (luck: u16, tries: u8) {
+  crystal = grown_at_random(luck, tries)
+  paths = all_staircases(crystal, :gold)
+  for cube in treads_of(crystal, :gold) {
+    found = longest_through(crystal, :gold, cube)
+    through = paths.filter(path => path.has(cube))
+    expect through.has(found)
+    expect (found.size, found[found.size - 1].level)
+      == through.map(path => (path.size, path[path.size - 1].level)).max()
+  }
 }
