@@ -39,6 +39,11 @@ pub type Game { pub readonly crystal: Crystal, pub readonly moves: List<Move> = 
   claim every i in 0..@moves.size { not @moves[i].is_cap or i < 2 * (cubes_each - cooling_cubes) }
   // Every cube that has been played is still there, in its player's sheen, and they have no others.
   claim every move in @moves { @crystal.sheen_at(move.spot) == move.player.sheen }
+  claim every spot: Spot {
+    if @crystal.sheen_at(spot) is some(:gold) | some(:azure) {
+      any move in @moves { move.spot == spot }
+    }
+  }
   claim every player: Player {
     @crystal.count_of(player.sheen) == @moves.count(move => move.player == player)
   }
@@ -172,6 +177,38 @@ pub fn Game.staircase(self, player: Player) -> List<Spot> {
   }
 
   stairs.longest(@crystal, player.sheen)
+}
+
+// The staircase to highlight, which has to be a longest one. It runs through the player's newest
+// uncovered cube or, if that's only on shorter ones, through the newest that's on a longest.
+pub fn Game.newest_staircase(self, player: Player) -> List<Spot> uses nothing {
+  claim stairs.is_longest(result, @crystal, player.sheen)
+  claim @follows_newest(result, player)
+
+  // The beads never tell a player a different score from the one that they have.
+  claim result.size == @staircase(player).size
+  claim result.is_empty() == every spot: Spot { not @crystal.is_uncovered(spot, player.sheen) }
+
+  score = @staircase(player).size
+  for move in reverse @moves {
+    steps = stairs.longest_through(@crystal, player.sheen, move.spot)
+    if steps.size == score { return steps }
+  }
+
+  []
+}
+
+// Whether each cube that's on a longest staircase is one of these steps, or is older than one of
+// them. Nor may a longest staircase through the newest of the steps end higher than they do.
+pub spec fn Game.follows_newest(self, steps: [Spot], player: Player) -> Bool {
+  every i in 0..@moves.size {
+    every other: List<Spot> {
+      if stairs.is_longest(other, @crystal, player.sheen) and other.has(@moves[i].spot) {
+        (steps.has(@moves[i].spot) and stairs.matches_or_beats(steps, other))
+          or any later in i + 1..@moves.size { steps.has(@moves[later].spot) }
+      }
+    }
+  }
 }
 
 // This is none for as long as there's a move to make.

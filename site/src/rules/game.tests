@@ -2,6 +2,7 @@ import ./crystal { Funnel }
 import ./grid { Column, Spot }
 import ./positions { played, played_at_random }
 import ./seeds { Seed, SeedNumber }
+import ./stairs
 
 test "covering a rival costs a cap, and covering yourself or the seed doesn't" {
   game = played([(3, 0), (3, 0), (0, 3), (3, 0)])
@@ -94,4 +95,74 @@ test "every seed has an opening move whose mirror image isn't a move" {
     spots = game.legal_columns().map(column => game.crystal.next_spot(column))
     expect spots.any(spot => not spots.has(Spot { ..spot, x: -spot.x, y: -spot.y }))
   }
+}
+
+// The columns of Gold's beads and of Azure's, from the foot up.
+fn beads(moves: [(Int, Int)], number: SeedNumber? = none) -> List<List<(Int, Int)>> {
+  game = played(moves, seed: Seed { funnel: :large, number })
+  Player.all.map(player => game.newest_staircase(player).map(step => (step.x, step.y)))
+}
+
+test "among single cubes, each player's bead moves to their newest, even if that's lower" {
+  expect beads([]) == [[], []]
+  expect beads([(4, 0), (-4, 0), (4, 2)]) == [[(4, 2)], [(-4, 0)]]
+  expect beads([(4, 0), (-4, 0), (4, 2), (-4, 2)]) == [[(4, 2)], [(-4, 2)]]
+  expect beads([(4, 0), (-4, 0), (1, 0)]) == [[(1, 0)], [(-4, 0)]]
+}
+
+test "the newest cube can be a staircase's top, its middle or its foot" {
+  forks = [(0, 1), (0, -1), (-1, 2), (-1, -2), (0, 3), (0, -3), (1, 2), (1, -2)]
+  expect beads(forks[..6]) == [[(0, 1), (-1, 2), (0, 3)], [(0, -1), (-1, -2), (0, -3)]]
+  expect beads(forks[..7]) == [[(0, 1), (1, 2), (0, 3)], [(0, -1), (-1, -2), (0, -3)]]
+  expect beads(forks) == [[(0, 1), (1, 2), (0, 3)], [(0, -1), (1, -2), (0, -3)]]
+
+  over_spur = [(2, 0), (-4, 0), (2, 1), (-4, 2), (1, 2)]
+  expect beads(over_spur[..4], number: 217)[0] == [(2, 0), (2, 1)]
+  expect beads(over_spur, number: 217)[0] == [(1, 2), (2, 1)]
+}
+
+const twin_flights = [(3, 0), (-3, 0), (4, 0), (-4, 0), (0, 3), (0, -3), (0, 4), (0, -4)]
+
+test "of two staircases that are as long, the newer has the beads" {
+  expect beads(twin_flights) == [[(0, 3), (0, 4)], [(0, -3), (0, -4)]]
+}
+
+test "a cap sends the beads back to the cube before, or leaves none" {
+  row = [(4, -2), (-4, 0), (4, 0), (-4, 2), (4, 2), (-4, -2), (4, 4), (4, 4)]
+  expect beads(row[..7])[0] == [(4, 4)]
+  expect beads(row) == [[(4, 2)], [(4, 4)]]
+  expect beads([(4, 0), (4, 0)]) == [[], [(4, 0)]]
+}
+
+// SPEC.md says that the highlighted staircase is a longest one.
+test "a cube that's only on a shorter staircase leaves the beads where they were" {
+  expect beads(twin_flights[..4] + [(0, 4)])[0] == [(3, 0), (4, 0)]
+  expect beads(twin_flights + [(4, 3), (-4, 3)]) == beads(twin_flights)
+}
+
+test "after each move, the beaded staircase agrees with trying every path" (
+  funnel: Funnel,
+  number: SeedNumber?,
+  luck: u16,
+) {
+  var game = Game(Seed { funnel, number })
+  for played_move in played_at_random(funnel, luck, 48, number: number).moves {
+    game.play(played_move.spot.column() else panic("the move was legal"))
+    for player in Player.all {
+      paths = stairs.all_staircases(game.crystal, player.sheen)
+      found = game.newest_staircase(player)
+      rank = paths.map(path => rank_of(path, game)).max()
+      expect if paths.is_empty() {
+        found == []
+      } else {
+        paths.has(found) and rank_of(found, game) == rank
+      }
+    }
+  }
+}
+
+// A staircase ranks by its length, then by its newest cube, and then by its summit.
+fn rank_of(path: [Spot], game: Game) -> (Int, Int, Int) {
+  newest = game.moves.find_last_where(move => path.has(move.spot)) else panic("it was played")
+  (path.size, newest, path[path.size - 1].level)
 }

@@ -19,6 +19,12 @@ pub spec fn is_staircase(steps: [Spot], crystal: Crystal, sheen: Sheen) -> Bool 
     and every i in 1..steps.size { is_step(steps[i - 1], steps[i]) }
 }
 
+pub spec fn is_longest(steps: [Spot], crystal: Crystal, sheen: Sheen) -> Bool {
+  is_staircase(steps, crystal, sheen) and every other: List<Spot> {
+    if is_staircase(other, crystal, sheen) { other.size <= steps.size }
+  }
+}
+
 // Whether `a` is longer than `b`, or as long and ends at least as high.
 pub spec fn matches_or_beats(a: [Spot], b: [Spot]) -> Bool {
   b.size == 0
