@@ -37,8 +37,10 @@ test "random clicks and keys never make the page panic" {
   expect tab.run_random_steps(60) succeeds
 }
 
-test "the legend explains a white bead" {
-  expect open_tab("/").has_text(css(".legend"), "A white bead is a step that you can grow on.")
+test "the legend explains the beads, and a white one" {
+  tab = open_tab("/")
+  expect tab.has_text(css(".legend"), "the longest staircase that each player last built on.")
+  expect tab.has_text(css(".legend"), "A white bead is a step that you can grow on.")
 }
 
 test "the seed's name is on the first screen, clear of the title, at any size" {

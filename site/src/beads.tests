@@ -1,5 +1,5 @@
 // The highlighted staircases, as they're read back from the canvas.
-import test_tabs { TestColor }
+import test_tabs { TestColor, css }
 import ./hands
 import ./reader
 import ./rules/game { Player }
@@ -116,7 +116,99 @@ test "a bead of either sheen is marked just if its column is a legal move, at an
   person.make(:keys(2 * round, round % 2))
   person.rest()
   position = hands.saved(person.tab).position()
-  steps = Player.all.flat_map(player => position.staircase(player))
+  steps = Player.all.flat_map(player => position.newest_staircase(player))
   expect steps.filter(step => is_marked(person, step))
     == steps.filter(step => position.legal_columns().any(column => step.column() == column))
+}
+
+fn from_above(size: (Int, Int), played: [(Int, Int)]) -> Viewer {
+  var person = Viewer.for_two(size, played)
+  person.make(:look_from_above)
+  person.rest()
+  person
+}
+
+// Which of Gold's uncovered cubes and of Azure's have a bead on the canvas, from the lowest up.
+fn beaded(person: Viewer) -> List<List<(Int, Int)>> {
+  crystal = hands.saved(person.tab).position().crystal
+  Player.all.map(player => {
+    crystal.uncovered(player.sheen)
+      .filter(cube => is_marked(person, cube) or bead_brightness(person, cube) < 120)
+      .sorted_by(cube => cube.level)
+      .map(cube => (cube.x, cube.y))
+  })
+}
+
+test "a player's bead moves to the cube that they place, and their rival's stays" {
+  set_time_limit(120s)
+  person = from_above(each(desktop, phone), [(4, 0), (-4, 0), (4, 2)])
+  expect beaded(person) == [[(4, 2)], [(-4, 0)]]
+  person.click(Spot { x: -4, y: 2, level: 4 })
+  person.rest()
+  expect beaded(person) == [[(4, 2)], [(-4, 2)]]
+  expect person.tab.texts(css(".score")) == ["1 step", "1 step"]
+}
+
+test "the beads are the same after a reload and in other views, and go back with each Undo" {
+  set_time_limit(120s)
+  forks = [(0, 1), (0, -1), (-1, 2), (-1, -2), (0, 3), (0, -3), (1, 2), (1, -2)]
+  (gold, azure) = ([(0, 1), (1, 2), (0, 3)], [(0, -1), (1, -2), (0, -3)])
+  var person = Viewer.for_two(desktop, forks)
+  person.tab.reload()
+  for gesture in [Gesture.look_from_above, :turn_left] {
+    person.make(gesture)
+    person.rest()
+    expect beaded(person) == [gold, azure]
+  }
+
+  person.tab.click("Undo")
+  person.rest()
+  expect beaded(person) == [gold, [(0, -1), (-1, -2), (0, -3)]]
+  person.tab.click("Undo")
+  person.rest()
+  expect beaded(person) == [[(0, 1), (-1, 2), (0, 3)], [(0, -1), (-1, -2), (0, -3)]]
+}
+
+const twin_flights = [(3, 0), (-3, 0), (4, 0), (-4, 0), (0, 3), (0, -3), (0, 4), (0, -4)]
+
+test "the newer of two like staircases is beaded, for a person and for the page" {
+  set_time_limit(120s)
+  person = from_above(desktop, [])
+  hands.load(person.tab, Setup { seating: each(:two_people, :person_first) }, twin_flights)
+  expect beaded(person) == [[(0, 3), (0, 4)], [(0, -3), (0, -4)]]
+  expect person.tab.texts(css(".score")) == ["2 steps", "2 steps"]
+  expect person.tab.texts(css(".flight li")) == ["4", "5", "4", "5"]
+}
+
+test "a bead on a lower cube leaves the card's level alone" {
+  person = from_above(desktop, [(4, 0), (-4, 0), (1, 0)])
+  expect beaded(person) == [[(1, 0)], [(-4, 0)]]
+  expect person.tab.texts(css(".gold li")) == ["5"]
+}
+
+test "a cap takes the bead, which goes back to the cube before if there is one" {
+  set_time_limit(120s)
+  person = from_above(desktop, [(4, -2), (-4, 0), (4, 0), (-4, 2), (4, 2), (-4, -2), (4, 4)])
+  expect beaded(person) == [[(4, 4)], [(-4, -2)]]
+  person.click(Spot { x: 4, y: 4, level: 5 })
+  person.rest()
+  expect beaded(person) == [[(4, 2)], [(4, 4)]]
+  hands.load(person.tab, Setup { seating: :two_people }, [(4, 0), (4, 0)])
+  expect beaded(person) == [[], [(4, 0)]]
+  expect person.tab.texts(css(".azure li")) == ["6"]
+}
+
+test "on seed 217, a move that changes no score still moves the foot's bead" {
+  set_time_limit(120s)
+  var person = Viewer.for_two(desktop, [(2, 0), (-4, 0), (2, 1), (-4, 2)], seed_number: 217)
+  person.make(:look_from_above)
+  person.rest()
+  expect beaded(person)[0] == [(2, 0), (2, 1)]
+  hands.hover(person.tab, 1, 2)
+  expect hands.caption(person.tab) == "A cube at level 3. Neither score changes yet."
+  hands.click(person.tab, 1, 2)
+  person.rest()
+  expect beaded(person)[0] == [(1, 2), (2, 1)]
+  expect numbers(person, [Spot { x: 1, y: 2, level: 3 }, Spot { x: 2, y: 1, level: 4 }])
+    == ["1", "2"]
 }

@@ -1,7 +1,7 @@
 // The light on the crystal: the glow of the newest cube, and the rainbow at the end of a game.
 import ./picture/camera
+import ./picture/highlight
 import ./picture/light { Lighting }
-import ./rules/game { Player }
 import ./session
 import ./turntable
 
@@ -13,7 +13,7 @@ var seconds_in_rainbow = 0.0
 var wants_rainbow = true
 
 live newest = session.current.moves.last()?.spot
-live steps = Player.all.flat_map(player => session.current.staircase(player))
+live steps = highlight.of(session.current).flat_map(shown => shown.steps)
 
 pub live is_rainbow = session.outcome is not none and @wants_rainbow
 

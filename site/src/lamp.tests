@@ -42,6 +42,25 @@ test "for someone who asks for less motion, the rainbow holds still and the stai
   expect (sheen_at(tab, 2, 0), sheen_at(tab, -2, 0)) == ("gold", "azure")
 }
 
+// Each player's last cube is a second step, as good as the one that they had at (2, 0) or (-2, 0).
+test "the rainbow spares the beaded steps, and colors the older ones that they replace" {
+  set_time_limit(120s)
+  tab = nearly_finished()
+  tab.set_reduced_motion(true)
+  hands.play(tab, [(2, 1), (-2, 1)])
+  cubes = [(2, 1), (-2, 1), (2, 0), (-2, 0)]
+  lit = colors_of(tab, cubes)
+  tab.click("Rainbow light")
+  plain = colors_of(tab, cubes)
+  expect List.filled_by(4, i => lit[i] == plain[i]) == [true, true, false, false]
+}
+
+// This looks beside any bead, once the light has settled.
+fn colors_of(tab: BrowserTab, cubes: [(Int, Int)]) -> List<TestColor> {
+  wait(3s)
+  cubes.map(((x, y)) => hands.color_at(tab, F64(x) + 0.17, F64(y) + 0.31))
+}
+
 test "the crystal stops turning when someone asks for less motion and switches the rainbow off" {
   tab = nearly_finished()
   hands.play(tab, [(0, 1), (0, -1)])

@@ -36,7 +36,10 @@ test "the scores and the beads show each longest staircase, before and after a c
   play(tab, [(2, 0)])
   expect tab.texts(css(".score")) == ["2 steps", "1 step"]
   expect tab.texts(css(".gold li")) == ["4", "5"]
-  expect gold_beads(tab) == ["none", "none", "white", "white"]
+
+  // The cap is Azure's newest cube, so the bead at (2, 0) is now Azure's.
+  expect gold_beads(tab) == ["none", "dark", "white", "white"]
+  expect hands.sheen_at(tab, 2, 0) == "azure"
   expect tab.texts(css(".supplies span")) == ["20 cubes left", "3 caps", "20 cubes left", "2 caps"]
   expect tab.is_visible("Azure played a cap at level 4.")
 

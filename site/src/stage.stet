@@ -35,6 +35,7 @@ live caption = match aim.column {
 fn current_scene() -> Scene {
   // What's shown comes from the game alone. The view only leaves out the pieces that face away.
   claim result.highlights == highlight.of(session.current)
+  claim result.lighting.steps == result.highlights.flat_map(shown => shown.steps)
   claim result.pieces
     == pieces.back_to_front(pieces.of(session.current, session.awaits_person), result.lens)
   claim result.shows_levels == turntable.is_overhead

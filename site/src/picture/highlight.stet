@@ -17,16 +17,10 @@ pub data Highlight { sheen: Sheen, steps: List<Spot> }
 
 pub fn of(game: Game) -> List<Highlight> {
   claim result.size == 2 and result[0].sheen == :gold and result[1].sheen == :azure
-  claim every shown in result { stairs.is_staircase(shown.steps, game.crystal, shown.sheen) }
-  claim every shown in result {
-    every other: List<Spot> {
-      if stairs.is_staircase(other, game.crystal, shown.sheen) {
-        stairs.matches_or_beats(shown.steps, other)
-      }
-    }
-  }
+  claim every shown in result { stairs.is_longest(shown.steps, game.crystal, shown.sheen) }
+  claim game.follows_newest(result[0].steps, :gold) and game.follows_newest(result[1].steps, :azure)
 
-  Player.all.map(player => Highlight { sheen: player.sheen, steps: game.staircase(player) })
+  Player.all.map(player => Highlight { sheen: player.sheen, steps: game.newest_staircase(player) })
 }
 
 pub fn Highlight.paint(

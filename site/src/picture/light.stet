@@ -8,7 +8,7 @@ import ./mesh { Face }
 pub data Color { red: F64, green: F64, blue: F64 }
 
 // `heat` and `rainbow` go from 0 to 1. The newest cube starts white hot. Rainbow light drifts with
-// the `seconds`, and colors everything but the flaws and the `steps` of the two staircases.
+// the `seconds`, and colors everything but the flaws and the beaded `steps`.
 pub data Lighting { newest: Spot?, heat: F64, rainbow: F64, seconds: F64, steps: List<Spot> }
 
 pub const white = rgb(0xffffff)
