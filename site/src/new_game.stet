@@ -33,50 +33,54 @@ pub view NewGame(proposal: Setup, on.close) {
     on.close()
   }
 
-  <dialog.Dialog aria-label="New crystal" on.close={on.close()}>
+  <dialog.Dialog class="new-game" aria-label="New crystal" on.close={on.close()}>
     <form on.submit={start()}>
       <h2>"Grow a new crystal"</h2>
-      <label>
-        "Players"
-        <select value={edit @choices.seating}>
-          for seating in Seating.all {
-            <option value={seating.name}>{seating.title}</option>
-          }
-        </select>
-      </label>
-      <label>
-        "The page’s strength"
-        <select value={edit @choices.strength} disabled={@choices.seating.page is none}>
-          for strength in Strength.all {
-            <option value={strength.name}>{strength.title}</option>
-          }
-        </select>
-      </label>
-      <label>
-        "Seed crystal"
-        <select value={edit @choices.funnel}>
-          for funnel in Funnel.all {
-            <option value={funnel.name}>"{funnel.terraces} terraces"</option>
-          }
-        </select>
-      </label>
-      <div class="seed-number">
+      <div class="fields">
         <label>
-          "Seed number"
-          <input
-            id="seed-number"
-            inputmode="numeric"
-            autocomplete="off"
-            aria-describedby="seed-advice"
-            aria-invalid={@is_mistaken}
-            value={edit @entry}
-          />
+          "Players"
+          <select value={edit @choices.seating}>
+            for seating in Seating.all {
+              <option value={seating.name}>{seating.title}</option>
+            }
+          </select>
         </label>
-        <div id="seed-advice">
-          <small class="muted">"Leave it blank for the plain seed, with no flaws or spurs."</small>
-          if @is_mistaken {
-            <small class="danger" role="alert">"Use a number from 1 to {last_number}."</small>
-          }
+        <label>
+          "The page’s strength"
+          <select value={edit @choices.strength} disabled={@choices.seating.page is none}>
+            for strength in Strength.all {
+              <option value={strength.name}>{strength.title}</option>
+            }
+          </select>
+        </label>
+        <label>
+          "Seed crystal"
+          <select value={edit @choices.funnel}>
+            for funnel in Funnel.all {
+              <option value={funnel.name}>"{funnel.terraces} terraces"</option>
+            }
+          </select>
+        </label>
+        <div class="seed-number">
+          <label>
+            "Seed number"
+            <input
+              id="seed-number"
+              inputmode="numeric"
+              autocomplete="off"
+              aria-describedby="seed-advice"
+              aria-invalid={@is_mistaken}
+              value={edit @entry}
+            />
+          </label>
+          <div id="seed-advice">
+            <small class="muted">
+              "Leave it blank for the plain seed, with no flaws or spurs."
+            </small>
+            if @is_mistaken {
+              <small class="danger" role="alert">"Use a number from 1 to {last_number}."</small>
+            }
+          </div>
         </div>
       </div>
       if session.outcome is not none {

@@ -1,4 +1,4 @@
-import test_tabs { BrowserTab, css, wait }
+import test_tabs { BoundingBox, BrowserTab, css, wait }
 import ./hands
 import ./rules/opponent { Strength }
 import ./rules/positions { played_at_random }
@@ -144,4 +144,46 @@ test "a rematch swaps sides only against the page, keeps a plain seed, and can b
   wait(1s)
   tab.click("New game")
   expect tab.value("Players") == seating.name and tab.value("Seed number") != expected[0]
+}
+
+fn is_within(inner: BoundingBox, outer: BoundingBox) -> Bool {
+  outer.x <= inner.x
+    and inner.x + inner.width <= outer.x + outer.width
+    and outer.y <= inner.y
+    and inner.y + inner.height <= outer.y + outer.height
+}
+
+// The last window is too short for the fields, as when a browser's bars take some of the screen.
+test "on a phone held sideways, the warning and buttons are in sight, and each field is in reach" {
+  set_time_limit(120s)
+  (width, height) = each((800, 390), (568, 320), (667, 240))
+  tab = hands.open_for_two()
+  hands.play(tab, [(4, 0)])
+  tab.resize(width, height)
+  tab.click("New game")
+  wait(1s)
+  (frame, fields) = (tab.bounding_box(css("dialog")), tab.bounding_box(css(".fields")))
+  screen = BoundingBox { x: 0.0, y: 0.0, width: F64(width), height: F64(height) }
+  expect is_within(frame, screen)
+  expect tab.texts(css("dialog p")) == ["This melts the crystal that you’re growing now."]
+  for target in [css("dialog p"), "Cancel", "Start"] {
+    expect is_within(tab.bounding_box(target), frame)
+      and not tab.bounding_box(target).overlaps(fields)
+  }
+
+  for (field, entry) in [
+    ("Players", "I go first"),
+    ("The page’s strength", "Gentle"),
+    ("Seed crystal", "3 terraces"),
+    ("Seed number", "abc"),
+  ] {
+    tab.focus(field)
+    tab.type(field, entry)
+    expect is_within(tab.bounding_box(field), tab.bounding_box(css(".fields")))
+  }
+
+  expect tab.is_visible(mistake) and is_within(tab.bounding_box("Start"), screen)
+  tab.type("Seed number", "217")
+  tab.click("Start")
+  expect hands.saved(tab).setup.seed() == Seed { funnel: :small, number: 217 }
 }
