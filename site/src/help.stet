@@ -8,7 +8,8 @@ pub view Legend() {
   <ul class="legend">
     <li><i class="dot"></i>"A dot marks an edge where a cube can grow."</li>
     <li>
-      <i class="bead" aria-hidden="true">"3"</i>"Beads count the longest staircase that each player last built on."
+      <i class="bead" aria-hidden="true">"3"</i>
+      "Beads count the longest staircase that each player last built on."
     </li>
     <li>
       <i class="bead white" aria-hidden="true">"3"</i>"A white bead is a step that you can grow on."

@@ -73,6 +73,19 @@ pub fn longest_through(crystal: Crystal, sheen: Sheen, cube: Spot) -> List<Spot>
   treads = crystal.uncovered(sheen)
   if not treads.has(cube) { return [] }
   (lower, upper) = (longest_to([cube], treads), longest_from([cube], treads))
+
+  // Any other staircase splits at the cube, and neither of its parts can beat ours.
+  prove every other: List<Spot> {
+    every at in 0..other.size {
+      if is_staircase(other, crystal, sheen) and other[at] == cube {
+        rises_to(other[..at + 1], [cube], treads)
+          and rises_from(other[at..], [cube], treads)
+          and at + 1 <= lower.size
+          and matches_or_beats(upper, other[at..])
+      }
+    }
+  }
+
   lower + upper[1..]
 }
 
@@ -133,6 +146,14 @@ fn longest_to(tops: [Spot], treads: [Spot]) -> List<Spot> {
   if next.is_empty() { return [tops[0]] }
 
   rest = longest_to(next, treads)
+
+  // Any other staircase, less its last step, ends in `next`, and so is no longer than `rest`.
+  prove every other: List<Spot> {
+    if rises_to(other, tops, treads) and other.size > 1 {
+      rises_to(other[..other.size - 1], next, treads)
+    }
+  }
+
   last = tops.first_where(top => climbs(rest[rest.size - 1], top)) else panic("a top led there")
   rest + [last]
 }
