@@ -39,7 +39,7 @@ test "random clicks and keys never make the page panic" {
 
 test "the legend explains the beads, and a white one" {
   tab = open_tab("/")
-  expect tab.has_text(css(".legend"), "the longest staircase that each player last built on.")
+  expect tab.has_text(css(".legend"), "through the player’s newest cube if that’s on one.")
   expect tab.has_text(css(".legend"), "A white bead is a step that you can grow on.")
 }
 

@@ -9,7 +9,7 @@ pub view Legend() {
     <li><i class="dot"></i>"A dot marks an edge where a cube can grow."</li>
     <li>
       <i class="bead" aria-hidden="true">"3"</i>
-      "Beads count the longest staircase that each player last built on."
+      "Beads count a longest staircase, through the player’s newest cube if that’s on one."
     </li>
     <li>
       <i class="bead white" aria-hidden="true">"3"</i>"A white bead is a step that you can grow on."
