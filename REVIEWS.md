@@ -37,7 +37,7 @@ These look deliberate, but could hurt a player. The moves are for two people on 
 - 150 random positions, on plain and numbered seeds of both sizes, against a separate model written from README.md. Each column's level, the overhangs, the beads' places, numbers and whiteness, the scores and the winners agreed. So did sampled previews and refusals.
 - A whole game by Hint against each strength, and Undo after its end. No answer took more than 1.5 seconds.
 - Two tabs taking turns against the page, full storage (the page warns), and saved games that were cut short or changed by hand.
-- 17 odd seed numbers and 7 odd links. New game at nine sideways phone sizes, down to 568 × 232.
+- 17 odd seed numbers and 7 odd links. New game at nine sideways phone sizes, down to 568 × 232. (In a taller window of 915 × 520, its warning and buttons need a scroll.)
 - New game and Rematch pressed twice, Enter held down, keys behind a dialog, the other mouse buttons, a two-finger tap, and levels on a phone that's zoomed right out.
 
 ### What's called proved
