@@ -43,3 +43,44 @@ These look deliberate, but could hurt a player. The moves are for two people on 
 ### What's called proved
 
 In a scratch copy, `stet prove` still passed with six slips at once: a move saved on the wrong column, the chosen seed ignored, dots on the page's turn, a Gentle hint, no levels from above, and a glassy cube taken as chosen when none was. The committed code has none of these. README.md now says where those proofs stop.
+
+## 2027-01-08, a second review, at 8f53e48
+
+This one looked where the first didn't. The site that `stet release` writes was driven in Chromium, with emulated fingers and stylus. No real device was tried. The code hasn't changed, so the two bugs above still stand. Games are on the plain seed with four terraces.
+
+### Bugs, worst first
+
+**1. Zooming the view from above can wipe out every level.**
+
+- Input: on a first visit at 390 × 844, tap View from above, and let it settle. Put one finger at 195 across and 377 down, and then another at 195 and 477. Spread them evenly, to 362 and 492 down.
+- Right: the same view, larger, with its levels. README.md says "pinch to zoom", and "From above, each column shows its top cube's level".
+- Seen: all 117 levels vanish. The crystal still looks flat, so nothing shows a column's height. View from above brings the levels back, but undoes the zoom.
+- It happened with diagonal pinches too, and with the lower finger held still. An exactly horizontal pinch kept the levels, and so did the one above with the lower finger put down first.
+- With a mouse at 1280 × 800, press V, and scroll one notch over the crystal 0.2 to 0.7 seconds later. The levels go, and don't come back. Zooming with + at such a moment keeps them. They also go after a drag of 100 pixels to the right that strays one pixel up.
+
+**2. A stylus plays a move at its first tap, and the tap that should confirm it plays another.**
+
+- Input: start a game for two people, on a touch screen at 820 × 1180. With a stylus that doesn't hover, tap the dot of (4, 0), at 568 across and 672 down. A second later, tap the cube that appears, at 568 and 646.
+- Right: one Gold cube on (4, 0), after a preview. README.md says "on a touch screen, tap it and then the glassy cube that appears", and a finger at the same two points does just that.
+- Seen: the first tap plays Gold's cube with no preview. The second makes Azure's move, and spends a cap on that cube. Undo takes them back.
+
+**3. The crystal disappears when the browser resets its graphics.**
+
+- Input: at 1280 × 800, with the canvas drawn by the GPU, play (3, 0), (-3, 0) for two people, and leave the page alone. Then have the browser lose the canvas and restore it, as it does when a graphics driver restarts. Here the GPU was SwiftShader, and the reset was DevTools' `Browser.crashGpuProcess`.
+- Right: the crystal is drawn again, since the page still says "Choose a dot to grow a cube".
+- Seen: the canvas was restored, and was still blank 8 seconds after the reset. The crystal came back when the mouse moved over a column. The game isn't lost.
+
+### For the owner to decide
+
+- **A hint that's on its way overrides what you do meanwhile.** For two people at 390 × 844, play (3, 0), (-3, 0), (4, 0), (-4, 0). Tap Hint, and at once tap the dot of (0, -4), at 256 across and 357 down. Its glassy cube appears and then jumps to (2, 1), which is what "Place it" plays. The hint takes the focus too: press Enter on Hint, and at once Tab to New game. Once the hint has come, Enter plays it. The wait was about a second here. Should a new aim, or moving the focus, cancel a hint?
+- **A quick click on a chosen glassy cube is ignored,** though README.md says that a click anywhere on it places it. Press an arrow key, and double-click the dot of (0, 4). The first click aims, and the second does nothing. That's the price of ignoring double clicks. Should the sentence say so?
+- **The view's buttons can't be seen over a zoomed crystal.** At 390 × 844, pinch out from 100 to 220 pixels. They're gray on silver, and Turn left all but vanishes. Should they have a background?
+
+### Tried, with no bug found
+
+- Two whole games by touch from above, on seed 9999 with four terraces and seed 1 with three, with the window resized in mid-game. Each move landed on its column, and the results agreed with a separate model.
+- Ruthless, which gives the hints, chose a best last move for Gold in all of 120 games, by an exhaustive search. Against Keen it won 16 of 24 games, drew 5 and lost 3.
+- The browser's own audio: one chime for each cube after a click or a tap, and none when muted. Nobody listened to it.
+- Storage that's blocked altogether, a worker that won't start, going offline, and Back after starting a link's game in the same tab.
+- Keys with nothing in focus, after Rematch and with Caps Lock. A drag let go outside the canvas. A hint that arrives behind New game.
+- A finished game at eight sizes from 320 × 568 to 1024 × 1366, none of which scrolls sideways. At 320 wide, Rainbow light loses its icon off the left edge, and at 568 × 320 most of the crystal needs a scroll. After a minute in rainbow light, the heap was 3.5 MB.
