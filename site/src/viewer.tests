@@ -1,6 +1,6 @@
 // Someone who turns the crystal, and keeps track of where things should then be on the canvas.
 // This doesn't use the page's own camera, so that a mistake there shows up.
-import test_tabs { BrowserTab, TestColor, open_tab, wait }
+import test_tabs { BrowserTab, TestColor, open_blank_tab, open_tab, wait }
 import ./hands { canvas }
 import ./picture/camera { Bounds }
 import ./picture/mesh
@@ -35,6 +35,19 @@ pub type Viewer {
 pub fn Viewer.new() -> Viewer {
   tab = open_tab("/")
   tab.set_frame_rate(5)
+  box = tab.bounding_box(canvas())
+  Viewer { tab, width: box.width, height: box.height }
+}
+
+// A first visit, on a touch screen of this size.
+pub fn Viewer.on_touch_screen(size: (Int, Int)) -> Viewer {
+  tab = open_blank_tab()
+  tab.add_touch_screen()
+  tab.resize(size.0, size.1)
+  tab.set_reduced_motion(true)
+  tab.visit("/")
+  tab.set_frame_rate(5)
+  wait(1s)
   box = tab.bounding_box(canvas())
   Viewer { tab, width: box.width, height: box.height }
 }
@@ -105,6 +118,24 @@ pub fn Viewer.make(edit self, gesture: Gesture) {
       (@yaw, @tilt, @zoom) = ((@yaw / 90.0).round() * 90.0, 90.0, 1.15)
     }
   }
+}
+
+// Puts two fingers down in turn, this far right of the crystal's middle and below it, and opposite.
+// Then it moves each of them this many times as far from there.
+pub fn Viewer.spread_fingers(edit self, right: F64, down: F64, factor: F64) {
+  (x, y) = (@width / 2.0, @height / 2.0)
+  fingers = [(1, 1.0), (2, -1.0)]
+  for (finger, way) in fingers {
+    @tab.finger_down(canvas(), x + way * right, y + way * down, finger: finger)
+  }
+
+  for (finger, way) in fingers {
+    @tab.finger_move(canvas(), x + way * right * factor, y + way * down * factor, finger: finger)
+  }
+
+  for (finger, _) in fingers { @tab.finger_up(finger: finger) }
+  @zoom *= factor
+  wait(1s)
 }
 
 fn Viewer.follow(edit self, right: F64, down: F64) {
