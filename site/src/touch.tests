@@ -1,8 +1,10 @@
 // A finger aims with one tap, and only a later one can place the cube.
 import test_tabs { wait }
-import ./hands
+import ./hands { canvas }
 import ./rules/grid { Column, Spot }
-import ./viewer { Viewer }
+import ./rules/opponent
+import ./rules/record { Setup }
+import ./viewer { Viewer, deck, desktop }
 
 with test_tabs
 
@@ -21,4 +23,71 @@ test "a tap where Place it is about to appear only aims, and a tap on that butto
   expect hands.caption(person.tab) == "A cube at level 4. Your staircase grows from 0 to 1."
   person.tab.tap("Place it")
   expect hands.saved(person.tab).columns == [Column { x: 4, y: 5 }]
+}
+
+test "wherever a tap aims on a phone, it plays nothing" {
+  set_time_limit(120s)
+  var person = Viewer.on_touch_screen(each((375, 553), (844, 390))), aimed = 0
+  hands.load(person.tab, Setup { seating: :two_people }, [])
+  person.make(:look_from_above)
+  person.spread_fingers(40.0, 0.0, 1.5)
+  box = person.tab.bounding_box(canvas())
+  points = [0.25, 0.7, 0.95].flat_map(down => [0.1, 0.4, 0.7, 0.85].map(across => (across, down)))
+  for (across, down) in points {
+    // The center is refused, so choosing it takes Place it out of the way.
+    person.tap(Spot { x: 0, y: 0, level: 0 })
+    person.tap_at((across * box.width, down * box.height))
+    expect hands.saved(person.tab).columns == []
+    if person.tab.is_visible("Place it") { aimed += 1 }
+  }
+
+  expect aimed >= 6
+}
+
+// The ways for a glassy cube to show, other than a tap.
+type Aimer = mouse | arrow_key | hint
+
+// The column that each of those is about to aim at, on a plain seed.
+fn column_for(person: Viewer, aimer: Aimer) -> Column {
+  if aimer != :hint { return Column { x: 1, y: 0 } }
+  opponent.choose(hands.saved(person.tab).position(), :ruthless, 0) else panic("there's a move")
+}
+
+test "a touch doesn't place a cube that's only hovered over, or that's chosen while it lasts" {
+  set_time_limit(120s)
+  aimer = each(Aimer.all)
+  var person = Viewer.for_two(desktop, [])
+  person.make(:look_from_above)
+  person.rest()
+  column = column_for(person, aimer)
+  (x, y) = person.top_of(deck(hands.saved(person.tab).position(), column))
+  if aimer == :mouse { person.tab.point_at(canvas(), x, y) }
+  person.tab.finger_down(canvas(), x, y)
+  if aimer != :mouse {
+    person.tab.press(if aimer == :hint { "h" } else { "right" })
+  }
+
+  wait(200ms)
+  expect hands.caption(person.tab).starts_with("A cube at level")
+  person.tab.finger_up()
+  wait(1s)
+  expect hands.saved(person.tab).columns == []
+  person.tap_at((x, y))
+  expect hands.saved(person.tab).columns == [column]
+}
+
+test "a touch on Place it doesn't place a cube that's chosen while it lasts" {
+  set_time_limit(120s)
+  aimer = each(Aimer.arrow_key, Aimer.hint)
+  person = Viewer.for_two(desktop, [])
+  column = column_for(person, aimer)
+  for key in ["right", "right"] { person.tab.press(key) }
+  person.tab.finger_down("Place it", 30.0, 15.0)
+  person.tab.press(if aimer == :hint { "h" } else { "left" })
+  wait(200ms)
+  person.tab.finger_up()
+  wait(1s)
+  expect hands.saved(person.tab).columns == []
+  person.tab.tap("Place it")
+  expect hands.saved(person.tab).columns == [column]
 }
