@@ -60,19 +60,29 @@ pub fn click(point: Point) {
   }
 
   // Hovering has shown nothing in that case, so a click that misses the hint mustn't place a cube.
-  if @is_chosen { return tap(point) }
+  if @is_chosen { return tap(point, @chosen_cube) }
   @target = :under_mouse(point)
   place()
 }
 
-pub fn tap(point: Point) {
-  claim if old @chosen_cube is some(cube) and pieces.is_on_ghost(cube, old turntable.lens, point) {
-    any session.play(played) returned _ { played == cube.column() }
+// `offered` is the cube that was chosen when the touch began. A hint may have come since.
+pub fn tap(point: Point, offered: Spot?) {
+  claim before session.play(played) { offered?.column() == played }
+  claim if offered is some(cube) and offered == old @chosen_cube {
+    if pieces.is_on_ghost(cube, old turntable.lens, point) {
+      any session.play(played) returned _ { played == cube.column() }
+    }
   }
 
-  if is_on_chosen_cube(point) { return place() }
-  tapped = column_at(point) else return clear()
-  if tapped == @column { place() } else { @target = :chosen(tapped) }
+  if not is_on_chosen_cube(point) {
+    tapped = column_at(point) else return clear()
+    if tapped != @chosen_cube?.column() {
+      @target = :chosen(tapped)
+      return
+    }
+  }
+
+  if offered == @chosen_cube { place() }
 }
 
 // Moves the aim along whichever of the crystal's rows run closest to that way on the screen. With

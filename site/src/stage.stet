@@ -8,6 +8,7 @@ import ./picture/camera { Point }
 import ./picture/highlight
 import ./picture/pieces
 import ./lamp
+import ./rules/grid { Spot }
 import ./session
 import ./words
 import ./picture/scene { Scene }
@@ -19,6 +20,9 @@ var pointers = gestures.Pointers.new()
 
 // The browser also reports a click after a drag or a tap.
 var is_mouse_click = false
+
+// A tap can only place the cube that was chosen when it began.
+var chosen_at_press: Spot? = none
 
 // A drag drops the aim, unless it starts on the chosen cube.
 var drag_keeps_aim = false
@@ -74,6 +78,7 @@ fn animate(canvas: HTMLCanvasElement) {
 
 fn press_pointer(event: PointerEvent) {
   @pointers.press(event)
+  @chosen_at_press = aim.chosen_cube
   @drag_keeps_aim = aim.is_on_chosen_cube(Point { x: event.x, y: event.y })
 }
 
@@ -89,13 +94,14 @@ fn move_pointer(event: PointerEvent) {
 fn lift_pointer(event: PointerEvent) {
   stayed_put = @pointers.lift(event)
   @is_mouse_click = stayed_put and not event.touch
-  if stayed_put and event.touch { aim.tap(Point { x: event.x, y: event.y }) }
+  if stayed_put and event.touch { aim.tap(Point { x: event.x, y: event.y }, @chosen_at_press) }
 }
 
 // Only the first click in a row counts. The others would make the next player's move for them, or
 // one that's behind a button that has just gone.
 fn click(event: PointerEvent) {
   if @is_mouse_click and event.click_count == 1 { aim.click(Point { x: event.x, y: event.y }) }
+  @is_mouse_click = false
 }
 
 pub view Stage() {
@@ -121,9 +127,21 @@ pub view Stage() {
     <ViewButtons/>
     <div class="caption">
       <p aria-live="polite">{@caption}</p>
-      if aim.chosen_cube is not none {
-        <button class="primary small" on.click={aim.place()}>"Place it"</button>
-      }
+      if aim.chosen_cube is some(cube) { <PlaceButton key={cube}/> }
     </div>
   </section>
+}
+
+// A tap's click goes to whatever is under the finger once it has lifted. So each chosen cube gets a
+// new button, which only takes a click that began on it, or one from the keyboard.
+view PlaceButton() {
+  var is_pressed = false
+
+  <button
+    class="primary small"
+    on.pointerdown={@is_pressed = true}
+    on.click={if @is_pressed or event.click_count == 0 { aim.place() }}
+  >
+    "Place it"
+  </button>
 }

@@ -91,3 +91,10 @@ test "a touch on Place it doesn't place a cube that's chosen while it lasts" {
   person.tab.tap("Place it")
   expect hands.saved(person.tab).columns == [column]
 }
+
+test "Place it can be pressed from the keyboard" {
+  person = Viewer.for_two(desktop, [])
+  person.tab.press("right")
+  person.tab.press_in("Place it", each("enter", "space"))
+  expect hands.saved(person.tab).columns == [Column { x: 1, y: 0 }]
+}
