@@ -67,22 +67,23 @@ pub fn click(point: Point) {
 
 // `offered` is the cube that was chosen when the touch began. A hint may have come since.
 pub fn tap(point: Point, offered: Spot?) {
-  claim before session.play(played) { offered?.column() == played }
   claim if offered is some(cube) and offered == old @chosen_cube {
     if pieces.is_on_ghost(cube, old turntable.lens, point) {
       any session.play(played) returned _ { played == cube.column() }
     }
   }
 
-  if not is_on_chosen_cube(point) {
-    tapped = column_at(point) else return clear()
-    if tapped != @chosen_cube?.column() {
-      @target = :chosen(tapped)
-      return
-    }
-  }
+  if confirms(point, offered) { return place() }
+  tapped = column_at(point) else return clear()
+  @target = :chosen(tapped)
+}
 
-  if offered == @chosen_cube { place() }
+fn confirms(point: Point, offered: Spot?) -> Bool {
+  // What would be placed is the cube that was chosen before the touch began.
+  claim if result { offered is some(cube) and @column == cube.column() }
+
+  cube = offered else return false
+  offered == @chosen_cube and (is_on_chosen_cube(point) or column_at(point) == cube.column())
 }
 
 // Moves the aim along whichever of the crystal's rows run closest to that way on the screen. With
