@@ -92,9 +92,12 @@ fn move_pointer(event: PointerEvent) {
 }
 
 fn lift_pointer(event: PointerEvent) {
+  // The click that follows a finger or a stylus is never taken for a mouse's.
+  claim if event.touch or event.pen { not @is_mouse_click }
+
   stayed_put = @pointers.lift(event)
-  @is_mouse_click = stayed_put and not event.touch
   if stayed_put and event.touch { aim.tap(Point { x: event.x, y: event.y }, @chosen_at_press) }
+  @is_mouse_click = stayed_put and not event.touch
 }
 
 // Only the first click in a row counts. The others would make the next player's move for them, or
