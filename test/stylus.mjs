@@ -18,10 +18,9 @@ const server = createServer((request, reply) => {
   } catch {
     reply.writeHead(404).end();
   }
-}).listen(process.env.PORT, "127.0.0.1");
+}).listen(0, "127.0.0.1");
 
-// Chromium won't start its sandbox for root.
-const sandbox = process.getuid() === 0 ? ["--no-sandbox"] : [];
+const sandbox = process.env.STET_NO_BROWSER_SANDBOX ? ["--no-sandbox"] : [];
 const profile = mkdtempSync(join(tmpdir(), "stylus-"));
 const chromium = spawn(
   process.env.CHROME_PATH ?? "chromium",
@@ -60,7 +59,7 @@ const moves = async () => (await ask("JSON.parse(localStorage.game).columns")).m
 // Opens a new game for two people.
 async function start() {
   await ask("document.body?.replaceChildren()");
-  await send("Page.navigate", { url: process.env.URL });
+  await send("Page.navigate", { url: `http://127.0.0.1:${server.address().port}/` });
   while (!(await texts("canvas"))?.length) await sleep(50);
   await twoFrames();
 }

@@ -1,5 +1,5 @@
 // Where the next cube is being aimed. A mouse aims by hovering and places with a click. A finger
-// can't hover, so it aims with one tap and places with another.
+// or a stylus aims with one tap and places with another, even if the stylus can hover.
 import ./picture/camera { Point }
 import ./picture/pieces
 import ./picture/scene { Cursor }

@@ -96,8 +96,9 @@ fn lift_pointer(event: PointerEvent) {
   claim if event.touch or event.pen { not @is_mouse_click }
 
   stayed_put = @pointers.lift(event)
-  if stayed_put and event.touch { aim.tap(Point { x: event.x, y: event.y }, @chosen_at_press) }
-  @is_mouse_click = stayed_put and not event.touch
+  is_touch = event.touch or event.pen
+  if stayed_put and is_touch { aim.tap(Point { x: event.x, y: event.y }, @chosen_at_press) }
+  @is_mouse_click = stayed_put and not is_touch
 }
 
 // Only the first click in a row counts. The others would make the next player's move for them, or
