@@ -8,7 +8,7 @@ import ./viewer { Viewer, desktop, phone }
 
 with test_tabs
 
-fn from_above(size: (Int, Int), moves: [(Int, Int)]) -> Viewer {
+pub fn from_above(size: (Int, Int), moves: [(Int, Int)]) -> Viewer {
   var person = Viewer.for_two(size, moves)
   person.make(:look_from_above)
   person.rest()
@@ -17,7 +17,7 @@ fn from_above(size: (Int, Int), moves: [(Int, Int)]) -> Viewer {
 
 // A cube's level is in its southwest corner. An overhang's is under its dot or over it, whichever
 // is nearer to that corner.
-fn level_at(person: Viewer, x: Int, y: Int) -> Text {
+pub fn level_at(person: Viewer, x: Int, y: Int) -> Text {
   (column, width) = (Column { x, y }, person.cube_width())
   reach = max(0.27, 8.0 / width)
   var place = person.point_in(column.at(0), -reach, reach, 0.5)

@@ -17,6 +17,7 @@ pub type Gesture =
   | drag(right: F64, down: F64)
   | swipe(right: F64, down: F64)
   | pinch(factor: F64)
+  | scroll_in_a_notch
   | scroll_all_the_way_out
   | keys(left: Int, down: Int)
   | turn_left
@@ -100,6 +101,10 @@ pub fn Viewer.make(edit self, gesture: Gesture) {
       for (finger, _) in fingers { @tab.finger_up(finger: finger) }
       @zoom *= factor
     }
+    :scroll_in_a_notch => {
+      @tab.scroll_by(canvas(), 0.0, -100.0)
+      @zoom *= 1.35
+    }
     :scroll_all_the_way_out => {
       for _ in 0..8 { @tab.scroll_by(canvas(), 0.0, 500.0) }
       @zoom = 0.7
@@ -121,7 +126,7 @@ pub fn Viewer.make(edit self, gesture: Gesture) {
 }
 
 // Puts two fingers down in turn, this far right of the crystal's middle and below it, and opposite.
-// Then it moves each of them this many times as far from there.
+// Then it moves each of them this many times as far from there, the later one first.
 pub fn Viewer.spread_fingers(edit self, right: F64, down: F64, factor: F64) {
   (x, y) = (@width / 2.0, @height / 2.0)
   fingers = [(1, 1.0), (2, -1.0)]
@@ -129,7 +134,7 @@ pub fn Viewer.spread_fingers(edit self, right: F64, down: F64, factor: F64) {
     @tab.finger_down(canvas(), x + way * right, y + way * down, finger: finger)
   }
 
-  for (finger, way) in fingers {
+  for (finger, way) in reverse fingers {
     @tab.finger_move(canvas(), x + way * right * factor, y + way * down * factor, finger: finger)
   }
 
@@ -140,7 +145,7 @@ pub fn Viewer.spread_fingers(edit self, right: F64, down: F64, factor: F64) {
 
 fn Viewer.follow(edit self, right: F64, down: F64) {
   @yaw -= 0.4 * right
-  @tilt += 0.4 * down
+  if @tilt < 90.0 or down < -20.0 { @tilt += 0.4 * down }
 }
 
 // Takes the mouse off the canvas, and lets the picture come to rest.
