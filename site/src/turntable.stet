@@ -61,6 +61,11 @@ fn steer(toward: Camera) {
 
 // The crystal stays under a hand that's dragging it, so this doesn't glide.
 pub fn follow(motion: gestures.Motion) {
+  // From above, or on the way there, a pinch or a scroll neither tilts nor turns the view.
+  claim if old @goal.tilt == camera.overhead and motion.pointer_count != 1 {
+    @goal.tilt == camera.overhead and identical(@goal.yaw, old @goal.yaw)
+  }
+
   turned = @shown.turned(-motion.dx * degrees_per_pixel, motion.dy * degrees_per_pixel)
   @shown = turned.zoomed(motion.scale)
   steer(@shown)
