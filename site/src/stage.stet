@@ -78,6 +78,7 @@ fn animate(canvas: HTMLCanvasElement) {
 
 fn press_pointer(event: PointerEvent) {
   @pointers.press(event)
+  turntable.begin_drag()
   @chosen_at_press = aim.chosen_cube
   @drag_keeps_aim = aim.is_on_chosen_cube(Point { x: event.x, y: event.y })
 }

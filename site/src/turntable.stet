@@ -11,10 +11,16 @@ const zoom_per_key = 1.25
 const spin_degrees_per_second = 12.0
 const spin_tilt = 46.0
 
+// From above, a drag may stray this many pixels up before it tilts the view.
+const upward_slack = 20.0
+
 // The camera glides from where it's shown toward its goal.
 var shown = Camera {}
 var goal = Camera {}
 var is_spinning = false
+
+// How far a drag from above has gone down from where it began. It's none once the drag has tilted.
+var strayed: F64? = none
 
 // The size of the canvas, in CSS pixels.
 pub var width = 0.0
@@ -59,16 +65,35 @@ fn steer(toward: Camera) {
   @is_spinning = false
 }
 
-// The crystal stays under a hand that's dragging it, so this doesn't glide.
+pub fn begin_drag() { @strayed = 0.0 }
+
+// The crystal stays under a hand that's dragging it, so this doesn't glide. But a glide to the view
+// from above goes on, unless a drag tilts the crystal.
 pub fn follow(motion: gestures.Motion) {
   // From above, or on the way there, a pinch or a scroll neither tilts nor turns the view.
   claim if old @goal.tilt == camera.overhead and motion.pointer_count != 1 {
     @goal.tilt == camera.overhead and identical(@goal.yaw, old @goal.yaw)
   }
 
-  turned = @shown.turned(-motion.dx * degrees_per_pixel, motion.dy * degrees_per_pixel)
-  @shown = turned.zoomed(motion.scale)
-  steer(@shown)
+  if @goal.tilt != camera.overhead {
+    @strayed = none
+  } else if motion.pointer_count != 1 {
+    // A finger that outlasts a pinch is a drag from above.
+    if @strayed is none { begin_drag() }
+    (@shown, @goal) = (@shown.zoomed(motion.scale), @goal.zoomed(motion.scale))
+    return
+  }
+
+  (around, down) = (-motion.dx * degrees_per_pixel, (@strayed else 0.0) + motion.dy)
+  if @strayed is not none and down >= -upward_slack {
+    @strayed = down
+    @shown = @shown.turned(around, 0.0)
+    @goal.yaw = @shown.yaw
+  } else {
+    @strayed = none
+    @shown = @shown.turned(around, down * degrees_per_pixel).zoomed(motion.scale)
+    steer(@shown)
+  }
 }
 
 pub fn turn_left() { steer(@goal.turned(quarter_turn, 0.0)) }
