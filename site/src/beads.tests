@@ -4,7 +4,7 @@ import ./hands
 import ./reader
 import ./rules/game { Player }
 import ./rules/grid { Spot }
-import ./rules/positions { random_moves }
+import ./rules/positions { random_moves, won_by_height }
 import ./rules/record { Setup }
 import ./viewer { Gesture, Viewer, desktop, phone }
 
@@ -211,4 +211,18 @@ test "on seed 217, a move that changes no score still moves the foot's bead" {
   expect beaded(person)[0] == [(1, 2), (2, 1)]
   expect numbers(person, [Spot { x: 1, y: 2, level: 3 }, Spot { x: 2, y: 1, level: 4 }])
     == ["1", "2"]
+}
+
+test "a finished crystal's beads agree with the result, after a reload too, until an Undo" {
+  set_time_limit(120s)
+  var person = Viewer.for_two(desktop, won_by_height)
+  if each(false, true) { person.tab.reload() }
+  person.rest()
+  person.make(:look_from_above)
+  person.rest()
+  expect person.tab.has_text(css(".report"), "ending at level 6 beats level 5")
+  expect beaded(person) == [[(4, -5), (3, -4)], [(1, -5), (2, -5)]]
+  person.tab.click("Undo")
+  person.rest()
+  expect beaded(person) == [[(2, 1), (3, 2)], [(-5, 0), (-4, -1)]]
 }

@@ -1,5 +1,8 @@
 import test_tabs { BrowserTab, TestColor, css, wait }
 import ./hands { nearly_finished, sheen_at }
+import ./rules/grid { Spot }
+import ./rules/positions { won_by_height }
+import ./viewer { Viewer, desktop }
 
 with test_tabs
 
@@ -52,6 +55,19 @@ test "the rainbow spares the beaded steps, and colors the older ones that they r
   lit = colors_of(tab, cubes)
   tab.click("Rainbow light")
   plain = colors_of(tab, cubes)
+  expect List.filled_by(4, i => lit[i] == plain[i]) == [true, true, false, false]
+}
+
+test "the rainbow spares the steps that won, and colors a newer staircase that ends lower" {
+  set_time_limit(120s)
+  var person = Viewer.for_two(desktop, won_by_height)
+  person.make(:look_from_above)
+  cubes = [(4, -5), (3, -4), (2, 1), (3, 2)].map(((x, y)) => Spot { x, y, level: 0 })
+  wait(3s)
+  lit = cubes.map(cube => person.color_near(cube, 0.17, 0.31))
+  person.tab.click("Rainbow light")
+  wait(3s)
+  plain = cubes.map(cube => person.color_near(cube, 0.17, 0.31))
   expect List.filled_by(4, i => lit[i] == plain[i]) == [true, true, false, false]
 }
 

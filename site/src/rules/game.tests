@@ -1,6 +1,6 @@
 import ./crystal { Funnel }
 import ./grid { Column, Spot }
-import ./positions { played, played_at_random }
+import ./positions { drawn_on_2523, played, played_at_random, won_by_height }
 import ./seeds { Seed, SeedNumber }
 import ./stairs
 
@@ -138,6 +138,13 @@ test "a cap sends the beads back to the cube before, or leaves none" {
 test "a cube that's only on a shorter staircase leaves the beads where they were" {
   expect beads(twin_flights[..4] + [(0, 4)])[0] == [(3, 0), (4, 0)]
   expect beads(twin_flights + [(4, 3), (-4, 3)]) == beads(twin_flights)
+}
+
+test "a finished crystal's beads are on the staircases that the result goes by" {
+  expect beads(won_by_height) == [[(4, -5), (3, -4)], [(1, -5), (2, -5)]]
+  expect beads(won_by_height[..47]) == [[(2, 1), (3, 2)], [(-5, 0), (-4, -1)]]
+  expect beads(drawn_on_2523, number: 2523)
+    == [[(-5, 0), (-4, -1), (-3, -2), (-4, -2)], [(3, 5), (2, 4), (1, 4), (0, 4)]]
 }
 
 test "after each move, the beaded staircase agrees with trying every path" (

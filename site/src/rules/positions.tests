@@ -30,3 +30,21 @@ pub fn random_moves(luck: Int, move_count: Int, number: SeedNumber? = none) -> L
   played_at_random(:large, luck, move_count, number: number).moves
     .map(move => (move.spot.x, move.spot.y))
 }
+
+// A whole game on the large plain seed. Gold wins by ending higher, though not with its last cube.
+pub const won_by_height = [
+  (4, -1), (-5, -4), (-5, -5), (-4, -1), (-5, 1), (-3, -4), (-2, -3), (5, -4), (-4, -2), (-3, -1),
+  (3, -4), (-1, 0), (5, -2), (-4, 3), (-3, 2), (1, -3), (3, -4), (0, 3), (-4, 3), (1, -3), (5, 4),
+  (-2, 5), (4, -5), (-2, -4), (-5, 1), (1, 4), (-2, 5), (-1, -2), (-4, 3), (5, -5), (-1, 2),
+  (-5, -3), (0, 5), (-3, -2), (2, 1), (2, -4), (-1, -4), (-2, 3), (2, -1), (4, 1), (4, -5),
+  (1, -5), (4, 5), (2, -5), (-4, -4), (-5, 0), (3, 2), (2, -5),
+]
+
+// A whole game on large seed 2523. Azure's newest staircase is as long as its highest.
+pub const drawn_on_2523 = [
+  (-4, -1), (1, 4), (-4, -2), (2, 3), (-3, -2), (1, 3), (2, 3), (0, 4), (-2, -1), (1, 2), (0, 4),
+  (2, 4), (1, 3), (-2, -1), (0, 3), (0, 1), (-1, 5), (3, 5), (-1, 4), (0, 4), (-2, 4), (4, 0),
+  (-1, 4), (5, 1), (-4, -3), (3, 4), (-1, -2), (-2, 0), (-2, -3), (-1, 0), (-3, -2), (-2, -3),
+  (-5, 0), (-3, 1), (-3, -2), (-4, 2), (-4, -2), (-4, 0), (-5, 1), (4, 4), (0, -1), (3, 4),
+  (-4, 3), (4, 1), (1, -2), (4, 0), (-3, -5), (-4, -5),
+]
