@@ -189,6 +189,9 @@ pub fn Game.newest_staircase(self, player: Player) -> List<Spot> uses nothing {
   claim result.size == @staircase(player).size
   claim result.is_empty() == every spot: Spot { not @crystal.is_uncovered(spot, player.sheen) }
 
+  // Nor do they end at a different level from the one that the result goes by.
+  claim if @outcome() is not none { summit(result) == summit(@staircase(player)) }
+
   score = @staircase(player).size
   for move in reverse @moves {
     steps = stairs.longest_through(@crystal, player.sheen, move.spot)
