@@ -222,7 +222,9 @@ test "a finished crystal's beads agree with the result, after a reload too, unti
   person.rest()
   expect person.tab.has_text(css(".report"), "ending at level 6 beats level 5")
   expect beaded(person) == [[(4, -5), (3, -4)], [(1, -5), (2, -5)]]
+  expect person.tab.has_text(css(".legend"), "a longest staircase that ends highest")
   person.tab.click("Undo")
   person.rest()
   expect beaded(person) == [[(2, 1), (3, 2)], [(-5, 0), (-4, -1)]]
+  expect person.tab.has_text(css(".legend"), "through the player’s newest cube")
 }

@@ -3,13 +3,18 @@ import widgets/dialog
 import widgets/shortcuts
 import ./keys
 import ./rules/game { caps_each, cooling_cubes, cubes_each }
+import ./session
 
 pub view Legend() {
   <ul class="legend">
     <li><i class="dot"></i>"A dot marks an edge where a cube can grow."</li>
     <li>
       <i class="bead" aria-hidden="true">"3"</i>
-      "Beads count a longest staircase, through the player’s newest cube if that’s on one."
+      if session.outcome is none {
+        "Beads count a longest staircase, through the player’s newest cube if that’s on one."
+      } else {
+        "Beads count a longest staircase that ends highest, which is what the result goes by."
+      }
     </li>
     <li>
       <i class="bead white" aria-hidden="true">"3"</i>"A white bead is a step that you can grow on."

@@ -18,6 +18,7 @@ pub data Highlight { sheen: Sheen, steps: List<Spot> }
 pub fn of(game: Game) -> List<Highlight> {
   claim result.size == 2 and result[0].sheen == :gold and result[1].sheen == :azure
   claim every shown in result { stairs.is_longest(shown.steps, game.crystal, shown.sheen) }
+  claim game.may_highlight(result[0].steps, :gold) and game.may_highlight(result[1].steps, :azure)
   claim game.follows_newest(result[0].steps, :gold) and game.follows_newest(result[1].steps, :azure)
 
   Player.all.map(player => Highlight { sheen: player.sheen, steps: game.newest_staircase(player) })

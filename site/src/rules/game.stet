@@ -179,10 +179,22 @@ pub fn Game.staircase(self, player: Player) -> List<Spot> {
   stairs.longest(@crystal, player.sheen)
 }
 
-// The staircase to highlight, which has to be a longest one. It runs through the player's newest
-// uncovered cube or, if that's only on shorter ones, through the newest that's on a longest.
+// Whether a staircase may be highlighted. It has to be a longest one and, once the game is over,
+// one that ends highest.
+pub spec fn Game.may_highlight(self, steps: [Spot], player: Player) -> Bool {
+  stairs.is_longest(steps, @crystal, player.sheen)
+    and if @moves.size == 2 * cubes_each {
+      every other: List<Spot> {
+        if stairs.is_staircase(other, @crystal, player.sheen) {
+          stairs.matches_or_beats(steps, other)
+        }
+      }
+    }
+}
+
+// Of the staircases that may be highlighted, one through the newest cube that's on any of them.
 pub fn Game.newest_staircase(self, player: Player) -> List<Spot> uses nothing {
-  claim stairs.is_longest(result, @crystal, player.sheen)
+  claim @may_highlight(result, player)
   claim @follows_newest(result, player)
 
   // The beads never tell a player a different score from the one that they have.
@@ -192,21 +204,23 @@ pub fn Game.newest_staircase(self, player: Player) -> List<Spot> uses nothing {
   // Nor do they end at a different level from the one that the result goes by.
   claim if @outcome() is not none { summit(result) == summit(@staircase(player)) }
 
-  score = @staircase(player).size
+  best = @staircase(player)
   for move in reverse @moves {
     steps = stairs.longest_through(@crystal, player.sheen, move.spot)
-    if steps.size == score { return steps }
+    if steps.size == best.size and (@moves_left() > 0 or summit(steps) == summit(best)) {
+      return steps
+    }
   }
 
   []
 }
 
-// Whether each cube that's on a longest staircase is one of these steps, or is older than one of
-// them. Nor may a longest staircase through the newest of the steps end higher than they do.
+// Whether each cube on a staircase that may be highlighted is one of these steps, or is older than
+// one of them. Nor may such a staircase through the newest of the steps end higher than they do.
 pub spec fn Game.follows_newest(self, steps: [Spot], player: Player) -> Bool {
   every i in 0..@moves.size {
     every other: List<Spot> {
-      if stairs.is_longest(other, @crystal, player.sheen) and other.has(@moves[i].spot) {
+      if @may_highlight(other, player) and other.has(@moves[i].spot) {
         (steps.has(@moves[i].spot) and stairs.matches_or_beats(steps, other))
           or any later in i + 1..@moves.size { steps.has(@moves[later].spot) }
       }

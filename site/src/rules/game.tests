@@ -168,8 +168,10 @@ test "after each move, the beaded staircase agrees with trying every path" (
   }
 }
 
-// A staircase ranks by its length, then by its newest cube, and then by its summit.
+// A staircase ranks by its length, then by its newest cube, and then by its summit. Once the game
+// is over, its summit comes before its newest cube.
 fn rank_of(path: [Spot], game: Game) -> (Int, Int, Int) {
   newest = game.moves.find_last_where(move => path.has(move.spot)) else panic("it was played")
-  (path.size, newest, path[path.size - 1].level)
+  top = path[path.size - 1].level
+  if game.moves.size == 48 { (path.size, top, newest) } else { (path.size, newest, top) }
 }
