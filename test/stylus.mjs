@@ -1,68 +1,10 @@
 #!/usr/bin/env node
-// A stylus taps as a finger does. Stet's page tests have no stylus, so this drives the built site
-// in Chromium itself.
+// A stylus taps as a finger does. Stet's page tests have no stylus.
 import assert from "node:assert/strict";
-import { spawn } from "node:child_process";
-import { once } from "node:events";
-import { mkdtempSync, readFileSync, rmSync } from "node:fs";
-import { createServer } from "node:http";
-import { tmpdir } from "node:os";
-import { extname, join } from "node:path";
 import { setTimeout as sleep } from "node:timers/promises";
+import { ask, close, open, send, texts, twoFrames } from "./support/chromium.mjs";
 
-const types = { ".html": "text/html", ".css": "text/css", ".js": "text/javascript" };
-const server = createServer((request, reply) => {
-  const file = join(process.env.SITE, request.url === "/" ? "index.html" : request.url);
-  try {
-    reply.setHeader("content-type", types[extname(file)] ?? "text/plain").end(readFileSync(file));
-  } catch {
-    reply.writeHead(404).end();
-  }
-}).listen(0, "127.0.0.1");
-
-const sandbox = process.env.STET_NO_BROWSER_SANDBOX ? ["--no-sandbox"] : [];
-const profile = mkdtempSync(join(tmpdir(), "stylus-"));
-const chromium = spawn(
-  process.env.CHROME_PATH ?? "chromium",
-  ["--headless", ...sandbox, "--remote-debugging-pipe", `--user-data-dir=${profile}`],
-  { stdio: ["ignore", "ignore", "ignore", "pipe", "pipe"], timeout: 240_000 },
-);
-const closed = once(chromium, "close").then(() => server.close());
-
-// DevTools' messages are JSON, and each ends with a zero byte.
-const waiting = [];
-let unread = "", sessionId;
-chromium.stdio[4].setEncoding("utf8").on("data", (text) => {
-  const messages = (unread + text).split("\0");
-  unread = messages.pop();
-  for (const message of messages.map((json) => JSON.parse(json))) waiting[message.id]?.(message);
-});
-
-async function send(method, params = {}) {
-  const { result, error } = await new Promise((resolve) => {
-    const id = waiting.push(resolve) - 1;
-    chromium.stdio[3].write(JSON.stringify({ id, method, params, sessionId }) + "\0");
-  });
-  assert.ifError(error);
-  return result;
-}
-
-async function ask(expression) {
-  const answer = await send("Runtime.evaluate", { expression, returnByValue: true, awaitPromise: true });
-  return answer.result.value;
-}
-
-const twoFrames = () => ask("new Promise(done => requestAnimationFrame(() => requestAnimationFrame(done)))");
-const texts = (selector) => ask(`[...document.querySelectorAll("${selector}")].map(e => e.textContent)`);
 const moves = async () => (await ask("JSON.parse(localStorage.game).columns")).map(({ x, y }) => [x, y]);
-
-// Opens a new game for two people.
-async function start() {
-  await ask("document.body?.replaceChildren()");
-  await send("Page.navigate", { url: `http://127.0.0.1:${server.address().port}/` });
-  while (!(await texts("canvas"))?.length) await sleep(50);
-  await twoFrames();
-}
 
 // Where the middle of a cube's top face is in the opening view, which is 15 cubes across.
 async function topOf(x, y, level) {
@@ -87,17 +29,8 @@ async function tap(point, { hovers }) {
 }
 
 try {
-  const { targetId } = await send("Target.createTarget", { url: "about:blank" });
-  ({ sessionId } = await send("Target.attachToTarget", { targetId, flatten: true }));
-  await send("Page.enable");
-  await send("Emulation.setDeviceMetricsOverride", { width: 820, height: 1180, deviceScaleFactor: 1, mobile: true });
-  await send("Emulation.setTouchEmulationEnabled", { enabled: true });
-  const setup = { seed: "large", seating: "two_people", strength: "keen", luck: 0 };
-  const game = JSON.stringify({ setup, columns: [] });
-  await send("Page.addScriptToEvaluateOnNewDocument", { source: `localStorage.game = '${game}'` });
-
   for (const hovers of [false, true]) {
-    await start();
+    await open(820, 1180);
     await tap(await topOf(4, 0, 4), { hovers });
     assert.deepEqual(await moves(), [], "the first tap only aims");
     assert.deepEqual(await texts(".caption p"), ["A cube at level 5. Your staircase grows from 0 to 1."]);
@@ -107,8 +40,5 @@ try {
     assert.deepEqual(await texts(".azure .supplies span"), ["24 cubes left", "3 caps"]);
   }
 } finally {
-  sessionId = undefined;
-  send("Browser.close");
-  await closed;
-  rmSync(profile, { recursive: true, force: true, maxRetries: 5 });
+  await close();
 }

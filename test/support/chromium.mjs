@@ -1,0 +1,78 @@
+// Serves the built site to Chromium, for what Stet's page tests can't do or see.
+import assert from "node:assert/strict";
+import { spawn } from "node:child_process";
+import { once } from "node:events";
+import { mkdtempSync, readFileSync, rmSync } from "node:fs";
+import { createServer } from "node:http";
+import { tmpdir } from "node:os";
+import { extname, join } from "node:path";
+import { setTimeout as sleep } from "node:timers/promises";
+
+const types = { ".html": "text/html", ".css": "text/css", ".js": "text/javascript" };
+const server = createServer((request, reply) => {
+  const file = join(process.env.SITE, request.url === "/" ? "index.html" : request.url);
+  try {
+    reply.setHeader("content-type", types[extname(file)] ?? "text/plain").end(readFileSync(file));
+  } catch {
+    reply.writeHead(404).end();
+  }
+}).listen(0, "127.0.0.1");
+
+const sandbox = process.env.STET_NO_BROWSER_SANDBOX ? ["--no-sandbox"] : [];
+const profile = mkdtempSync(join(tmpdir(), "bismuth-"));
+const chromium = spawn(
+  process.env.CHROME_PATH ?? "chromium",
+  ["--headless", ...sandbox, "--remote-debugging-pipe", `--user-data-dir=${profile}`],
+  { stdio: ["ignore", "ignore", "ignore", "pipe", "pipe"], timeout: 240_000 },
+);
+const closed = once(chromium, "close").then(() => server.close());
+
+// DevTools' messages are JSON, and each ends with a zero byte.
+const waiting = [];
+let unread = "", sessionId;
+chromium.stdio[4].setEncoding("utf8").on("data", (text) => {
+  const messages = (unread + text).split("\0");
+  unread = messages.pop();
+  for (const message of messages.map((json) => JSON.parse(json))) waiting[message.id]?.(message);
+});
+
+export async function send(method, params = {}) {
+  const { result, error } = await new Promise((resolve) => {
+    const id = waiting.push(resolve) - 1;
+    chromium.stdio[3].write(JSON.stringify({ id, method, params, sessionId }) + "\0");
+  });
+  assert.ifError(error);
+  return result;
+}
+
+export async function ask(expression) {
+  const answer = await send("Runtime.evaluate", { expression, returnByValue: true, awaitPromise: true });
+  return answer.result.value;
+}
+
+export const twoFrames = () => ask("new Promise(done => requestAnimationFrame(() => requestAnimationFrame(done)))");
+export const texts = (selector) => ask(`[...document.querySelectorAll("${selector}")].map(e => e.textContent)`);
+
+// Opens the page on a touch screen of this size, with a new game for two people.
+export async function open(width, height) {
+  sessionId = undefined;
+  const { browserContextId } = await send("Target.createBrowserContext");
+  const { targetId } = await send("Target.createTarget", { url: "about:blank", browserContextId });
+  ({ sessionId } = await send("Target.attachToTarget", { targetId, flatten: true }));
+  await send("Page.enable");
+  await send("Emulation.setDeviceMetricsOverride", { width, height, deviceScaleFactor: 1, mobile: true });
+  await send("Emulation.setTouchEmulationEnabled", { enabled: true });
+  const setup = { seed: "large", seating: "two_people", strength: "keen", luck: 0 };
+  const game = JSON.stringify({ setup, columns: [] });
+  await send("Page.addScriptToEvaluateOnNewDocument", { source: `localStorage.game = '${game}'` });
+  await send("Page.navigate", { url: `http://127.0.0.1:${server.address().port}/` });
+  while (!(await texts("canvas"))?.length) await sleep(50);
+  await twoFrames();
+}
+
+export async function close() {
+  sessionId = undefined;
+  send("Browser.close");
+  await closed;
+  rmSync(profile, { recursive: true, force: true, maxRetries: 5 });
+}
