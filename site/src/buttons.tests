@@ -1,7 +1,7 @@
 // The view's buttons keep out of the crystal's way.
-import test_tabs { wait }
+import test_tabs { BoundingBox, css, wait }
 import ./hands { canvas }
-import ./levels { level_at }
+import ./levels { level_at, towers }
 import ./rules/grid { Spot }
 import ./rules/positions { won_by_height }
 import ./rules/record { Setup }
@@ -42,4 +42,72 @@ test "a drag from under Rainbow light, where no button shows, turns a finished c
   person.tab.finger_up()
   wait(1s)
   expect person.tab.color_at(canvas(), x, y) != before
+}
+
+// Upright and sideways, with and without room taken by the browser's own bars.
+const phones = [
+  (320, 568), (375, 553), (390, 664), (430, 932), (568, 320), (640, 360), (667, 375), (740, 360),
+  (750, 320), (800, 390), (932, 430), (1024, 600),
+]
+
+fn buttons(person: Viewer) -> List<BoundingBox> {
+  box = person.tab.bounding_box(canvas())
+  person.tab.bounding_boxes(css(".view-buttons button"))
+    .map(button => BoundingBox { ..button, x: button.x - box.x, y: button.y - box.y })
+}
+
+// The points on the buttons' edges at which the canvas has any paint.
+fn paint_under_buttons(person: Viewer) -> List<(F64, F64)> {
+  box = person.tab.bounding_box(canvas())
+  edges = buttons(person).flat_map(button => {
+    List.filled_by(12, i => F64(i) / 11.0).flat_map(share => [
+      (button.x + share * button.width, button.y + button.height),
+      (button.x, button.y + share * button.height),
+    ])
+  })
+
+  edges.filter(((x, y)) => {
+    0.0 <= x < box.width - 1.0
+      and 0.0 <= y < box.height - 1.0
+      and person.tab.color_at(canvas(), x, y).a > 0
+  })
+}
+
+test "on any phone, nothing is painted under a button in the views that the buttons give" {
+  set_time_limit(180s)
+  person = Viewer.on_touch_screen(phones[0])
+  games: List<List<(Int, Int)>> = [[], towers(), won_by_height]
+  hands.load(person.tab, Setup { seating: :two_people }, games[each(0..3)])
+  if each(false, true) { person.tab.click("View from above") }
+  for (width, height) in phones {
+    person.tab.resize(width, height)
+
+    // The towers are on two corners, so two turns bring one of them to each.
+    for _ in 0..2 {
+      wait(400ms)
+      expect (width, paint_under_buttons(person)) == (width, [])
+      person.tab.click("Turn left")
+    }
+  }
+}
+
+test "on any phone, each button is big enough to hit, and a touch between two goes to the crystal" {
+  set_time_limit(120s)
+  person = Viewer.on_touch_screen(phones[0])
+  if each(false, true) {
+    hands.load(person.tab, Setup { seating: :two_people }, won_by_height)
+  }
+
+  for (width, height) in phones {
+    person.tab.resize(width, height)
+    wait(400ms)
+    (all, room) = (buttons(person), person.tab.bounding_box(canvas()).width)
+    expect all.filter(button => min(button.width, button.height) < 44.0) == []
+    expect all.filter(button => button.x < 0.0 or button.x + button.width > room) == []
+
+    // This fails if anything but the canvas is there.
+    (a, b) = (all[1], all[2])
+    person.tab.finger_down(canvas(), (a.x + b.x + b.width) / 2.0, (a.y + b.y + b.height) / 2.0)
+    person.tab.finger_up()
+  }
 }

@@ -64,7 +64,7 @@ test "the 3 under the sample game's thread can be read after each quarter turn" 
 }
 
 // Each staircase zigzags up the rim, from level 6 to a corner of the fifth terrace at level 10.
-fn towers() -> List<(Int, Int)> {
+pub fn towers() -> List<(Int, Int)> {
   stacks = [(5, 4, 6), (5, 5, 7), (5, 2, 4), (4, 3, 4), (4, 1, 2)]
   stacks
     .flat_map(((x, y, cubes)) => List.filled(cubes, (x, y)))
