@@ -56,13 +56,33 @@ dialog h2 { font: 500 1.7rem var(--font-heading) }
 .new-game .fields { display: grid; gap: inherit }
 .seed-number small { display: block; margin-top: 0.35rem }
 
-.stage { grid-area: stage; position: sticky; top: 0; height: 100dvh }
+.stage { grid-area: stage; position: sticky; top: 0; height: 100dvh; container-type: size }
 .stage canvas { position: absolute; inset: 0; width: 100%; height: 100%; cursor: grab; touch-action: none }
-.view-buttons { position: absolute; top: 1.25rem; right: 1.25rem; display: flex; gap: 0.25rem }
 .stage canvas:focus-visible { outline: 1px solid rgb(255 255 255 / 0.25); outline-offset: -0.75rem; border-radius: 1.4rem }
 .stage canvas.aiming { cursor: pointer }
 
-.stage::before {
+/* Only the buttons take a touch, and each has a solid ground, since a zoomed crystal runs under them. */
+.view-buttons { position: absolute; top: 1.25rem; right: 1.25rem; display: flex; gap: 0.25rem; pointer-events: none }
+.view-buttons button { color: var(--foreground); background: #1c1535; pointer-events: auto }
+.view-buttons button[aria-pressed="true"] { background: #43357a }
+
+@media (hover: hover) {
+  .view-buttons button:not([aria-pressed="true"]):hover { background: #2d2354 }
+}
+
+/* An unzoomed crystal is fitted to the showcase, which starts below a row of buttons on a touch
+   screen or a small one. It then leaves the caption some room, and stays centered if it can. */
+#showcase {
+  position: absolute;
+  inset: var(--button-row, 0px) 0 0;
+  bottom: min(var(--button-row, 0px), max(1.25rem, 100cqh - 100cqw - var(--button-row, 0px)));
+}
+
+@media (pointer: coarse) {
+  .stage { --button-row: 4rem }
+}
+
+#showcase::before {
   content: "";
   position: absolute;
   inset: 0;
@@ -74,7 +94,7 @@ dialog h2 { font: 500 1.7rem var(--font-heading) }
   transition: opacity 1.5s;
 }
 
-.stage.rainbow::before { opacity: 0.55 }
+.rainbow #showcase::before { opacity: 0.55 }
 
 .caption {
   position: absolute;
@@ -98,10 +118,19 @@ dialog h2 { font: 500 1.7rem var(--font-heading) }
   h1 { font-size: 1.75rem }
   h1 small { display: inline; font-size: 0.7em }
   .caption { bottom: 0; font-size: 0.82rem }
+  .view-buttons { justify-content: right; max-width: calc(100% - 0.5rem) }
+
+  /* Rainbow light gives way where the buttons are short of room. Its words wrap, and its icon goes. */
+  .view-buttons .worded { flex-shrink: 1; inline-size: 9.25rem; min-inline-size: 2.75rem; padding: 0; font-size: 0.82rem; line-height: 1.1; white-space: normal }
+
+  @container (width < 19.5rem) {
+    .worded svg { display: none }
+  }
 }
 
 @media (max-height: 32rem) {
-  .view-buttons { top: 0.5rem; right: 0.5rem; flex-direction: column; align-items: end }
+  .stage { --button-row: 3rem }
+  .view-buttons { top: 0.25rem; right: 0.25rem }
 
   /* New game's fields go side by side. If they still don't fit, only they scroll. */
   .new-game { width: min(40rem, 100vw - 2rem); max-width: none; max-height: none; padding: 0 }
@@ -129,12 +158,26 @@ dialog h2 { font: 500 1.7rem var(--font-heading) }
       ".     title    .    " auto
       ".     scores   .    " auto
       ".     report   .    " auto
-      "stage stage    stage" minmax(min(100vw + 2.5rem, 62dvh), 1fr)
+      "stage stage    stage" minmax(min(100vw + 3.5rem, 62dvh), 1fr)
       ".     controls .    " auto
       ".     legend   .    " auto
       / 1rem minmax(0, 1fr) 1rem;
   }
 
-  .stage { position: relative; height: auto }
-  .view-buttons { top: -0.5rem; right: 0.75rem }
+  .stage { position: relative; height: auto; --button-row: 2.25rem }
+  .view-buttons { top: -0.5rem; right: 0.25rem }
+}
+
+/* A short, wide stage has the buttons in a column, beside the showcase. */
+@media (max-height: 32rem) {
+  @container (aspect-ratio > 1) {
+    #showcase { inset: 0 3rem 0 0 }
+    .view-buttons { flex-direction: column; max-height: calc(100% - 0.5rem) }
+    .view-buttons .worded { writing-mode: vertical-rl }
+  }
+
+  /* A very wide one has room for Rainbow light between them. */
+  @container (aspect-ratio > 2) {
+    .view-buttons .worded { position: absolute; right: calc(100% + 0.25rem); writing-mode: inherit }
+  }
 }

@@ -8,7 +8,7 @@ const moves = async () => (await ask("JSON.parse(localStorage.game).columns")).m
 
 // Where the middle of a cube's top face is in the opening view, which is 15 cubes across.
 async function topOf(x, y, level) {
-  const box = await ask(`document.querySelector("canvas").getBoundingClientRect().toJSON()`);
+  const box = await ask(`document.querySelector("#showcase").getBoundingClientRect().toJSON()`);
   const [yaw, tilt] = [36, 56].map((degrees) => (degrees * Math.PI) / 180);
   const right = x * Math.cos(yaw) - y * Math.sin(yaw);
   const down = (x * Math.sin(yaw) + y * Math.cos(yaw)) * Math.sin(tilt) - (level - 4) * Math.cos(tilt);

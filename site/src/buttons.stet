@@ -57,7 +57,7 @@ pub view GameButtons() {
 pub view ViewButtons() {
   <div class="view-buttons" role="group" aria-label="View">
     if session.outcome is not none {
-      <button class="ghost" aria-pressed={lamp.is_rainbow} on.click={lamp.toggle_rainbow()}>
+      <button class="ghost worded" aria-pressed={lamp.is_rainbow} on.click={lamp.toggle_rainbow()}>
         <Icon name={icons.rainbow}/>"Rainbow light"
       </button>
     }

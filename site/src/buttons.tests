@@ -46,8 +46,8 @@ test "a drag from under Rainbow light, where no button shows, turns a finished c
 
 // Upright and sideways, with and without room taken by the browser's own bars.
 const phones = [
-  (320, 568), (375, 553), (390, 664), (430, 932), (568, 320), (640, 360), (667, 375), (740, 360),
-  (750, 320), (800, 390), (932, 430), (1024, 600),
+  (320, 568), (375, 553), (390, 664), (430, 932), (568, 320), (612, 340), (640, 360), (667, 375),
+  (740, 360), (750, 320), (800, 390), (932, 430), (1024, 600),
 ]
 
 fn buttons(person: Viewer) -> List<BoundingBox> {
@@ -101,13 +101,23 @@ test "on any phone, each button is big enough to hit, and a touch between two go
   for (width, height) in phones {
     person.tab.resize(width, height)
     wait(400ms)
-    (all, room) = (buttons(person), person.tab.bounding_box(canvas()).width)
+    (all, box) = (buttons(person), person.tab.bounding_box(canvas()))
     expect all.filter(button => min(button.width, button.height) < 44.0) == []
-    expect all.filter(button => button.x < 0.0 or button.x + button.width > room) == []
+    expect all.filter(button => box.x + button.x < 0.0 or button.x + button.width > box.width) == []
 
     // This fails if anything but the canvas is there.
     (a, b) = (all[1], all[2])
     person.tab.finger_down(canvas(), (a.x + b.x + b.width) / 2.0, (a.y + b.y + b.height) / 2.0)
     person.tab.finger_up()
   }
+}
+
+test "the levels can be read on the upright phones that have the least room" {
+  set_time_limit(120s)
+  var person = Viewer.on_touch_screen(each((320, 568), (375, 553)))
+  hands.load(person.tab, Setup {}, [])
+  person.make(:look_from_above)
+  wait(1s)
+  columns = [(0, -5), (4, -4), (1, 0), (-3, 1), (-5, 2), (4, 5)]
+  expect columns.map(((x, y)) => level_at(person, x, y)) == ["(4)", "4", "1", "3", "(4)", "(4)"]
 }

@@ -1,6 +1,6 @@
 // What a person does to the page, for other tests to use.
 import json
-import test_tabs { BrowserTab, TestColor, css, open_tab, wait }
+import test_tabs { BoundingBox, BrowserTab, TestColor, css, open_tab, wait }
 import ./rules/grid { Column }
 import ./rules/record { Record, Setup }
 
@@ -8,6 +8,12 @@ import ./rules/record { Record, Setup }
 pub const sample_game = [(0, 1), (0, -4), (1, 2), (4, 0), (0, 3), (-4, 0)]
 
 pub fn canvas() -> Text { css("canvas") }
+
+// The part of the canvas that the styles leave for the crystal.
+pub fn showcase(tab: BrowserTab) -> BoundingBox {
+  (whole, part) = (tab.bounding_box(canvas()), tab.bounding_box(css("#showcase")))
+  BoundingBox { ..part, x: part.x - whole.x, y: part.y - whole.y }
+}
 
 // Opens the page as a visitor first finds it, but looks at the crystal from above.
 pub fn open_against_page(browser: Str = "tab") -> BrowserTab {
@@ -63,9 +69,9 @@ pub fn cubes_left(tab: BrowserTab) -> List<Text> {
 // Where a point of the large seed is drawn, from above. This doesn't use the page's own camera, so
 // that a mistake there shows up. The view is 15 cubes across before it's zoomed.
 fn pixel(tab: BrowserTab, x: F64, y: F64) -> (F64, F64) {
-  box = tab.bounding_box(canvas())
+  box = showcase(tab)
   scale = 1.15 * min(box.width, box.height) / 15.0
-  (box.width / 2.0 + x * scale, box.height / 2.0 + y * scale)
+  (box.x + box.width / 2.0 + x * scale, box.y + box.height / 2.0 + y * scale)
 }
 
 pub fn hover(tab: BrowserTab, x: Int, y: Int) {

@@ -1,5 +1,6 @@
 // The canvas, and what the pointer does there.
 import browser
+import page { Rect }
 import extra/gestures
 import ./buttons { ViewButtons }
 import ./turntable
@@ -58,12 +59,19 @@ fn current_scene() -> Scene {
   }
 }
 
+// Where an element is on the stage, which the canvas fills.
+fn place_of(element: HTMLElement) -> Rect {
+  (x, y) = (F64(element.offset_left), F64(element.offset_top))
+  Rect { x, y, width: F64(element.offset_width), height: F64(element.offset_height) }
+}
+
 fn animate(canvas: HTMLCanvasElement) {
   pen = canvas.get_context("2d") else return
+  showcase = document.element("div#showcase")
   var painted: Scene? = none
   var last_frame = await Window.next_frame()
   loop {
-    turntable.resize(canvas.client_width, canvas.client_height)
+    turntable.resize(canvas.client_width, canvas.client_height, place_of(showcase))
     current = current_scene()
     if painted != current { current.paint(pen) }
     painted = current
@@ -111,6 +119,7 @@ fn click(event: PointerEvent) {
 
 pub view Stage() {
   <section class="stage" class.rainbow={lamp.is_rainbow}>
+    <div id="showcase"></div>
     <div role="presentation" on.click={click(event)}>
       <canvas
         class.aiming={aim.cursor is :ghost(_)}

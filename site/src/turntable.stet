@@ -1,4 +1,5 @@
 // How the crystal is turned. Neither the rules nor the opponent can see any of this.
+import page { Rect }
 import extra/gestures
 import ./picture/camera { Bounds, Camera }
 import ./picture/mesh
@@ -26,11 +27,16 @@ var strayed: F64? = none
 pub var width = 0.0
 pub var height = 0.0
 
+// The part of the canvas that an unzoomed crystal is fitted to.
+var showcase = Rect { x: 0.0, y: 0.0, width: 0.0, height: 0.0 }
+
 live spread = @goal.spread()
 live needed_bounds = mesh.bounds(session.current.crystal, session.setup.funnel, spread: @spread)
 var bounds = @needed_bounds
 
-pub live lens = @shown.lens(@bounds, @width, @height)
+pub live lens =
+  @shown.lens(@bounds, @showcase.width, @showcase.height).shifted(@showcase.x, @showcase.y)
+
 pub live is_overhead = @goal.tilt == camera.overhead
 
 pub fn prefers_stillness() -> Bool { Window.matches_media("(prefers-reduced-motion: reduce)") }
@@ -55,9 +61,10 @@ pub fn advance(seconds: F64) {
   }
 }
 
-pub fn resize(across: Int, down: Int) {
+pub fn resize(across: Int, down: Int, room: Rect) {
   @width = F64(across)
   @height = F64(down)
+  @showcase = room
 }
 
 fn steer(toward: Camera) {

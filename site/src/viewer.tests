@@ -1,6 +1,6 @@
 // Someone who turns the crystal, and keeps track of where things should then be on the canvas.
 // This doesn't use the page's own camera, so that a mistake there shows up.
-import test_tabs { BrowserTab, TestColor, open_blank_tab, open_tab, wait }
+import test_tabs { BoundingBox, BrowserTab, TestColor, open_blank_tab, open_tab, wait }
 import ./hands { canvas }
 import ./picture/camera { Bounds }
 import ./picture/mesh
@@ -25,8 +25,7 @@ pub type Gesture =
 
 pub type Viewer {
   pub readonly tab: BrowserTab,
-  width: F64,
-  height: F64,
+  showcase: BoundingBox,
   yaw: F64 = 36.0,
   tilt: F64 = 56.0,
   zoom: F64 = 1.0,
@@ -36,8 +35,7 @@ pub type Viewer {
 pub fn Viewer.new() -> Viewer {
   tab = open_tab("/")
   tab.set_frame_rate(5)
-  box = tab.bounding_box(canvas())
-  Viewer { tab, width: box.width, height: box.height }
+  Viewer { tab, showcase: hands.showcase(tab) }
 }
 
 // A first visit, on a touch screen of this size.
@@ -49,8 +47,7 @@ pub fn Viewer.on_touch_screen(size: (Int, Int)) -> Viewer {
   tab.visit("/")
   tab.set_frame_rate(5)
   wait(1s)
-  box = tab.bounding_box(canvas())
-  Viewer { tab, width: box.width, height: box.height }
+  Viewer { tab, showcase: hands.showcase(tab) }
 }
 
 // Two people who have made these moves, and see the opening view in a window of this size. They ask
@@ -65,11 +62,10 @@ pub fn Viewer.for_two(
   tab.set_reduced_motion(true)
   tab.resize(size.0, size.1)
   hands.load(tab, Setup { funnel, seed_number, seating: :two_people }, moves)
-  box = tab.bounding_box(canvas())
 
   // The view pulls back from a tall crystal.
   bounds = mesh.bounds(hands.saved(tab).position().crystal, funnel)
-  Viewer { tab, width: box.width, height: box.height, bounds }
+  Viewer { tab, showcase: hands.showcase(tab), bounds }
 }
 
 // A button starts a glide, which a drag or a pinch would cut short. So rest between those.
@@ -128,7 +124,7 @@ pub fn Viewer.make(edit self, gesture: Gesture) {
 // Puts two fingers down in turn, this far right of the crystal's middle and below it, and opposite.
 // Then it moves each of them this many times as far from there, the later one first.
 pub fn Viewer.spread_fingers(edit self, right: F64, down: F64, factor: F64) {
-  (x, y) = (@width / 2.0, @height / 2.0)
+  (x, y) = @middle()
   fingers = [(1, 1.0), (2, -1.0)]
   for (finger, way) in fingers {
     @tab.finger_down(canvas(), x + way * right, y + way * down, finger: finger)
@@ -154,13 +150,17 @@ pub fn Viewer.rest(self) {
   wait(2s)
 }
 
+fn Viewer.middle(self) -> (F64, F64) {
+  (@showcase.x + @showcase.width / 2.0, @showcase.y + @showcase.height / 2.0)
+}
+
 // Where a point should be that's this many cube widths from the center of a cube.
 pub fn Viewer.point_in(self, cube: Spot, east: F64, south: F64, up: F64) -> (F64, F64) {
   (x, y, height) = (F64(cube.x) + east, F64(cube.y) + south, F64(cube.level) + up - @bounds.level)
   (yaw, tilt) = (@yaw.to_radians(), @tilt.to_radians())
   (right, near) = (x * yaw.cos() - y * yaw.sin(), x * yaw.sin() + y * yaw.cos())
   down = near * tilt.sin() - height * tilt.cos()
-  (@width / 2.0 + right * @cube_width(), @height / 2.0 + down * @cube_width())
+  (@middle().0 + right * @cube_width(), @middle().1 + down * @cube_width())
 }
 
 // Where the middle of a cube's top face should be.
@@ -187,7 +187,7 @@ pub fn Viewer.cube_width(self) -> F64 {
   yaw = @yaw.to_radians()
   is_askew = @tilt == 90.0 and @yaw.floor_mod(90.0) != 0.0
   corners = if is_askew { 2.5 + 5.0 * (yaw.cos().abs() + yaw.sin().abs()) } else { 0.0 }
-  @zoom * min(@width, @height) / (2.0 * max(@bounds.radius, corners))
+  @zoom * min(@showcase.width, @showcase.height) / (2.0 * max(@bounds.radius, corners))
 }
 
 // The color at this many cube widths across the screen from the middle of a cube's top face.

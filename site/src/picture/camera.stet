@@ -91,6 +91,10 @@ pub fn Camera.lens(self, bounds: Bounds, width: F64, height: F64) -> Lens {
   }
 }
 
+pub fn Lens.shifted(self, right: F64, down: F64) -> Lens {
+  Lens { ..self, origin: Point { x: @origin.x + right, y: @origin.y + down } }
+}
+
 pub fn Lens.project(self, at: Vector) -> Point {
   Point { x: @origin.x + at.dot(@right) * @scale, y: @origin.y - at.dot(@up) * @scale }
 }
