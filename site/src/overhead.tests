@@ -37,6 +37,15 @@ test "a scroll on the way to the view from above ends there, zoomed" {
   expect is_from_above(person) and readings(person) == seed_levels
 }
 
+test "the zoom keys keep the view from above, even on the way there" {
+  tab = Viewer().tab
+  tab.press("v")
+  wait(400ms)
+  tab.press(each("+", "-"))
+  wait(2s)
+  expect tab.attribute("View from above", "aria-pressed") == "true"
+}
+
 test "a drag from above turns the crystal, and keeps the levels if it goes no more than 20 up" {
   set_time_limit(120s)
   var person = from_above(desktop, [])
