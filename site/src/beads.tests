@@ -4,7 +4,7 @@ import ./hands
 import ./reader
 import ./rules/game { Player }
 import ./rules/grid { Spot }
-import ./rules/positions { random_moves, won_by_height }
+import ./rules/positions { forks, random_moves, sample_game, twin_flights, won_by_height }
 import ./rules/record { Setup }
 import ./viewer { Gesture, Viewer, desktop, phone }
 
@@ -99,7 +99,7 @@ fn is_marked(person: Viewer, step: Spot) -> Bool {
 
 test "in the sample game, the beads read 1, 2 and 3, and just the last two are marked as moves" {
   set_time_limit(120s)
-  var person = Viewer.for_two(each(desktop, phone), hands.sample_game)
+  var person = Viewer.for_two(each(desktop, phone), sample_game)
   steps = [(0, 1, 2), (1, 2, 3), (0, 3, 4)].map(((x, y, level)) => Spot { x, y, level })
   expect steps.map(step => is_marked(person, step)) == [false, true, true]
   person.make(:look_from_above)
@@ -151,7 +151,6 @@ test "a player's bead moves to the cube that they place, and their rival's stays
 
 test "the beads are the same after a reload and in other views, and go back with each Undo" {
   set_time_limit(120s)
-  forks = [(0, 1), (0, -1), (-1, 2), (-1, -2), (0, 3), (0, -3), (1, 2), (1, -2)]
   (gold, azure) = ([(0, 1), (1, 2), (0, 3)], [(0, -1), (1, -2), (0, -3)])
   var person = Viewer.for_two(desktop, forks)
   person.tab.reload()
@@ -168,8 +167,6 @@ test "the beads are the same after a reload and in other views, and go back with
   person.rest()
   expect beaded(person) == [[(0, 1), (-1, 2), (0, 3)], [(0, -1), (-1, -2), (0, -3)]]
 }
-
-const twin_flights = [(3, 0), (-3, 0), (4, 0), (-4, 0), (0, 3), (0, -3), (0, 4), (0, -4)]
 
 test "the newer of two like staircases is beaded, for a person and for the page" {
   set_time_limit(120s)

@@ -1,9 +1,9 @@
 // The view's buttons keep out of the crystal's way.
 import test_tabs { BoundingBox, css, wait }
 import ./hands { canvas }
-import ./levels { level_at, towers }
+import ./levels { level_at }
 import ./rules/grid { Spot }
-import ./rules/positions { won_by_height }
+import ./rules/positions { towers, won_by_height }
 import ./rules/record { Setup }
 import ./viewer { Viewer }
 

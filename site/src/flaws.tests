@@ -2,7 +2,7 @@
 import test_tabs { TestColor, css }
 import ./hands
 import ./rules/grid { Column, Spot }
-import ./rules/positions { random_moves }
+import ./rules/positions { flaws_of_217, random_moves }
 import ./viewer { Viewer, desktop, phone }
 
 with test_tabs
@@ -37,8 +37,7 @@ test "from above, just the six flaws are tarnished and cracked, on any screen an
   person.rest()
   inner = grid.all_columns().filter(column => column.terrace() <= 3)
   flawed = inner.filter(column => looks_flawed(person, column.at(0)))
-  expect flawed
-    == [(3, -3), (0, -2), (2, -2), (1, 1), (-3, 2), (2, 3)].map(((x, y)) => Column { x, y })
+  expect Set.of(flawed) == Set.of(flaws_of_217.map(((x, y)) => Column { x, y }))
 }
 
 test "from a slant, a flaw that's in sight is tarnished and cracked too" {

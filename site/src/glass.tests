@@ -5,6 +5,7 @@ import ./hands
 import ./rules/game { Move }
 import ./rules/grid { Spot }
 import ./rules/opponent
+import ./rules/positions { sample_game }
 import ./viewer { Viewer, deck, desktop, phone }
 
 with test_tabs
@@ -36,7 +37,7 @@ test "a click on the top of a hint's glassy cube places it" {
 test "a tap or a click anywhere on the glassy cube places it, from any side and any height" {
   set_time_limit(120s)
   round = each(0..10)
-  var rng = random.new(round), person = Viewer.for_two(phone, hands.sample_game)
+  var rng = random.new(round), person = Viewer.for_two(phone, sample_game)
   position = hands.saved(person.tab).position()
   column = rng.choice(position.legal_columns()) else panic("there's a move")
   cube = position.crystal.next_spot(column)
@@ -80,7 +81,7 @@ fn light_at(person: Viewer, dot: Spot) -> Int {
 
 test "choosing a cube puts out just the other dots that show through it while a mouse hovers" {
   set_time_limit(120s)
-  var person = Viewer.for_two(desktop, hands.sample_game), rng = random.new(1), put_out = 0
+  var person = Viewer.for_two(desktop, sample_game), rng = random.new(1), put_out = 0
   person.make(:keys(each(0, 11), each(0, 1)))
   person.rest()
   position = hands.saved(person.tab).position()

@@ -2,10 +2,8 @@
 import json
 import test_tabs { BoundingBox, BrowserTab, TestColor, css, open_tab, wait }
 import ./rules/grid { Column }
+import ./rules/positions
 import ./rules/record { Record, Setup }
-
-// Gold climbs (0, 1), (1, 2) and (0, 3), from level 2 to 4, and is to move.
-pub const sample_game = [(0, 1), (0, -4), (1, 2), (4, 0), (0, 3), (-4, 0)]
 
 pub fn canvas() -> Text { css("canvas") }
 
@@ -46,15 +44,9 @@ pub fn load(tab: BrowserTab, setup: Setup, moves: [(Int, Int)]) {
   expect saved(tab).columns == columns
 }
 
-// Each player builds five steps, from level 2 to 6, and stacks spare cubes on their own side of the
-// rim. Azure's moves are opposite Gold's, and each player has one cube left.
 pub fn nearly_finished() -> BrowserTab {
-  flight = [(4, 0), (3, 0), (2, 0), (1, 0), (4, 1), (4, 1), (4, 2), (4, 2)]
-  spares = [(4, 4), (4, -4), (4, -3), (3, 4), (3, -4)].flat_map(stack => [stack, stack, stack])
-  columns = (flight + spares).flat_map(((x, y)) => [Column { x, y }, Column { x: -x, y: -y }])
   tab = open_against_page()
-  tab.store(:local, "game", json.encode(Record { setup: Setup { seating: :two_people }, columns }))
-  wait(2s)
+  load(tab, Setup { seating: :two_people }, positions.nearly_finished())
   tab
 }
 

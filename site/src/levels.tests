@@ -3,7 +3,7 @@ import test_tabs
 import ./hands
 import ./reader
 import ./rules/grid { Column, Spot }
-import ./rules/positions { random_moves }
+import ./rules/positions { flaws_of_217, random_moves, sample_game, towers }
 import ./viewer { Viewer, desktop, phone }
 
 with test_tabs
@@ -31,7 +31,7 @@ pub fn level_at(person: Viewer, x: Int, y: Int) -> Text {
 
 test "a column shows its top cube's level, and an empty one with no dot shows none" {
   set_time_limit(120s)
-  person = from_above(desktop, hands.sample_game)
+  person = from_above(desktop, sample_game)
   columns = [(0, 0), (0, 1), (0, 3), (4, 4), (0, -4), (5, 0)]
   expect columns.map(((x, y)) => level_at(person, x, y)) == ["0", "2", "4", "4", "5", ""]
   expect not person.sees_dot(Spot { x: 5, y: 0, level: 4 })
@@ -39,7 +39,7 @@ test "a column shows its top cube's level, and an empty one with no dot shows no
 
 test "an overhang shows the level that its cube would have, in brackets until that's grown" {
   set_time_limit(120s)
-  person = from_above(each(desktop, phone), hands.sample_game)
+  person = from_above(each(desktop, phone), sample_game)
   expect level_at(person, 5, 1) == "(4)"
   person.click(Spot { x: 5, y: 1, level: 4 })
   person.rest()
@@ -55,20 +55,12 @@ test "a small seed's overhangs are a level lower" {
 
 test "the 3 under the sample game's thread can be read after each quarter turn" {
   set_time_limit(120s)
-  var person = from_above(each(desktop, phone), hands.sample_game)
+  var person = from_above(each(desktop, phone), sample_game)
   for _ in 0..=4 {
     expect (level_at(person, 1, 3), level_at(person, 1, 2)) == ("3", "3")
     person.make(:turn_left)
     person.rest()
   }
-}
-
-// Each staircase zigzags up the rim, from level 6 to a corner of the fifth terrace at level 10.
-pub fn towers() -> List<(Int, Int)> {
-  stacks = [(5, 4, 6), (5, 5, 7), (5, 2, 4), (4, 3, 4), (4, 1, 2)]
-  stacks
-    .flat_map(((x, y, cubes)) => List.filled(cubes, (x, y)))
-    .flat_map(((x, y)) => [(x, y), (-y, x)])
 }
 
 test "no thread, bead, frame or cursor hides a level, however the crystal is turned" {
@@ -114,9 +106,8 @@ test "flaws and spurs show their levels, and a flaw has no dot" {
   var person = Viewer.for_two(each(desktop, phone), [], seed_number: 217)
   person.make(:look_from_above)
   person.rest()
-  flaws = [(1, 1), (2, -2), (0, -2), (3, -3), (-3, 2), (2, 3)]
-  expect flaws.map(((x, y)) => level_at(person, x, y)) == ["1", "2", "2", "3", "3", "3"]
+  expect flaws_of_217.map(((x, y)) => level_at(person, x, y)) == ["1", "2", "2", "3", "3", "3"]
   expect [(4, -2), (-2, -1), (5, -3)].map(((x, y)) => level_at(person, x, y)) == ["5", "4", "4"]
-  expect not flaws.any(((x, y)) => person.sees_dot(Spot { x, y, level: 0 }))
+  expect not flaws_of_217.any(((x, y)) => person.sees_dot(Spot { x, y, level: 0 }))
   expect person.sees_dot(Spot { x: 1, y: -2, level: 0 })
 }

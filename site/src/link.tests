@@ -1,5 +1,6 @@
 import test_tabs { BrowserTab, css, open_tab, role, wait }
 import ./hands
+import ./rules/positions { sample_game }
 import ./rules/seeds { Seed }
 
 with test_tabs
@@ -9,7 +10,7 @@ const link_to_217 = "/?seed=217&terraces=3"
 fn with_sample_game() -> BrowserTab {
   tab = open_tab("/")
   tab.set_frame_rate(4)
-  hands.load(tab, Setup { seating: :two_people, strength: :gentle }, hands.sample_game)
+  hands.load(tab, Setup { seating: :two_people, strength: :gentle }, sample_game)
   tab
 }
 

@@ -1,7 +1,7 @@
 import test_tabs { BoundingBox, BrowserTab, css, wait }
 import ./hands
 import ./rules/opponent { Strength }
-import ./rules/positions { played_at_random }
+import ./rules/positions { random_moves }
 import ./rules/record { Seating, Setup }
 import ./rules/seeds { Seed, SeedNumber }
 
@@ -98,8 +98,8 @@ test "a seed is the same whatever the players, the strength and the view" {
 }
 
 fn load_random_game(tab: BrowserTab, settings: Setup, move_count: Int) {
-  position = played_at_random(settings.funnel, 1, move_count, number: settings.seed_number)
-  hands.load(tab, settings, position.moves.map(move => (move.spot.x, move.spot.y)))
+  moves = random_moves(1, move_count, funnel: settings.funnel, number: settings.seed_number)
+  hands.load(tab, settings, moves)
 }
 
 test "a finished game offers a rematch on its seed, in which the page goes first" {

@@ -1,5 +1,6 @@
 import test_tabs { BrowserTab, css, wait }
 import ./hands { caption, open_for_two, play }
+import ./rules/positions { sample_game }
 
 with test_tabs
 
@@ -52,7 +53,7 @@ test "the scores and the beads show each longest staircase, before and after a c
 test "the bars are labeled as levels, and a phone leaves out the label with the bars" {
   tab = open_for_two()
   tab.resize(1280, 800)
-  play(tab, hands.sample_game)
+  play(tab, sample_game)
   expect tab.texts(css(".gold figcaption, .gold li")) == ["Levels", "2", "3", "4"]
   tab.resize(390, 800)
   expect tab.texts(css(".gold figcaption, .gold li")) == []

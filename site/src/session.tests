@@ -4,6 +4,7 @@ import ./hands { cubes_left, open_against_page, sheen_at }
 import ./rules/game
 import ./rules/grid { Column }
 import ./rules/opponent { Strength }
+import ./rules/positions { sample_game }
 import ./rules/record { Record, Setup }
 import ./rules/seeds { Seed }
 
@@ -239,7 +240,7 @@ fn open_saved(seed: Str, moves: [(Int, Int)]) -> BrowserTab {
 }
 
 test "a game that was saved before seeds had numbers opens as plain" {
-  tab = open_saved(`"seed":"large"`, hands.sample_game)
+  tab = open_saved(`"seed":"large"`, sample_game)
   expect hands.seed_name(tab) == "Plain seed"
   expect tab.texts(css(".gold .score")) == ["3 steps"] and cubes_left(tab) == ["21", "21"]
 }

@@ -1,6 +1,6 @@
 import ./crystal { Funnel }
 import ./grid { Column, Spot }
-import ./positions { drawn_on_2523, played, played_at_random, won_by_height }
+import ./positions { drawn_on_2523, forks, played, played_at_random, twin_flights, won_by_height }
 import ./seeds { Seed, SeedNumber }
 import ./stairs
 
@@ -111,7 +111,6 @@ test "among single cubes, each player's bead moves to their newest, even if that
 }
 
 test "the newest cube can be a staircase's top, its middle or its foot" {
-  forks = [(0, 1), (0, -1), (-1, 2), (-1, -2), (0, 3), (0, -3), (1, 2), (1, -2)]
   expect beads(forks[..6]) == [[(0, 1), (-1, 2), (0, 3)], [(0, -1), (-1, -2), (0, -3)]]
   expect beads(forks[..7]) == [[(0, 1), (1, 2), (0, 3)], [(0, -1), (-1, -2), (0, -3)]]
   expect beads(forks) == [[(0, 1), (1, 2), (0, 3)], [(0, -1), (1, -2), (0, -3)]]
@@ -120,8 +119,6 @@ test "the newest cube can be a staircase's top, its middle or its foot" {
   expect beads(over_spur[..4], number: 217)[0] == [(2, 0), (2, 1)]
   expect beads(over_spur, number: 217)[0] == [(1, 2), (2, 1)]
 }
-
-const twin_flights = [(3, 0), (-3, 0), (4, 0), (-4, 0), (0, 3), (0, -3), (0, 4), (0, -4)]
 
 test "of two staircases that are as long, the newer has the beads" {
   expect beads(twin_flights) == [[(0, 3), (0, 4)], [(0, -3), (0, -4)]]

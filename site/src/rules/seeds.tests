@@ -1,7 +1,6 @@
 import ./crystal { Crystal, Funnel }
 import ./grid { Column, Spot }
-
-const flaws_of_217 = [(1, 1), (2, -2), (0, -2), (3, -3), (-3, 2), (2, 3)]
+import ./positions { flaws_of_217 }
 
 fn flaws(seed: Seed) -> List<(Int, Int)> {
   seed.crystal().flaws.map(flaw => (Int(flaw.x), Int(flaw.y)))
