@@ -1,12 +1,12 @@
 // The highlighted staircases, as they're read back from the canvas.
 import test_tabs { TestColor, css }
 import ./hands
-import ./reader
 import ./rules/game { Player }
 import ./rules/grid { Spot }
 import ./rules/positions { forks, random_moves, sample_game, twin_flights, won_by_height }
 import ./rules/record { Setup }
-import ./viewer { Gesture, Viewer, desktop, phone }
+import ./testing/sight { bead_at, bead_number_at, color_near, light }
+import ./testing/viewer { Gesture, Viewer, desktop, phone }
 
 with test_tabs
 
@@ -19,7 +19,7 @@ const views: List<List<Gesture>> = [
   [],
   [:look_from_above],
   [:drag(-60.0, -40.0)],
-  [:swipe(50.0, 30.0), :pinch(1.3)],
+  [:swipe(50.0, 30.0), :pinch(100.0, 0.0, 1.3)],
   [:drag(-30.0, 20.0), :scroll_all_the_way_out],
 ]
 
@@ -34,17 +34,10 @@ fn after(gestures: [Gesture]) -> Viewer {
   person
 }
 
-fn brightness(color: TestColor) -> Int { color.r + color.g + color.b }
-
-// Beside its number, a bead is dark, unless it's a legal move.
-fn bead_brightness(person: Viewer, spot: Spot) -> Int {
-  brightness(person.color_near(spot, -0.14, 0.0))
-}
-
 fn thread_colors(person: Viewer, steps: [Spot]) -> List<TestColor> {
   List.filled_by(steps.size - 1, i => {
     (from, to) = (person.top_of(steps[i]), person.top_of(steps[i + 1]))
-    person.tab.color_at(hands.canvas(), (from.0 + to.0) / 2.0, (from.1 + to.1) / 2.0)
+    person.color_at(((from.0 + to.0) / 2.0, (from.1 + to.1) / 2.0))
   })
 }
 
@@ -54,9 +47,9 @@ test "both longest staircases are beaded and threaded in their own colors, in an
   cubes = hands.saved(person.tab).position().moves.map(move => move.spot)
 
   // Each lowest step is on the first terrace, which can't rise any more.
-  expect Set.of(cubes.filter(spot => bead_brightness(person, spot) < 120))
+  expect Set.of(cubes.filter(spot => bead_at(person, spot) == :dark))
     == Set.of([gold_steps[0], azure_steps[0]])
-  expect Set.of(cubes.filter(spot => is_marked(person, spot)))
+  expect Set.of(cubes.filter(spot => bead_at(person, spot) == :white))
     == Set.of(gold_steps[1..] + azure_steps[1..])
   expect thread_colors(person, gold_steps)
     == List.filled(3, TestColor { r: 255, g: 237, b: 183, a: 255 })
@@ -66,9 +59,9 @@ test "both longest staircases are beaded and threaded in their own colors, in an
 
 test "a step that's behind the next one shows through faintly" {
   person = after([:drag(225.0, 0.0)])
-  expect is_marked(person, gold_steps[3])
-  on_bead = brightness(person.color_near(gold_steps[0], 0.0, -0.15))
-  on_cube = brightness(person.color_near(gold_steps[0], 0.0, -0.3))
+  expect bead_at(person, gold_steps[3]) == :white
+  on_bead = light(color_near(person, gold_steps[0], 0.0, -0.15))
+  on_cube = light(color_near(person, gold_steps[0], 0.0, -0.3))
   expect 120 < on_bead < on_cube - 80
 }
 
@@ -79,53 +72,34 @@ test "the staircases show through the crystal from underneath" {
   expect threads.filter(color => color.g < 85) == []
 }
 
-fn numbers(person: Viewer, steps: [Spot]) -> List<Text> {
-  size = 1.25 * max(0.21 * person.cube_width(), 7.0)
-  steps.map(step => reader.number_at(person.tab, person.top_of(step), size))
-}
-
 test "the lowest bead of each staircase is the one that says 1" {
   set_time_limit(120s)
-  person = after([:look_from_above, :pinch(1.4)])
-  expect numbers(person, gold_steps) == ["1", "2", "3", "4"]
-  expect numbers(person, azure_steps) == ["1", "2", "3"]
-}
-
-// A bead that's a legal move is white, like the dot that it covers.
-fn is_marked(person: Viewer, step: Spot) -> Bool {
-  beside_number = max(0.14, 4.8 / person.cube_width())
-  brightness(person.color_near(step, -beside_number, 0.0)) > 740
+  person = after([:look_from_above, :pinch(100.0, 0.0, 1.4)])
+  expect gold_steps.map(step => bead_number_at(person, step)) == ["1", "2", "3", "4"]
+  expect azure_steps.map(step => bead_number_at(person, step)) == ["1", "2", "3"]
 }
 
 test "in the sample game, the beads read 1, 2 and 3, and just the last two are marked as moves" {
   set_time_limit(120s)
   var person = Viewer.for_two(each(desktop, phone), sample_game)
   steps = [(0, 1, 2), (1, 2, 3), (0, 3, 4)].map(((x, y, level)) => Spot { x, y, level })
-  expect steps.map(step => is_marked(person, step)) == [false, true, true]
-  person.make(:look_from_above)
-  person.rest()
-  expect steps.map(step => is_marked(person, step)) == [false, true, true]
-  expect numbers(person, steps) == ["1", "2", "3"]
+  expect steps.map(step => bead_at(person, step)) == [:dark, :white, :white]
+  person = person.from_above()
+  expect steps.map(step => bead_at(person, step)) == [:dark, :white, :white]
+  expect steps.map(step => bead_number_at(person, step)) == ["1", "2", "3"]
 }
 
 test "a bead of either sheen is marked just if its column is a legal move, at any stage of a game" {
   set_time_limit(120s)
   round = each(0..8)
-  var person = Viewer.for_two([phone, desktop][round / 4], random_moves(round, 13 + 5 * round))
-  person.make(:look_from_above)
+  played = random_moves(round, 13 + 5 * round)
+  var person = Viewer.for_two([phone, desktop][round / 4], played).from_above()
   person.make(:keys(2 * round, round % 2))
   person.rest()
   position = hands.saved(person.tab).position()
   steps = Player.all.flat_map(player => position.newest_staircase(player))
-  expect steps.filter(step => is_marked(person, step))
+  expect steps.filter(step => bead_at(person, step) == :white)
     == steps.filter(step => position.legal_columns().any(column => step.column() == column))
-}
-
-fn from_above(size: (Int, Int), played: [(Int, Int)]) -> Viewer {
-  var person = Viewer.for_two(size, played)
-  person.make(:look_from_above)
-  person.rest()
-  person
 }
 
 // Which of Gold's uncovered cubes and of Azure's have a bead on the canvas, from the lowest up.
@@ -133,7 +107,7 @@ fn beaded(person: Viewer) -> List<List<(Int, Int)>> {
   crystal = hands.saved(person.tab).position().crystal
   Player.all.map(player => {
     crystal.uncovered(player.sheen)
-      .filter(cube => is_marked(person, cube) or bead_brightness(person, cube) < 120)
+      .filter(cube => bead_at(person, cube) != :missing)
       .sorted_by(cube => cube.level)
       .map(cube => (cube.x, cube.y))
   })
@@ -141,7 +115,7 @@ fn beaded(person: Viewer) -> List<List<(Int, Int)>> {
 
 test "a player's bead moves to the cube that they place, and their rival's stays" {
   set_time_limit(120s)
-  person = from_above(each(desktop, phone), [(4, 0), (-4, 0), (4, 2)])
+  person = Viewer.for_two(each(desktop, phone), [(4, 0), (-4, 0), (4, 2)]).from_above()
   expect beaded(person) == [[(4, 2)], [(-4, 0)]]
   person.click(Spot { x: -4, y: 2, level: 4 })
   person.rest()
@@ -170,7 +144,7 @@ test "the beads are the same after a reload and in other views, and go back with
 
 test "the newer of two like staircases is beaded, for a person and for the page" {
   set_time_limit(120s)
-  person = from_above(desktop, [])
+  person = Viewer.for_two(desktop, []).from_above()
   hands.load(person.tab, Setup { seating: each(:two_people, :person_first) }, twin_flights)
   expect beaded(person) == [[(0, 3), (0, 4)], [(0, -3), (0, -4)]]
   expect person.tab.texts(css(".score")) == ["2 steps", "2 steps"]
@@ -178,14 +152,15 @@ test "the newer of two like staircases is beaded, for a person and for the page"
 }
 
 test "a bead on a lower cube leaves the card's level alone" {
-  person = from_above(desktop, [(4, 0), (-4, 0), (1, 0)])
+  person = Viewer.for_two(desktop, [(4, 0), (-4, 0), (1, 0)]).from_above()
   expect beaded(person) == [[(1, 0)], [(-4, 0)]]
   expect person.tab.texts(css(".gold li")) == ["5"]
 }
 
 test "a cap takes the bead, which goes back to the cube before if there is one" {
   set_time_limit(120s)
-  person = from_above(desktop, [(4, -2), (-4, 0), (4, 0), (-4, 2), (4, 2), (-4, -2), (4, 4)])
+  person = Viewer.for_two(desktop, [(4, -2), (-4, 0), (4, 0), (-4, 2), (4, 2), (-4, -2), (4, 4)])
+    .from_above()
   expect beaded(person) == [[(4, 4)], [(-4, -2)]]
   person.click(Spot { x: 4, y: 4, level: 5 })
   person.rest()
@@ -197,17 +172,16 @@ test "a cap takes the bead, which goes back to the cube before if there is one" 
 
 test "on seed 217, a move that changes no score still moves the foot's bead" {
   set_time_limit(120s)
-  var person = Viewer.for_two(desktop, [(2, 0), (-4, 0), (2, 1), (-4, 2)], seed_number: 217)
-  person.make(:look_from_above)
-  person.rest()
+  var person =
+    Viewer.for_two(desktop, [(2, 0), (-4, 0), (2, 1), (-4, 2)], seed_number: 217).from_above()
   expect beaded(person)[0] == [(2, 0), (2, 1)]
   hands.hover(person.tab, 1, 2)
   expect hands.caption(person.tab) == "A cube at level 3. Neither score changes yet."
   hands.click(person.tab, 1, 2)
   person.rest()
   expect beaded(person)[0] == [(1, 2), (2, 1)]
-  expect numbers(person, [Spot { x: 1, y: 2, level: 3 }, Spot { x: 2, y: 1, level: 4 }])
-    == ["1", "2"]
+  expect bead_number_at(person, Spot { x: 1, y: 2, level: 3 }) == "1"
+  expect bead_number_at(person, Spot { x: 2, y: 1, level: 4 }) == "2"
 }
 
 test "a finished crystal's beads agree with the result, after a reload too, until an Undo" {
@@ -215,8 +189,7 @@ test "a finished crystal's beads agree with the result, after a reload too, unti
   var person = Viewer.for_two(desktop, won_by_height)
   if each(false, true) { person.tab.reload() }
   person.rest()
-  person.make(:look_from_above)
-  person.rest()
+  person = person.from_above()
   expect person.tab.has_text(css(".report"), "ending at level 6 beats level 5")
   expect beaded(person) == [[(4, -5), (3, -4)], [(1, -5), (2, -5)]]
   expect person.tab.has_text(css(".legend"), "a longest staircase that ends highest")

@@ -1,11 +1,11 @@
 // The view's buttons keep out of the crystal's way.
 import test_tabs { BoundingBox, css, wait }
 import ./hands { canvas }
-import ./levels { level_at }
 import ./rules/grid { Spot }
 import ./rules/positions { towers, won_by_height }
 import ./rules/record { Setup }
-import ./viewer { Viewer }
+import ./testing/sight { level_at }
+import ./testing/viewer { Viewer }
 
 with test_tabs
 
@@ -21,8 +21,7 @@ test "from above on a small phone held sideways, the right rim's dots can be rea
   set_time_limit(120s)
   var person = Viewer.on_touch_screen((667, 375))
   hands.load(person.tab, Setup {}, [])
-  person.make(:look_from_above)
-  wait(1s)
+  person = person.from_above()
   for y in -4..=0 {
     expect level_at(person, 5, y) == "(4)"
     person.tap(Spot { x: 5, y, level: 4 })
@@ -36,12 +35,12 @@ test "a drag from under Rainbow light, where no button shows, turns a finished c
   hands.load(person.tab, Setup { seating: :two_people }, won_by_height)
   box = person.tab.bounding_box(canvas())
   (x, y) = (710.0 - box.x, 170.0 - box.y)
-  before = person.tab.color_at(canvas(), x, y)
+  before = person.color_at((x, y))
   person.tab.finger_down(canvas(), x, y)
   person.tab.finger_move(canvas(), x - 100.0, y)
   person.tab.finger_up()
   wait(1s)
-  expect person.tab.color_at(canvas(), x, y) != before
+  expect person.color_at((x, y)) != before
 }
 
 // Upright and sideways, with and without room taken by the browser's own bars.
@@ -67,9 +66,7 @@ fn paint_under_buttons(person: Viewer) -> List<(F64, F64)> {
   })
 
   edges.filter(((x, y)) => {
-    0.0 <= x < box.width - 1.0
-      and 0.0 <= y < box.height - 1.0
-      and person.tab.color_at(canvas(), x, y).a > 0
+    0.0 <= x < box.width - 1.0 and 0.0 <= y < box.height - 1.0 and person.color_at((x, y)).a > 0
   })
 }
 
@@ -116,8 +113,7 @@ test "the levels can be read on the upright phones that have the least room" {
   set_time_limit(120s)
   var person = Viewer.on_touch_screen(each((320, 568), (375, 553)))
   hands.load(person.tab, Setup {}, [])
-  person.make(:look_from_above)
-  wait(1s)
+  person = person.from_above()
   columns = [(0, -5), (4, -4), (1, 0), (-3, 1), (-5, 2), (4, 5)]
   expect columns.map(((x, y)) => level_at(person, x, y)) == ["(4)", "4", "1", "3", "(4)", "(4)"]
 }

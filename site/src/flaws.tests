@@ -1,9 +1,8 @@
 // The flaws, as they're read back from the canvas.
 import test_tabs { TestColor, css }
-import ./hands
 import ./rules/grid { Column, Spot }
 import ./rules/positions { flaws_of_217, random_moves }
-import ./viewer { Viewer, desktop, phone }
+import ./testing/viewer { Viewer, desktop, phone }
 
 with test_tabs
 
@@ -14,8 +13,7 @@ fn is_rust(color: TestColor) -> Bool { color.r > 140 and color.r > color.g + 50 
 // Whether a cube's top is mostly tarnish, with rust showing through it.
 fn looks_flawed(person: Viewer, cube: Spot) -> Bool {
   colors = List.filled_by(25, i => {
-    (x, y) = person.point_in(cube, 0.13 * F64(i % 5 - 2), 0.13 * F64(i / 5 - 2), 0.5)
-    person.tab.color_at(hands.canvas(), x, y)
+    person.color_at(person.point_in(cube, 0.13 * F64(i % 5 - 2), 0.13 * F64(i / 5 - 2), 0.5))
   })
 
   colors.count(is_tarnish) >= 8 and colors.any(is_rust)
@@ -32,9 +30,7 @@ fn look_at_217(size: (Int, Int), is_finished: Bool) -> Viewer {
 
 test "from above, just the six flaws are tarnished and cracked, on any screen and in any light" {
   set_time_limit(180s)
-  var person = look_at_217(each(desktop, phone), each(false, true))
-  person.make(:look_from_above)
-  person.rest()
+  person = look_at_217(each(desktop, phone), each(false, true)).from_above()
   inner = grid.all_columns().filter(column => column.terrace() <= 3)
   flawed = inner.filter(column => looks_flawed(person, column.at(0)))
   expect Set.of(flawed) == Set.of(flaws_of_217.map(((x, y)) => Column { x, y }))
@@ -50,6 +46,5 @@ test "from a slant, a flaw that's in sight is tarnished and cracked too" {
 test "a flaw's walls are tarnished, and those beside it aren't" {
   person = look_at_217(desktop, false)
   walls = [-1, 0, 1].map(x => person.point_in(Spot { x, y: -2, level: 2 }, -0.3, 0.5, -0.25))
-  expect walls.map(((x, y)) => is_tarnish(person.tab.color_at(hands.canvas(), x, y)))
-    == [false, true, false]
+  expect walls.map(wall => is_tarnish(person.color_at(wall))) == [false, true, false]
 }

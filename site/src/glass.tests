@@ -6,7 +6,8 @@ import ./rules/game { Move }
 import ./rules/grid { Spot }
 import ./rules/opponent
 import ./rules/positions { sample_game }
-import ./viewer { Viewer, deck, desktop, phone }
+import ./testing/sight { color_near, light, sees_dot }
+import ./testing/viewer { Viewer, deck, desktop, phone }
 
 with test_tabs
 
@@ -74,11 +75,6 @@ fn size_to_reach(person: Viewer, cube: Spot, point: (F64, F64)) -> F64 {
 
 fn area(a: (F64, F64), b: (F64, F64)) -> F64 { (a.0 * b.1 - a.1 * b.0).abs() }
 
-fn light_at(person: Viewer, dot: Spot) -> Int {
-  color = person.color_near(dot, 0.0, 0.0)
-  (color.r + color.g + color.b) * color.a / 255
-}
-
 test "choosing a cube puts out just the other dots that show through it while a mouse hovers" {
   set_time_limit(120s)
   var person = Viewer.for_two(desktop, sample_game), rng = random.new(1), put_out = 0
@@ -86,7 +82,7 @@ test "choosing a cube puts out just the other dots that show through it while a 
   person.rest()
   position = hands.saved(person.tab).position()
   decks = position.legal_columns().map(column => deck(position, column))
-  dots = decks.filter(spot => person.sees_dot(spot))
+  dots = decks.filter(spot => sees_dot(person, spot))
   for _ in 0..5 {
     aimed = rng.choice(dots) else panic("there's a dot in sight")
     cube = if position.crystal.has(aimed) { aimed.beside(:top) } else { aimed }
@@ -97,15 +93,15 @@ test "choosing a cube puts out just the other dots that show through it while a 
     (x, y) = person.top_of(aimed)
     person.tab.point_at(hands.canvas(), x, y)
     wait(1s)
-    hovered = nearby.map(((dot, _)) => light_at(person, dot))
+    hovered = nearby.map(((dot, _)) => light(person.color_at(person.top_of(dot))))
     person.rest()
     person.tap(aimed)
     for i, (dot, size) in nearby {
       if size < 1.0 and dot != aimed {
-        expect light_at(person, dot) < hovered[i] - 30
+        expect light(person.color_at(person.top_of(dot))) < hovered[i] - 30
         put_out += 1
       } else {
-        expect light_at(person, dot) == hovered[i]
+        expect light(person.color_at(person.top_of(dot))) == hovered[i]
       }
     }
 
@@ -121,14 +117,14 @@ test "a tap on another dot moves the glassy cube, and a drag from that only turn
   corner = Spot { x: 4, y: -4, level: 4 }
   person.tap(Spot { x: 4, y: 0, level: 4 })
   person.tap(cube.beside(:bottom))
-  expect moves(person) == [] and person.sees_dot(corner)
+  expect moves(person) == [] and sees_dot(person, corner)
 
   (x, y) = person.top_of(cube)
   person.tab.finger_down(hands.canvas(), x, y)
   person.tab.finger_move(hands.canvas(), x + 90.0, y)
   person.tab.finger_up()
   wait(1s)
-  expect moves(person) == [] and not person.sees_dot(corner)
+  expect moves(person) == [] and not sees_dot(person, corner)
   person.tab.click("Place it")
   expect moves(person) == [gold_cube(cube)]
 }
@@ -167,8 +163,8 @@ test "a white bead stands for a dot, so it's dark behind a chosen cube" {
   (x, y) = person.top_of(cube.beside(:bottom))
   person.tab.point_at(hands.canvas(), x, y)
   wait(1s)
-  expect person.color_near(step, -0.14, 0.0).r == 255
+  expect color_near(person, step, -0.14, 0.0).r == 255
   person.rest()
   person.tap(cube.beside(:bottom))
-  expect moves(person).size == 2 and person.color_near(step, -0.14, 0.0).r < 170
+  expect moves(person).size == 2 and color_near(person, step, -0.14, 0.0).r < 170
 }

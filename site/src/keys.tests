@@ -1,18 +1,10 @@
-import test_tabs { TestColor }
+import test_tabs
 import ./hands
 import ./rules/grid { Column }
-import ./viewer { Gesture, Viewer }
+import ./testing/sight { glance }
+import ./testing/viewer { Gesture, Viewer }
 
 with test_tabs
-
-// A few pixels, once the picture has come to rest.
-fn glance(person: Viewer) -> List<TestColor> {
-  person.rest()
-  List.filled_by(
-    8,
-    i => person.tab.color_at(hands.canvas(), 190.0 + 70.0 * F64(i), 170.0 + 63.0 * F64(i)),
-  )
-}
 
 test "the keyboard can zoom and tilt" {
   person = Viewer()
@@ -25,7 +17,7 @@ const equivalents: List<(Gesture, Text)> = [
   (:drag(-90.0, 0.0), "a a a"),
   (:drag(30.0, 60.0), "d w w"),
   (:drag(0.0, -240.0), "s s s s s s s s"),
-  (:pinch(1.5625), "+ ="),
+  (:pinch(100.0, 0.0, 1.5625), "+ ="),
   (:scroll_all_the_way_out, "- -"),
 ]
 

@@ -2,7 +2,8 @@ import test_tabs { BrowserTab, TestColor, css, wait }
 import ./hands { nearly_finished, sheen_at }
 import ./rules/grid { Spot }
 import ./rules/positions { won_by_height }
-import ./viewer { Viewer, desktop }
+import ./testing/sight { color_near }
+import ./testing/viewer { Viewer, desktop }
 
 with test_tabs
 
@@ -60,14 +61,13 @@ test "the rainbow spares the beaded steps, and colors the older ones that they r
 
 test "the rainbow spares the steps that won, and colors a newer staircase that ends lower" {
   set_time_limit(120s)
-  var person = Viewer.for_two(desktop, won_by_height)
-  person.make(:look_from_above)
+  person = Viewer.for_two(desktop, won_by_height).from_above()
   cubes = [(4, -5), (3, -4), (2, 1), (3, 2)].map(((x, y)) => Spot { x, y, level: 0 })
   wait(3s)
-  lit = cubes.map(cube => person.color_near(cube, 0.17, 0.31))
+  lit = cubes.map(cube => color_near(person, cube, 0.17, 0.31))
   person.tab.click("Rainbow light")
   wait(3s)
-  plain = cubes.map(cube => person.color_near(cube, 0.17, 0.31))
+  plain = cubes.map(cube => color_near(person, cube, 0.17, 0.31))
   expect List.filled_by(4, i => lit[i] == plain[i]) == [true, true, false, false]
 }
 

@@ -1,17 +1,15 @@
 // The overhangs' ledges, as they're read back from the canvas.
 import test_tabs { TestColor }
-import ./hands
 import ./rules/grid { Spot }
-import ./viewer { Viewer, desktop, phone }
+import ./testing/sight { light, sees_dot }
+import ./testing/viewer { Viewer, desktop, phone }
 
 with test_tabs
 
 fn color_in(person: Viewer, spot: Spot, east: F64, south: F64, up: F64) -> TestColor {
   (x, y) = person.point_in(spot, east, south, up)
-  person.tab.color_at(hands.canvas(), x.floor() + 0.5, y.floor() + 0.5)
+  person.color_at((x.floor() + 0.5, y.floor() + 0.5))
 }
-
-fn light(color: TestColor) -> Int { (color.r + color.g + color.b) * color.a / 255 }
 
 test "a near overhang's dot is on a ledge with a lit top and a shaded side, unlike the wall" {
   set_time_limit(120s)
@@ -19,7 +17,7 @@ test "a near overhang's dot is on a ledge with a lit top and a shaded side, unli
   for x in -3..=3 {
     spot = Spot { x, y: 5, level: 4 }
     wall = light(color_in(person, spot, 0.0, -0.5, -1.2))
-    expect person.sees_dot(spot)
+    expect sees_dot(person, spot)
     expect light(color_in(person, spot, 0.0, -0.3, 0.5)) > wall + 60
     expect light(color_in(person, spot, 0.3, -0.25, 0.3)) < wall - 30
   }
@@ -30,8 +28,7 @@ test "a ledge reaches from its wall to beyond its dot, and is gone from above" {
   spot = Spot { x: 0, y: -5, level: 4 }
   places = [0.42, -0.2, -0.38]
   expect places.map(south => color_in(person, spot, 0.0, south, 0.5).a > 128) == [true, true, false]
-  person.make(:look_from_above)
-  person.rest()
+  person = person.from_above()
   expect color_in(person, spot, 0.0, -0.2, 0.5).a == 0
 }
 

@@ -1,45 +1,24 @@
 // The levels in the view from above, as they're read back from the canvas.
 import test_tabs
 import ./hands
-import ./reader
 import ./rules/grid { Column, Spot }
 import ./rules/positions { flaws_of_217, random_moves, sample_game, towers }
-import ./viewer { Viewer, desktop, phone }
+import ./testing/sight { level_at, sees_dot }
+import ./testing/viewer { Viewer, desktop, phone }
 
 with test_tabs
 
-pub fn from_above(size: (Int, Int), moves: [(Int, Int)]) -> Viewer {
-  var person = Viewer.for_two(size, moves)
-  person.make(:look_from_above)
-  person.rest()
-  person
-}
-
-// A cube's level is in its southwest corner. An overhang's is under its dot or over it, whichever
-// is nearer to that corner.
-pub fn level_at(person: Viewer, x: Int, y: Int) -> Text {
-  (column, width) = (Column { x, y }, person.cube_width())
-  reach = max(0.27, 8.0 / width)
-  var place = person.point_in(column.at(0), -reach, reach, 0.5)
-  if hands.saved(person.tab).position().crystal.top(column) is none {
-    (dot, gap) = (person.top_of(column.at(0)), max(0.27 * width, 7.5))
-    place = (dot.0, if place.1 < dot.1 { dot.1 - gap } else { dot.1 + gap })
-  }
-
-  reader.number_at(person.tab, place, max(0.24 * width, 9.0))
-}
-
 test "a column shows its top cube's level, and an empty one with no dot shows none" {
   set_time_limit(120s)
-  person = from_above(desktop, sample_game)
+  person = Viewer.for_two(desktop, sample_game).from_above()
   columns = [(0, 0), (0, 1), (0, 3), (4, 4), (0, -4), (5, 0)]
   expect columns.map(((x, y)) => level_at(person, x, y)) == ["0", "2", "4", "4", "5", ""]
-  expect not person.sees_dot(Spot { x: 5, y: 0, level: 4 })
+  expect not sees_dot(person, Spot { x: 5, y: 0, level: 4 })
 }
 
 test "an overhang shows the level that its cube would have, in brackets until that's grown" {
   set_time_limit(120s)
-  person = from_above(each(desktop, phone), sample_game)
+  person = Viewer.for_two(each(desktop, phone), sample_game).from_above()
   expect level_at(person, 5, 1) == "(4)"
   person.click(Spot { x: 5, y: 1, level: 4 })
   person.rest()
@@ -47,15 +26,13 @@ test "an overhang shows the level that its cube would have, in brackets until th
 }
 
 test "a small seed's overhangs are a level lower" {
-  var person = Viewer.for_two(desktop, [], funnel: :small)
-  person.make(:look_from_above)
-  person.rest()
+  person = Viewer.for_two(desktop, [], funnel: :small).from_above()
   expect level_at(person, 4, 0) == "(3)"
 }
 
 test "the 3 under the sample game's thread can be read after each quarter turn" {
   set_time_limit(120s)
-  var person = from_above(each(desktop, phone), sample_game)
+  var person = Viewer.for_two(each(desktop, phone), sample_game).from_above()
   for _ in 0..=4 {
     expect (level_at(person, 1, 3), level_at(person, 1, 2)) == ("3", "3")
     person.make(:turn_left)
@@ -67,7 +44,7 @@ test "no thread, bead, frame or cursor hides a level, however the crystal is tur
   set_time_limit(180s)
   round = each(0..8)
   moves = if round < 4 { random_moves(round, 40) } else { towers() }
-  var person = from_above([phone, desktop][round % 2], moves)
+  var person = Viewer.for_two([phone, desktop][round % 2], moves).from_above()
   for _ in 0..round % 4 { person.make(:turn_left) }
   person.make(:keys([0, 1, 2, 5, 4, 4, 0, 6][round], 0))
 
@@ -86,7 +63,7 @@ test "no thread, bead, frame or cursor hides a level, however the crystal is tur
 }
 
 test "a corner's level stays on the canvas when the crystal is turned halfway to the next side" {
-  var person = from_above(phone, [(5, -4)])
+  var person = Viewer.for_two(phone, [(5, -4)]).from_above()
   person.make(:keys(4, 0))
   person.rest()
   expect level_at(person, 5, -5) == "(4)"
@@ -94,7 +71,7 @@ test "a corner's level stays on the canvas when the crystal is turned halfway to
 
 test "on a phone's smallest cubes, no overhang's level runs into one on the rim" {
   set_time_limit(180s)
-  var person = from_above(phone, towers())
+  var person = Viewer.for_two(phone, towers()).from_above()
   person.make(:keys(each(8, 13, 15, 16, 22, 23), 0))
   person.rest()
   silver = hands.saved(person.tab).position().crystal.uncovered(:silver)
@@ -103,11 +80,9 @@ test "on a phone's smallest cubes, no overhang's level runs into one on the rim"
 
 test "flaws and spurs show their levels, and a flaw has no dot" {
   set_time_limit(120s)
-  var person = Viewer.for_two(each(desktop, phone), [], seed_number: 217)
-  person.make(:look_from_above)
-  person.rest()
+  person = Viewer.for_two(each(desktop, phone), [], seed_number: 217).from_above()
   expect flaws_of_217.map(((x, y)) => level_at(person, x, y)) == ["1", "2", "2", "3", "3", "3"]
   expect [(4, -2), (-2, -1), (5, -3)].map(((x, y)) => level_at(person, x, y)) == ["5", "4", "4"]
-  expect not flaws_of_217.any(((x, y)) => person.sees_dot(Spot { x, y, level: 0 }))
-  expect person.sees_dot(Spot { x: 1, y: -2, level: 0 })
+  expect not flaws_of_217.any(((x, y)) => sees_dot(person, Spot { x, y, level: 0 }))
+  expect sees_dot(person, Spot { x: 1, y: -2, level: 0 })
 }

@@ -2,10 +2,10 @@
 import random
 import test_tabs { wait }
 import ./hands { canvas }
-import ./levels { from_above, level_at }
-import ./reader
 import ./rules/grid { Spot }
-import ./viewer { Viewer, desktop }
+import ./testing/digits
+import ./testing/sight { level_at, sees_dot }
+import ./testing/viewer { Viewer, desktop }
 
 with test_tabs
 
@@ -21,8 +21,9 @@ fn readings(person: Viewer) -> List<Text> {
 const seed_levels: List<Text> = ["1", "2", "3", "4"]
 
 test "an upright pinch from above makes the crystal larger, and keeps its levels" {
-  var person = from_above((390, 844), [])
-  person.spread_fingers(0.0, -50.0, 1.3)
+  var person = Viewer.for_two((390, 844), []).from_above()
+  person.make(:pinch(0.0, -50.0, 1.3))
+  person.rest()
   expect is_from_above(person) and readings(person) == seed_levels
 }
 
@@ -48,24 +49,24 @@ test "the zoom keys keep the view from above, even on the way there" {
 
 test "a drag from above turns the crystal, and keeps the levels if it goes no more than 20 up" {
   set_time_limit(120s)
-  var person = from_above(desktop, [])
+  var person = Viewer.for_two(desktop, []).from_above()
   person.make(:drag(100.0, each(-1.0, -20.0)))
   person.rest()
   expect is_from_above(person) and readings(person) == seed_levels
 }
 
 test "a drag of 80 pixels up from above gives a slanted view, with no levels" {
-  var person = from_above(desktop, [])
+  var person = Viewer.for_two(desktop, []).from_above()
   person.make(:drag(0.0, -80.0))
   person.rest()
   cube = Spot { x: 0, y: -4, level: 4 }
-  expect not is_from_above(person) and person.sees_dot(cube)
-  expect reader.number_at(person.tab, person.point_in(cube, -0.27, 0.27, 0.5), 15.0) == ""
+  expect not is_from_above(person) and sees_dot(person, cube)
+  expect digits.number_at(person, person.point_in(cube, -0.27, 0.27, 0.5), 15.0) == ""
 }
 
 test "no pinch takes the levels away or turns the crystal, whichever way its fingers go" {
   set_time_limit(120s)
-  var rng = random.new(each(0..4)), person = from_above(desktop, [])
+  var rng = random.new(each(0..4)), person = Viewer.for_two(desktop, []).from_above()
   for finger in 1..=2 {
     person.tab.finger_down(canvas(), 250.0 * F64(finger), 400.0, finger: finger)
   }

@@ -4,17 +4,16 @@ import ./hands { canvas }
 import ./rules/grid { Column, Spot }
 import ./rules/opponent
 import ./rules/record { Setup }
-import ./viewer { Viewer, deck, desktop }
+import ./testing/viewer { Viewer, deck, desktop }
 
 with test_tabs
 
 test "a tap where Place it is about to appear only aims, and a tap on that button then plays" {
   set_time_limit(120s)
   is_zoomed = each(false, true)
-  var person = Viewer.on_touch_screen(if is_zoomed { (390, 844) } else { (375, 553) })
-  person.make(:look_from_above)
+  var person = Viewer.on_touch_screen(if is_zoomed { (390, 844) } else { (375, 553) }).from_above()
+  if is_zoomed { person.make(:pinch(100.0, 0.0, 1.25)) }
   wait(1s)
-  if is_zoomed { person.spread_fingers(100.0, 0.0, 1.25) }
 
   // The "(4)" is a little below the dot.
   below = if is_zoomed { 0.0 } else { 0.29 }
@@ -29,8 +28,9 @@ test "wherever a tap aims on a phone, it plays nothing" {
   set_time_limit(120s)
   var person = Viewer.on_touch_screen(each((375, 553), (844, 390))), aimed = 0
   hands.load(person.tab, Setup { seating: :two_people }, [])
-  person.make(:look_from_above)
-  person.spread_fingers(40.0, 0.0, 1.5)
+  person = person.from_above()
+  person.make(:pinch(40.0, 0.0, 1.5))
+  wait(1s)
   box = person.tab.bounding_box(canvas())
   points = [0.25, 0.7, 0.95].flat_map(down => [0.1, 0.4, 0.7, 0.85].map(across => (across, down)))
   for (across, down) in points {
@@ -56,9 +56,7 @@ fn column_for(person: Viewer, aimer: Aimer) -> Column {
 test "a touch doesn't place a cube that's only hovered over, or that's chosen while it lasts" {
   set_time_limit(120s)
   aimer = each(Aimer.all)
-  var person = Viewer.for_two(desktop, [])
-  person.make(:look_from_above)
-  person.rest()
+  person = Viewer.for_two(desktop, []).from_above()
   column = column_for(person, aimer)
   (x, y) = person.top_of(deck(hands.saved(person.tab).position(), column))
   if aimer == :mouse { person.tab.point_at(canvas(), x, y) }

@@ -5,14 +5,15 @@ import ./rules/game { Game, Player }
 import ./rules/grid { Column }
 import ./rules/opponent { Strength }
 import ./rules/record { Setup }
-import ./viewer { Gesture, Viewer, deck }
+import ./testing/sight { sees_dot }
+import ./testing/viewer { Gesture, Viewer, deck }
 
 with test_tabs
 
 // Each of these ends steep enough that no column hides another's dot.
 const steep_views: List<List<Gesture>> = [
   [:drag(170.0, 65.0), :scroll_all_the_way_out],
-  [:swipe(-40.0, -250.0), :swipe(-260.0, 315.0), :pinch(0.9)],
+  [:swipe(-40.0, -250.0), :swipe(-260.0, 315.0), :pinch(100.0, 0.0, 0.9)],
 ]
 
 test "after a drag, a tilt and a zoom, the dots are still just the legal moves" {
@@ -28,7 +29,7 @@ test "after a drag, a tilt and a zoom, the dots are still just the legal moves" 
   expect position.moves.size == 5
   beaded = Player.all.flat_map(player => position.newest_staircase(player))
   columns = grid.all_columns().filter(column => not beaded.has(deck(position, column)))
-  expect columns.filter(column => person.sees_dot(deck(position, column)))
+  expect columns.filter(column => sees_dot(person, deck(position, column)))
     == columns.filter(column => position.refusal(column) is none)
 }
 
@@ -37,9 +38,17 @@ data Round { before: Gesture, column: Column, meanwhile: Gesture }
 
 // The page gives its second answer to a view from underneath. The nook at (2, 2) is refused.
 const rounds = [
-  Round { before: :drag(70.0, 50.0), column: Column { x: 4, y: 1 }, meanwhile: :pinch(1.3) },
+  Round {
+    before: :drag(70.0, 50.0),
+    column: Column { x: 4, y: 1 },
+    meanwhile: :pinch(100.0, 0.0, 1.3),
+  },
   Round { before: :swipe(-190.0, 10.0), column: Column { x: 2, y: 2 }, meanwhile: :turn_left },
-  Round { before: :pinch(0.8), column: Column { x: -4, y: 1 }, meanwhile: :drag(30.0, -300.0) },
+  Round {
+    before: :pinch(100.0, 0.0, 0.8),
+    column: Column { x: -4, y: 1 },
+    meanwhile: :drag(30.0, -300.0),
+  },
   Round {
     before: :swipe(110.0, 290.0),
     column: Column { x: 0, y: -2 },

@@ -1,7 +1,8 @@
 // Reads numbers off the canvas, by comparing its pixels with the shapes below. Those follow
 // DejaVu Sans Bold, so they may need redrawing where the system's font is very different.
-import test_tabs { BrowserTab, TestColor }
-import ./hands
+import test_tabs { TestColor }
+import ../hands
+import ./viewer { Viewer }
 
 const alphabet = "0123456789()"
 
@@ -30,8 +31,8 @@ data Pixel { right: F64, down: F64, light: F64 }
 
 // The number that's written around this point, in a font of this many pixels. It's "" if there's
 // nothing to see, and "?" if it can't be read.
-pub fn number_at(tab: BrowserTab, point: (F64, F64), size: F64) -> Text {
-  pixels = pixels_around(tab, point, size)
+pub fn number_at(person: Viewer, point: (F64, F64), size: F64) -> Text {
+  pixels = pixels_around(person, point, size)
   middle = pixels.filter(pixel => pixel.right.hypot(pixel.down) < 0.4 * size)
   lights = middle.sorted_by(pixel => pixel.light)
   if lights[lights.size - 1].light - lights[0].light < least_contrast { return "" }
@@ -57,15 +58,15 @@ fn row_of(char: u8, row: Str) -> Text {
   if char.is_digit() { "{row[from..from + 6]}." } else { "{row[from..from + 4]}." }
 }
 
-fn pixels_around(tab: BrowserTab, point: (F64, F64), size: F64) -> List<Pixel> {
+fn pixels_around(person: Viewer, point: (F64, F64), size: F64) -> List<Pixel> {
   (wide, high) = ((0.9 * size).to_int_clamped(0, 99), (0.5 * size + 1.0).to_int_clamped(0, 99))
-  canvas = tab.bounding_box(hands.canvas())
+  canvas = person.tab.bounding_box(hands.canvas())
   var pixels = List<Pixel>()
   for row in -high..=high {
     for column in -wide..=wide {
       (x, y) = (point.0.floor() + F64(column) + 0.5, point.1.floor() + F64(row) + 0.5)
       is_on_canvas = 0.0 <= x < canvas.width.floor() and 0.0 <= y < canvas.height.floor()
-      light = if is_on_canvas { light_of(tab.color_at(hands.canvas(), x, y)) } else { 0.0 }
+      light = if is_on_canvas { luminance(person.color_at((x, y))) } else { 0.0 }
       pixels.push(Pixel { right: x - point.0, down: y - point.1, light })
     }
   }
@@ -73,7 +74,7 @@ fn pixels_around(tab: BrowserTab, point: (F64, F64), size: F64) -> List<Pixel> {
   pixels
 }
 
-fn light_of(color: TestColor) -> F64 {
+fn luminance(color: TestColor) -> F64 {
   F64((3 * color.r + 6 * color.g + color.b) * color.a) / 2550.0
 }
 

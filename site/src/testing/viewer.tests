@@ -1,14 +1,14 @@
 // Someone who turns the crystal, and keeps track of where things should then be on the canvas.
 // This doesn't use the page's own camera, so that a mistake there shows up.
 import test_tabs { BoundingBox, BrowserTab, TestColor, open_blank_tab, open_tab, wait }
-import ./hands { canvas }
-import ./picture/camera { Bounds }
-import ./picture/mesh
-import ./rules/crystal { Funnel }
-import ./rules/game { Game }
-import ./rules/grid { Column, Spot }
-import ./rules/record { Setup }
-import ./rules/seeds { SeedNumber }
+import ../hands { canvas }
+import ../picture/camera { Bounds }
+import ../picture/mesh
+import ../rules/crystal { Funnel }
+import ../rules/game { Game }
+import ../rules/grid { Column, Spot }
+import ../rules/record { Setup }
+import ../rules/seeds { SeedNumber }
 
 pub const desktop = (1280, 800)
 pub const phone = (390, 800)
@@ -16,7 +16,9 @@ pub const phone = (390, 800)
 pub type Gesture =
   | drag(right: F64, down: F64)
   | swipe(right: F64, down: F64)
-  | pinch(factor: F64)
+  // Two fingers start this far from the crystal's middle, either way, and end `factor` times as
+  // far.
+  | pinch(right: F64, down: F64, factor: F64)
   | scroll_in_a_notch
   | scroll_all_the_way_out
   | keys(left: Int, down: Int)
@@ -68,6 +70,13 @@ pub fn Viewer.for_two(
   Viewer { tab, showcase: hands.showcase(tab), bounds }
 }
 
+// The same person, once they've pressed View from above and the picture has come to rest.
+pub fn Viewer.from_above(take self) -> Viewer {
+  @make(:look_from_above)
+  wait(2s)
+  self
+}
+
 // A button starts a glide, which a drag or a pinch would cut short. So rest between those.
 pub fn Viewer.make(edit self, gesture: Gesture) {
   match gesture {
@@ -84,19 +93,7 @@ pub fn Viewer.make(edit self, gesture: Gesture) {
       @tab.finger_up()
       @follow(right, down)
     }
-    :pinch(factor) => {
-      fingers = [(1, -100.0), (2, 100.0)]
-      for (finger, reach) in fingers {
-        @tab.finger_down(canvas(), 400.0 + reach, 400.0, finger: finger)
-      }
-
-      for (finger, reach) in fingers {
-        @tab.finger_move(canvas(), 400.0 + reach * factor, 400.0, finger: finger)
-      }
-
-      for (finger, _) in fingers { @tab.finger_up(finger: finger) }
-      @zoom *= factor
-    }
+    :pinch(right, down, factor) => @pinch(right, down, factor)
     :scroll_in_a_notch => {
       @tab.scroll_by(canvas(), 0.0, -100.0)
       @zoom *= 1.35
@@ -121,9 +118,8 @@ pub fn Viewer.make(edit self, gesture: Gesture) {
   }
 }
 
-// Puts two fingers down in turn, this far right of the crystal's middle and below it, and opposite.
-// Then it moves each of them this many times as far from there, the later one first.
-pub fn Viewer.spread_fingers(edit self, right: F64, down: F64, factor: F64) {
+// The finger that's put down later is the first to move.
+fn Viewer.pinch(edit self, right: F64, down: F64, factor: F64) {
   (x, y) = @middle()
   fingers = [(1, 1.0), (2, -1.0)]
   for (finger, way) in fingers {
@@ -136,7 +132,6 @@ pub fn Viewer.spread_fingers(edit self, right: F64, down: F64, factor: F64) {
 
   for (finger, _) in fingers { @tab.finger_up(finger: finger) }
   @zoom *= factor
-  wait(1s)
 }
 
 fn Viewer.follow(edit self, right: F64, down: F64) {
@@ -190,15 +185,8 @@ pub fn Viewer.cube_width(self) -> F64 {
   @zoom * min(@showcase.width, @showcase.height) / (2.0 * max(@bounds.radius, corners))
 }
 
-// The color at this many cube widths across the screen from the middle of a cube's top face.
-pub fn Viewer.color_near(self, spot: Spot, right: F64, down: F64) -> TestColor {
-  (x, y) = @top_of(spot)
-  @tab.color_at(canvas(), x + right * @cube_width(), y + down * @cube_width())
-}
-
-pub fn Viewer.sees_dot(self, spot: Spot) -> Bool {
-  color = @color_near(spot, 0.0, 0.0)
-  color.a > 128 and min(color.r, min(color.g, color.b)) > 200
+pub fn Viewer.color_at(self, point: (F64, F64)) -> TestColor {
+  @tab.color_at(canvas(), point.0, point.1)
 }
 
 // The spot whose top face has the column's dot, if it has one.
