@@ -1,12 +1,11 @@
 // The highlighted staircases, as they're read back from the canvas.
 import test_tabs { TestColor, css }
-import ./hands
 import ./rules/game { Player }
 import ./rules/grid { Spot }
 import ./rules/positions { forks, random_moves, sample_game, twin_flights, won_by_height }
 import ./rules/record { Setup }
 import ./testing/sight { bead_at, bead_number_at, color_near, light }
-import ./testing/viewer { Gesture, Viewer, desktop, phone }
+import ./testing/viewer { Gesture, Viewer, column_at, desktop, phone }
 
 with test_tabs
 
@@ -25,7 +24,7 @@ const views: List<List<Gesture>> = [
 
 fn after(gestures: [Gesture]) -> Viewer {
   var person = Viewer()
-  hands.load(person.tab, Setup { seating: :two_people }, moves)
+  person.load(Setup { seating: :two_people }, moves)
   for gesture in gestures {
     person.make(gesture)
     person.rest()
@@ -44,7 +43,7 @@ fn thread_colors(person: Viewer, steps: [Spot]) -> List<TestColor> {
 test "both longest staircases are beaded and threaded in their own colors, in any view" {
   set_time_limit(120s)
   person = after(each(views))
-  cubes = hands.saved(person.tab).position().moves.map(move => move.spot)
+  cubes = person.saved().position().moves.map(move => move.spot)
 
   // Each lowest step is on the first terrace, which can't rise any more.
   expect Set.of(cubes.filter(spot => bead_at(person, spot) == :dark))
@@ -96,7 +95,7 @@ test "a bead of either sheen is marked just if its column is a legal move, at an
   var person = Viewer.for_two([phone, desktop][round / 4], played).from_above()
   person.make(:keys(2 * round, round % 2))
   person.rest()
-  position = hands.saved(person.tab).position()
+  position = person.saved().position()
   steps = Player.all.flat_map(player => position.newest_staircase(player))
   expect steps.filter(step => bead_at(person, step) == :white)
     == steps.filter(step => position.legal_columns().any(column => step.column() == column))
@@ -104,7 +103,7 @@ test "a bead of either sheen is marked just if its column is a legal move, at an
 
 // Which of Gold's uncovered cubes and of Azure's have a bead on the canvas, from the lowest up.
 fn beaded(person: Viewer) -> List<List<(Int, Int)>> {
-  crystal = hands.saved(person.tab).position().crystal
+  crystal = person.saved().position().crystal
   Player.all.map(player => {
     crystal.uncovered(player.sheen)
       .filter(cube => bead_at(person, cube) != :missing)
@@ -144,8 +143,8 @@ test "the beads are the same after a reload and in other views, and go back with
 
 test "the newer of two like staircases is beaded, for a person and for the page" {
   set_time_limit(120s)
-  person = Viewer.for_two(desktop, []).from_above()
-  hands.load(person.tab, Setup { seating: each(:two_people, :person_first) }, twin_flights)
+  var person = Viewer.for_two(desktop, []).from_above()
+  person.load(Setup { seating: each(:two_people, :person_first) }, twin_flights)
   expect beaded(person) == [[(0, 3), (0, 4)], [(0, -3), (0, -4)]]
   expect person.tab.texts(css(".score")) == ["2 steps", "2 steps"]
   expect person.tab.texts(css(".flight li")) == ["4", "5", "4", "5"]
@@ -159,25 +158,26 @@ test "a bead on a lower cube leaves the card's level alone" {
 
 test "a cap takes the bead, which goes back to the cube before if there is one" {
   set_time_limit(120s)
-  person = Viewer.for_two(desktop, [(4, -2), (-4, 0), (4, 0), (-4, 2), (4, 2), (-4, -2), (4, 4)])
-    .from_above()
+  var person = Viewer.for_two(desktop, [
+    (4, -2), (-4, 0), (4, 0), (-4, 2), (4, 2), (-4, -2), (4, 4),
+  ]).from_above()
   expect beaded(person) == [[(4, 4)], [(-4, -2)]]
   person.click(Spot { x: 4, y: 4, level: 5 })
   person.rest()
   expect beaded(person) == [[(4, 2)], [(4, 4)]]
-  hands.load(person.tab, Setup { seating: :two_people }, [(4, 0), (4, 0)])
+  person.load(Setup { seating: :two_people }, [(4, 0), (4, 0)])
   expect beaded(person) == [[], [(4, 0)]]
   expect person.tab.texts(css(".azure li")) == ["6"]
 }
 
 test "on seed 217, a move that changes no score still moves the foot's bead" {
   set_time_limit(120s)
-  var person =
+  person =
     Viewer.for_two(desktop, [(2, 0), (-4, 0), (2, 1), (-4, 2)], seed_number: 217).from_above()
   expect beaded(person)[0] == [(2, 0), (2, 1)]
-  hands.hover(person.tab, 1, 2)
-  expect hands.caption(person.tab) == "A cube at level 3. Neither score changes yet."
-  hands.click(person.tab, 1, 2)
+  person.hover(column_at(1, 2))
+  expect person.caption() == "A cube at level 3. Neither score changes yet."
+  person.click(column_at(1, 2))
   person.rest()
   expect beaded(person)[0] == [(1, 2), (2, 1)]
   expect bead_number_at(person, Spot { x: 1, y: 2, level: 3 }) == "1"

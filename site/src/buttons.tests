@@ -1,11 +1,10 @@
 // The view's buttons keep out of the crystal's way.
 import test_tabs { BoundingBox, css, wait }
-import ./hands { canvas }
 import ./rules/grid { Spot }
 import ./rules/positions { towers, won_by_height }
 import ./rules/record { Setup }
 import ./testing/sight { level_at }
-import ./testing/viewer { Viewer }
+import ./testing/viewer { Viewer, canvas }
 
 with test_tabs
 
@@ -14,25 +13,25 @@ const overhang_preview = "A cube at level 4. Your staircase grows from 0 to 1."
 test "on a phone held sideways, a tap on the rightmost dot aims, and leaves the sound on" {
   person = Viewer.on_touch_screen((800, 390))
   person.tap(Spot { x: 5, y: -4, level: 4 })
-  expect hands.caption(person.tab) == overhang_preview and person.tab.is_visible("Mute")
+  expect person.caption() == overhang_preview and person.tab.is_visible("Mute")
 }
 
 test "from above on a small phone held sideways, the right rim's dots can be read and tapped" {
   set_time_limit(120s)
   var person = Viewer.on_touch_screen((667, 375))
-  hands.load(person.tab, Setup {}, [])
+  person.load(Setup {}, [])
   person = person.from_above()
   for y in -4..=0 {
     expect level_at(person, 5, y) == "(4)"
     person.tap(Spot { x: 5, y, level: 4 })
-    expect hands.caption(person.tab) == overhang_preview
+    expect person.caption() == overhang_preview
     person.tab.press_in(canvas(), "escape")
   }
 }
 
 test "a drag from under Rainbow light, where no button shows, turns a finished crystal" {
-  person = Viewer.on_touch_screen((844, 390))
-  hands.load(person.tab, Setup { seating: :two_people }, won_by_height)
+  var person = Viewer.on_touch_screen((844, 390))
+  person.load(Setup { seating: :two_people }, won_by_height)
   box = person.tab.bounding_box(canvas())
   (x, y) = (710.0 - box.x, 170.0 - box.y)
   before = person.color_at((x, y))
@@ -72,9 +71,9 @@ fn paint_under_buttons(person: Viewer) -> List<(F64, F64)> {
 
 test "on any phone, nothing is painted under a button in the views that the buttons give" {
   set_time_limit(180s)
-  person = Viewer.on_touch_screen(phones[0])
+  var person = Viewer.on_touch_screen(phones[0])
   games: List<List<(Int, Int)>> = [[], towers(), won_by_height]
-  hands.load(person.tab, Setup { seating: :two_people }, games[each(0..3)])
+  person.load(Setup { seating: :two_people }, games[each(0..3)])
   if each(false, true) { person.tab.click("View from above") }
   for (width, height) in phones {
     person.tab.resize(width, height)
@@ -90,10 +89,8 @@ test "on any phone, nothing is painted under a button in the views that the butt
 
 test "on any phone, each button is big enough to hit, and a touch between two goes to the crystal" {
   set_time_limit(120s)
-  person = Viewer.on_touch_screen(phones[0])
-  if each(false, true) {
-    hands.load(person.tab, Setup { seating: :two_people }, won_by_height)
-  }
+  var person = Viewer.on_touch_screen(phones[0])
+  if each(false, true) { person.load(Setup { seating: :two_people }, won_by_height) }
 
   for (width, height) in phones {
     person.tab.resize(width, height)
@@ -112,7 +109,7 @@ test "on any phone, each button is big enough to hit, and a touch between two go
 test "the levels can be read on the upright phones that have the least room" {
   set_time_limit(120s)
   var person = Viewer.on_touch_screen(each((320, 568), (375, 553)))
-  hands.load(person.tab, Setup {}, [])
+  person.load(Setup {}, [])
   person = person.from_above()
   columns = [(0, -5), (4, -4), (1, 0), (-3, 1), (-5, 2), (4, 5)]
   expect columns.map(((x, y)) => level_at(person, x, y)) == ["(4)", "4", "1", "3", "(4)", "(4)"]

@@ -1,17 +1,16 @@
 // The glassy cube, once a tap, the arrow keys or Hint has chosen its column.
 import random
 import test_tabs { wait }
-import ./hands
 import ./rules/game { Move }
 import ./rules/grid { Spot }
 import ./rules/opponent
 import ./rules/positions { sample_game }
 import ./testing/sight { color_near, light, sees_dot }
-import ./testing/viewer { Viewer, deck, desktop, phone }
+import ./testing/viewer { Viewer, canvas, deck, desktop, phone }
 
 with test_tabs
 
-fn moves(person: Viewer) -> List<Move> { hands.saved(person.tab).position().moves }
+fn moves(person: Viewer) -> List<Move> { person.saved().position().moves }
 
 fn gold_cube(spot: Spot) -> Move { Move { player: :gold, spot, is_cap: false } }
 
@@ -27,7 +26,7 @@ test "on a phone, a tap on a dot and one on the glassy cube's top place that cub
 test "a click on the top of a hint's glassy cube places it" {
   set_time_limit(120s)
   person = Viewer.for_two(desktop, [])
-  position = hands.saved(person.tab).position()
+  position = person.saved().position()
   hinted = opponent.choose(position, :ruthless, 0) else panic("there's a move")
   person.tab.click("Hint")
   wait(1s)
@@ -39,7 +38,7 @@ test "a tap or a click anywhere on the glassy cube places it, from any side and 
   set_time_limit(120s)
   round = each(0..10)
   var rng = random.new(round), person = Viewer.for_two(phone, sample_game)
-  position = hands.saved(person.tab).position()
+  position = person.saved().position()
   column = rng.choice(position.legal_columns()) else panic("there's a move")
   cube = position.crystal.next_spot(column)
 
@@ -80,7 +79,7 @@ test "choosing a cube puts out just the other dots that show through it while a 
   var person = Viewer.for_two(desktop, sample_game), rng = random.new(1), put_out = 0
   person.make(:keys(each(0, 11), each(0, 1)))
   person.rest()
-  position = hands.saved(person.tab).position()
+  position = person.saved().position()
   decks = position.legal_columns().map(column => deck(position, column))
   dots = decks.filter(spot => sees_dot(person, spot))
   for _ in 0..5 {
@@ -90,8 +89,7 @@ test "choosing a cube puts out just the other dots that show through it while a 
 
     // A dot that's right on the outline is neither in nor out.
     nearby = sizes.filter(((_, size)) => size < 0.92 or 1.08 < size < 3.0)
-    (x, y) = person.top_of(aimed)
-    person.tab.point_at(hands.canvas(), x, y)
+    person.hover(aimed)
     wait(1s)
     hovered = nearby.map(((dot, _)) => light(person.color_at(person.top_of(dot))))
     person.rest()
@@ -105,7 +103,7 @@ test "choosing a cube puts out just the other dots that show through it while a 
       }
     }
 
-    person.tab.press_in(hands.canvas(), "escape")
+    person.tab.press_in(canvas(), "escape")
   }
 
   expect put_out > 0
@@ -120,8 +118,8 @@ test "a tap on another dot moves the glassy cube, and a drag from that only turn
   expect moves(person) == [] and sees_dot(person, corner)
 
   (x, y) = person.top_of(cube)
-  person.tab.finger_down(hands.canvas(), x, y)
-  person.tab.finger_move(hands.canvas(), x + 90.0, y)
+  person.tab.finger_down(canvas(), x, y)
+  person.tab.finger_move(canvas(), x + 90.0, y)
   person.tab.finger_up()
   wait(1s)
   expect moves(person) == [] and not sees_dot(person, corner)
@@ -149,8 +147,7 @@ test "a tap just beside the glassy cube only aims anew" {
 
 test "a hovering mouse reaches through its glassy cube, to the column behind" {
   person = Viewer.for_two(desktop, [])
-  (x, y) = person.top_of(Spot { x: 4, y: 0, level: 4 })
-  person.tab.point_at(hands.canvas(), x, y)
+  person.hover(Spot { x: 4, y: 0, level: 4 })
   person.click(Spot { x: 4, y: 0, level: 5 })
   expect moves(person) == [gold_cube(Spot { x: 4, y: -1, level: 5 })]
 }
@@ -160,8 +157,7 @@ test "a white bead stands for a dot, so it's dark behind a chosen cube" {
   person.make(:keys(11, 0))
   person.rest()
   (step, cube) = (Spot { x: 4, y: 1, level: 5 }, Spot { x: 4, y: 0, level: 6 })
-  (x, y) = person.top_of(cube.beside(:bottom))
-  person.tab.point_at(hands.canvas(), x, y)
+  person.hover(cube.beside(:bottom))
   wait(1s)
   expect color_near(person, step, -0.14, 0.0).r == 255
   person.rest()

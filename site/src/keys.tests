@@ -1,5 +1,4 @@
 import test_tabs
-import ./hands
 import ./rules/grid { Column }
 import ./testing/sight { glance }
 import ./testing/viewer { Gesture, Viewer }
@@ -35,7 +34,7 @@ test "each way that a hand can move the view, the keys can too" {
 fn play_toward(person: Viewer, arrow: Str) -> Column {
   person.tab.press(arrow)
   person.tab.press("enter")
-  hands.saved(person.tab).columns[0]
+  person.saved().columns[0]
 }
 
 test "from underneath, the up arrow still aims up the screen" {

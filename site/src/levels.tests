@@ -1,10 +1,9 @@
 // The levels in the view from above, as they're read back from the canvas.
 import test_tabs
-import ./hands
 import ./rules/grid { Column, Spot }
 import ./rules/positions { flaws_of_217, random_moves, sample_game, towers }
 import ./testing/sight { level_at, sees_dot }
-import ./testing/viewer { Viewer, desktop, phone }
+import ./testing/viewer { Viewer, column_at, desktop, phone }
 
 with test_tabs
 
@@ -52,7 +51,7 @@ test "no thread, bead, frame or cursor hides a level, however the crystal is tur
   for key in ["left", "right"] { person.tab.press(key) }
   person.rest()
 
-  position = hands.saved(person.tab).position()
+  position = person.saved().position()
   tops = position.crystal.uncovered(:gold) + position.crystal.uncovered(:azure)
   readings = tops.map(top => (top, level_at(person, top.x, top.y)))
   expect readings.filter(((top, reading)) => reading != "{top.level}") == []
@@ -74,7 +73,7 @@ test "on a phone's smallest cubes, no overhang's level runs into one on the rim"
   var person = Viewer.for_two(phone, towers()).from_above()
   person.make(:keys(each(8, 13, 15, 16, 22, 23), 0))
   person.rest()
-  silver = hands.saved(person.tab).position().crystal.uncovered(:silver)
+  silver = person.saved().position().crystal.uncovered(:silver)
   expect silver.filter(top => top.level == 4 and level_at(person, top.x, top.y) != "4") == []
 }
 
@@ -83,6 +82,6 @@ test "flaws and spurs show their levels, and a flaw has no dot" {
   person = Viewer.for_two(each(desktop, phone), [], seed_number: 217).from_above()
   expect flaws_of_217.map(((x, y)) => level_at(person, x, y)) == ["1", "2", "2", "3", "3", "3"]
   expect [(4, -2), (-2, -1), (5, -3)].map(((x, y)) => level_at(person, x, y)) == ["5", "4", "4"]
-  expect not flaws_of_217.any(((x, y)) => sees_dot(person, Spot { x, y, level: 0 }))
-  expect sees_dot(person, Spot { x: 1, y: -2, level: 0 })
+  expect not flaws_of_217.any(((x, y)) => sees_dot(person, column_at(x, y)))
+  expect sees_dot(person, column_at(1, -2))
 }

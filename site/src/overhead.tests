@@ -1,11 +1,10 @@
 // Zooming and turning the view from above, which has to keep its levels.
 import random
 import test_tabs { wait }
-import ./hands { canvas }
 import ./rules/grid { Spot }
 import ./testing/digits
 import ./testing/sight { level_at, sees_dot }
-import ./testing/viewer { Viewer, desktop }
+import ./testing/viewer { Viewer, canvas, desktop }
 
 with test_tabs
 
@@ -30,7 +29,7 @@ test "an upright pinch from above makes the crystal larger, and keeps its levels
 test "a scroll on the way to the view from above ends there, zoomed" {
   set_time_limit(120s)
   var person = Viewer()
-  hands.start(person.tab, "Two people")
+  person.start("Two people")
   person.make(:look_from_above)
   wait(400ms)
   person.make(:scroll_in_a_notch)

@@ -1,10 +1,9 @@
 // A finger aims with one tap, and only a later one can place the cube.
 import test_tabs { wait }
-import ./hands { canvas }
 import ./rules/grid { Column, Spot }
 import ./rules/opponent
 import ./rules/record { Setup }
-import ./testing/viewer { Viewer, deck, desktop }
+import ./testing/viewer { Viewer, canvas, column_at, deck, desktop }
 
 with test_tabs
 
@@ -18,16 +17,16 @@ test "a tap where Place it is about to appear only aims, and a tap on that butto
   // The "(4)" is a little below the dot.
   below = if is_zoomed { 0.0 } else { 0.29 }
   person.tap_at(person.point_in(Spot { x: 4, y: 5, level: 4 }, 0.0, below, 0.5))
-  expect hands.cubes_left(person.tab) == ["24", "24"]
-  expect hands.caption(person.tab) == "A cube at level 4. Your staircase grows from 0 to 1."
+  expect person.cubes_left() == ["24", "24"]
+  expect person.caption() == "A cube at level 4. Your staircase grows from 0 to 1."
   person.tab.tap("Place it")
-  expect hands.saved(person.tab).columns == [Column { x: 4, y: 5 }]
+  expect person.saved().columns == [Column { x: 4, y: 5 }]
 }
 
 test "wherever a tap aims on a phone, it plays nothing" {
   set_time_limit(120s)
   var person = Viewer.on_touch_screen(each((375, 553), (844, 390))), aimed = 0
-  hands.load(person.tab, Setup { seating: :two_people }, [])
+  person.load(Setup { seating: :two_people }, [])
   person = person.from_above()
   person.make(:pinch(40.0, 0.0, 1.5))
   wait(1s)
@@ -35,9 +34,9 @@ test "wherever a tap aims on a phone, it plays nothing" {
   points = [0.25, 0.7, 0.95].flat_map(down => [0.1, 0.4, 0.7, 0.85].map(across => (across, down)))
   for (across, down) in points {
     // The center is refused, so choosing it takes Place it out of the way.
-    person.tap(Spot { x: 0, y: 0, level: 0 })
+    person.tap(column_at(0, 0))
     person.tap_at((across * box.width, down * box.height))
-    expect hands.saved(person.tab).columns == []
+    expect person.saved().columns == []
     if person.tab.is_visible("Place it") { aimed += 1 }
   }
 
@@ -50,7 +49,7 @@ type Aimer = mouse | arrow_key | hint
 // The column that each of those is about to aim at, on a plain seed.
 fn column_for(person: Viewer, aimer: Aimer) -> Column {
   if aimer != :hint { return Column { x: 1, y: 0 } }
-  opponent.choose(hands.saved(person.tab).position(), :ruthless, 0) else panic("there's a move")
+  opponent.choose(person.saved().position(), :ruthless, 0) else panic("there's a move")
 }
 
 test "a touch doesn't place a cube that's only hovered over, or that's chosen while it lasts" {
@@ -58,7 +57,7 @@ test "a touch doesn't place a cube that's only hovered over, or that's chosen wh
   aimer = each(Aimer.all)
   person = Viewer.for_two(desktop, []).from_above()
   column = column_for(person, aimer)
-  (x, y) = person.top_of(deck(hands.saved(person.tab).position(), column))
+  (x, y) = person.top_of(deck(person.saved().position(), column))
   if aimer == :mouse { person.tab.point_at(canvas(), x, y) }
   person.tab.finger_down(canvas(), x, y)
   if aimer != :mouse {
@@ -66,12 +65,12 @@ test "a touch doesn't place a cube that's only hovered over, or that's chosen wh
   }
 
   wait(200ms)
-  expect hands.caption(person.tab).starts_with("A cube at level")
+  expect person.caption().starts_with("A cube at level")
   person.tab.finger_up()
   wait(1s)
-  expect hands.saved(person.tab).columns == []
+  expect person.saved().columns == []
   person.tap_at((x, y))
-  expect hands.saved(person.tab).columns == [column]
+  expect person.saved().columns == [column]
 }
 
 test "a touch on Place it doesn't place a cube that's chosen while it lasts" {
@@ -85,14 +84,14 @@ test "a touch on Place it doesn't place a cube that's chosen while it lasts" {
   wait(200ms)
   person.tab.finger_up()
   wait(1s)
-  expect hands.saved(person.tab).columns == []
+  expect person.saved().columns == []
   person.tab.tap("Place it")
-  expect hands.saved(person.tab).columns == [column]
+  expect person.saved().columns == [column]
 }
 
 test "Place it can be pressed from the keyboard" {
   person = Viewer.for_two(desktop, [])
   person.tab.press("right")
   person.tab.press_in("Place it", each("enter", "space"))
-  expect hands.saved(person.tab).columns == [Column { x: 1, y: 0 }]
+  expect person.saved().columns == [Column { x: 1, y: 0 }]
 }

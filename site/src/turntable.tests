@@ -1,6 +1,5 @@
 // Turning, tilting and zooming change the picture, and nothing else.
 import test_tabs { wait }
-import ./hands
 import ./rules/game { Game, Player }
 import ./rules/grid { Column }
 import ./rules/opponent { Strength }
@@ -19,13 +18,11 @@ const steep_views: List<List<Gesture>> = [
 test "after a drag, a tilt and a zoom, the dots are still just the legal moves" {
   set_time_limit(120s)
   var person = Viewer()
-  hands.load(person.tab, Setup { seating: :two_people }, [
-    (2, 0), (-5, 2), (0, 1), (4, -3), (-1, -3),
-  ])
+  person.load(Setup { seating: :two_people }, [(2, 0), (-5, 2), (0, 1), (4, -3), (-1, -3)])
   for gesture in each(steep_views) { person.make(gesture) }
   person.rest()
 
-  position = hands.saved(person.tab).position()
+  position = person.saved().position()
   expect position.moves.size == 5
   beaded = Player.all.flat_map(player => position.newest_staircase(player))
   columns = grid.all_columns().filter(column => not beaded.has(deck(position, column)))
@@ -65,7 +62,7 @@ test "however the view is dragged, tilted and zoomed, the game goes as it would 
   set_time_limit(180s)
   setup = Setup { strength: each(Strength.all), luck: 7 }
   var person = Viewer(), expected = Game(setup.seed())
-  hands.load(person.tab, setup, [])
+  person.load(setup, [])
   for round in rounds {
     person.make(round.before)
     person.click(deck(expected, round.column))
@@ -79,7 +76,7 @@ test "however the view is dragged, tilted and zoomed, the game goes as it would 
     }
 
     wait(2s)
-    expect hands.saved(person.tab).position().moves == expected.moves
+    expect person.saved().position().moves == expected.moves
   }
 
   expect expected.moves.size == 8

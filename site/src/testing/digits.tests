@@ -1,8 +1,7 @@
 // Reads numbers off the canvas, by comparing its pixels with the shapes below. Those follow
 // DejaVu Sans Bold, so they may need redrawing where the system's font is very different.
 import test_tabs { TestColor }
-import ../hands
-import ./viewer { Viewer }
+import ./viewer { Viewer, canvas }
 
 const alphabet = "0123456789()"
 
@@ -60,12 +59,12 @@ fn row_of(char: u8, row: Str) -> Text {
 
 fn pixels_around(person: Viewer, point: (F64, F64), size: F64) -> List<Pixel> {
   (wide, high) = ((0.9 * size).to_int_clamped(0, 99), (0.5 * size + 1.0).to_int_clamped(0, 99))
-  canvas = person.tab.bounding_box(hands.canvas())
+  box = person.tab.bounding_box(canvas())
   var pixels = List<Pixel>()
   for row in -high..=high {
     for column in -wide..=wide {
       (x, y) = (point.0.floor() + F64(column) + 0.5, point.1.floor() + F64(row) + 0.5)
-      is_on_canvas = 0.0 <= x < canvas.width.floor() and 0.0 <= y < canvas.height.floor()
+      is_on_canvas = 0.0 <= x < box.width.floor() and 0.0 <= y < box.height.floor()
       light = if is_on_canvas { luminance(person.color_at((x, y))) } else { 0.0 }
       pixels.push(Pixel { right: x - point.0, down: y - point.1, light })
     }

@@ -1,6 +1,5 @@
 // What a viewer sees on the canvas, read back from its pixels.
 import test_tabs { TestColor }
-import ../hands
 import ../rules/grid { Column, Spot }
 import ./digits
 import ./viewer { Viewer }
@@ -44,7 +43,7 @@ pub fn level_at(person: Viewer, x: Int, y: Int) -> Text {
   (column, width) = (Column { x, y }, person.cube_width())
   reach = max(0.27, 8.0 / width)
   var place = person.point_in(column.at(0), -reach, reach, 0.5)
-  if hands.saved(person.tab).position().crystal.top(column) is none {
+  if person.saved().position().crystal.top(column) is none {
     (dot, gap) = (person.top_of(column.at(0)), max(0.27 * width, 7.5))
     place = (dot.0, if place.1 < dot.1 { dot.1 - gap } else { dot.1 + gap })
   }

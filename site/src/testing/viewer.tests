@@ -1,14 +1,13 @@
-// Someone who turns the crystal, and keeps track of where things should then be on the canvas.
-// This doesn't use the page's own camera, so that a mistake there shows up.
-import test_tabs { BoundingBox, BrowserTab, TestColor, open_blank_tab, open_tab, wait }
-import ../hands { canvas }
-import ../picture/camera { Bounds }
-import ../picture/mesh
+// Someone at the page, for every page test to use. They turn the crystal, and keep track of where
+// things should then be. What they see on the canvas is in sight.tests.
+import json
+import test_tabs { BoundingBox, BrowserTab, TestColor, css, open_blank_tab, open_tab, wait }
 import ../rules/crystal { Funnel }
 import ../rules/game { Game }
 import ../rules/grid { Column, Spot }
-import ../rules/record { Setup }
+import ../rules/record { Record, Setup }
 import ../rules/seeds { SeedNumber }
+import ./projection { Projection }
 
 pub const desktop = (1280, 800)
 pub const phone = (390, 800)
@@ -25,49 +24,59 @@ pub type Gesture =
   | turn_left
   | look_from_above
 
-pub type Viewer {
-  pub readonly tab: BrowserTab,
-  showcase: BoundingBox,
-  yaw: F64 = 36.0,
-  tilt: F64 = 56.0,
-  zoom: F64 = 1.0,
-  bounds: Bounds = Bounds { level: 4.5, radius: 7.5 },
+pub type Viewer { pub readonly tab: BrowserTab, projection: Projection }
+
+pub fn canvas() -> Text { css("canvas") }
+
+// Stands for a column in the view from above, where its level makes no difference.
+pub fn column_at(x: Int, y: Int) -> Spot { Spot { x, y, level: 0 } }
+
+// The spot whose top face has the column's dot, if it has one.
+pub fn deck(position: Game, column: Column) -> Spot {
+  position.crystal.top(column)?.spot else position.crystal.next_spot(column)
 }
 
-pub fn Viewer.new() -> Viewer {
-  tab = open_tab("/")
-  tab.set_frame_rate(5)
-  Viewer { tab, showcase: hands.showcase(tab) }
+// A visit on a desktop. If it's the first, they go first against the page, on the plain seed.
+pub fn Viewer.new(address: Str = "/", browser: Str = "tab") -> Viewer {
+  Viewer.at(open_tab(address, browser: browser))
 }
 
-// A first visit, on a touch screen of this size.
+// A first visit, on a touch screen of this size. They ask for less motion, since a glide's frames
+// are slow to paint in a test.
 pub fn Viewer.on_touch_screen(size: (Int, Int)) -> Viewer {
   tab = open_blank_tab()
   tab.add_touch_screen()
   tab.resize(size.0, size.1)
   tab.set_reduced_motion(true)
   tab.visit("/")
-  tab.set_frame_rate(5)
+  person = Viewer.at(tab)
   wait(1s)
-  Viewer { tab, showcase: hands.showcase(tab) }
+  person
 }
 
-// Two people who have made these moves, and see the opening view in a window of this size. They ask
-// for less motion, since a glide's frames are slow to paint in a test.
+// Two people who have made these moves, in a window of this size. They too ask for less motion.
 pub fn Viewer.for_two(
   size: (Int, Int),
   moves: [(Int, Int)],
   funnel: Funnel = :large,
   seed_number: SeedNumber? = none,
 ) -> Viewer {
-  tab = Viewer().tab
-  tab.set_reduced_motion(true)
-  tab.resize(size.0, size.1)
-  hands.load(tab, Setup { funnel, seed_number, seating: :two_people }, moves)
+  var person = Viewer()
+  person.tab.set_reduced_motion(true)
+  person.tab.resize(size.0, size.1)
+  person.load(Setup { funnel, seed_number, seating: :two_people }, moves)
+  person
+}
 
-  // The view pulls back from a tall crystal.
-  bounds = mesh.bounds(hands.saved(tab).position().crystal, funnel)
-  Viewer { tab, showcase: hands.showcase(tab), bounds }
+fn Viewer.at(tab: BrowserTab) -> Viewer {
+  tab.set_frame_rate(5)
+  Viewer { tab, projection: Projection { showcase: showcase(tab) } }
+}
+
+// The part of the canvas that the styles leave for the crystal.
+fn showcase(tab: BrowserTab) -> BoundingBox {
+  (whole, part) = (tab.bounding_box(canvas()), tab.bounding_box(css("#showcase")))
+  BoundingBox { ..part, x: part.x - whole.x, y: part.y - whole.y }
 }
 
 // The same person, once they've pressed View from above and the picture has come to rest.
@@ -75,6 +84,35 @@ pub fn Viewer.from_above(take self) -> Viewer {
   @make(:look_from_above)
   wait(2s)
   self
+}
+
+// Hands the page a saved game, which is quicker than playing it. It's only here that the viewer
+// allows for a new size of crystal or of window.
+pub fn Viewer.load(edit self, setup: Setup, moves: [(Int, Int)]) {
+  loaded = Record { setup, columns: moves.map(((x, y)) => Column { x, y }) }
+  @tab.store(:local, "game", json.encode(loaded))
+  wait(2s)
+  expect @saved() == loaded
+  @projection.showcase = showcase(@tab)
+  @projection.fit(loaded)
+}
+
+// Goes through New game. With no number, it's on the plain seed.
+pub fn Viewer.start(self, players: Str, seed_number: Str = "") {
+  @tab.click("New game")
+  @tab.type("Players", players)
+  @tab.type("Seed number", seed_number)
+  @tab.click("Start")
+}
+
+pub fn Viewer.saved(self) -> Record {
+  record.parse(@tab.stored(:local, "game") else "") else panic("the game was saved")
+}
+
+pub fn Viewer.caption(self) -> Text { @tab.texts(css(".caption p")).join("") }
+
+pub fn Viewer.cubes_left(self) -> List<Text> {
+  @tab.texts(css(".supplies :first-child")).map(text => text.replace(" cubes left", ""))
 }
 
 // A button starts a glide, which a drag or a pinch would cut short. So rest between those.
@@ -85,42 +123,43 @@ pub fn Viewer.make(edit self, gesture: Gesture) {
       @tab.pointer_down()
       @tab.point_at(canvas(), 400.0 + right, 400.0 + down)
       @tab.pointer_up()
-      @follow(right, down)
+      @projection.drag(right, down)
     }
     :swipe(right, down) => {
       @tab.finger_down(canvas(), 400.0, 400.0)
       @tab.finger_move(canvas(), 400.0 + right, 400.0 + down)
       @tab.finger_up()
-      @follow(right, down)
+      @projection.drag(right, down)
     }
     :pinch(right, down, factor) => @pinch(right, down, factor)
     :scroll_in_a_notch => {
       @tab.scroll_by(canvas(), 0.0, -100.0)
-      @zoom *= 1.35
+      @projection.zoom *= 1.35
     }
     :scroll_all_the_way_out => {
       for _ in 0..8 { @tab.scroll_by(canvas(), 0.0, 500.0) }
-      @zoom = 0.7
+      @projection.zoom = 0.7
     }
     :keys(left, down) => {
       for _ in 0..left { @tab.press("a") }
       for _ in 0..down { @tab.press("s") }
-      (@yaw, @tilt) = (@yaw + 12.0 * F64(left), @tilt - 12.0 * F64(down))
+      @projection.yaw += 12.0 * F64(left)
+      @projection.tilt -= 12.0 * F64(down)
     }
     :turn_left => {
       @tab.click("Turn left")
-      @yaw += 90.0
+      @projection.yaw += 90.0
     }
     :look_from_above => {
       @tab.click("View from above")
-      (@yaw, @tilt, @zoom) = ((@yaw / 90.0).round() * 90.0, 90.0, 1.15)
+      @projection.look_from_above()
     }
   }
 }
 
 // The finger that's put down later is the first to move.
 fn Viewer.pinch(edit self, right: F64, down: F64, factor: F64) {
-  (x, y) = @middle()
+  (x, y) = @projection.middle()
   fingers = [(1, 1.0), (2, -1.0)]
   for (finger, way) in fingers {
     @tab.finger_down(canvas(), x + way * right, y + way * down, finger: finger)
@@ -131,12 +170,7 @@ fn Viewer.pinch(edit self, right: F64, down: F64, factor: F64) {
   }
 
   for (finger, _) in fingers { @tab.finger_up(finger: finger) }
-  @zoom *= factor
-}
-
-fn Viewer.follow(edit self, right: F64, down: F64) {
-  @yaw -= 0.4 * right
-  if @tilt < 90.0 or down < -20.0 { @tilt += 0.4 * down }
+  @projection.zoom *= factor
 }
 
 // Takes the mouse off the canvas, and lets the picture come to rest.
@@ -145,21 +179,24 @@ pub fn Viewer.rest(self) {
   wait(2s)
 }
 
-fn Viewer.middle(self) -> (F64, F64) {
-  (@showcase.x + @showcase.width / 2.0, @showcase.y + @showcase.height / 2.0)
-}
-
 // Where a point should be that's this many cube widths from the center of a cube.
 pub fn Viewer.point_in(self, cube: Spot, east: F64, south: F64, up: F64) -> (F64, F64) {
-  (x, y, height) = (F64(cube.x) + east, F64(cube.y) + south, F64(cube.level) + up - @bounds.level)
-  (yaw, tilt) = (@yaw.to_radians(), @tilt.to_radians())
-  (right, near) = (x * yaw.cos() - y * yaw.sin(), x * yaw.sin() + y * yaw.cos())
-  down = near * tilt.sin() - height * tilt.cos()
-  (@middle().0 + right * @cube_width(), @middle().1 + down * @cube_width())
+  @projection.point_in(cube, east, south, up)
 }
 
 // Where the middle of a cube's top face should be.
 pub fn Viewer.top_of(self, spot: Spot) -> (F64, F64) { @point_in(spot, 0.0, 0.0, 0.5) }
+
+pub fn Viewer.cube_width(self) -> F64 { @projection.cube_width() }
+
+pub fn Viewer.color_at(self, point: (F64, F64)) -> TestColor {
+  @tab.color_at(canvas(), point.0, point.1)
+}
+
+pub fn Viewer.hover(self, spot: Spot) {
+  (x, y) = @top_of(spot)
+  @tab.point_at(canvas(), x, y)
+}
 
 pub fn Viewer.click(self, spot: Spot) { @click_at(@top_of(spot)) }
 
@@ -175,21 +212,4 @@ pub fn Viewer.tap_at(self, point: (F64, F64)) {
   @tab.finger_down(canvas(), point.0, point.1)
   @tab.finger_up()
   wait(1s)
-}
-
-// From above, the view also pulls back from the fifth terrace's corners as they swing out.
-pub fn Viewer.cube_width(self) -> F64 {
-  yaw = @yaw.to_radians()
-  is_askew = @tilt == 90.0 and @yaw.floor_mod(90.0) != 0.0
-  corners = if is_askew { 2.5 + 5.0 * (yaw.cos().abs() + yaw.sin().abs()) } else { 0.0 }
-  @zoom * min(@showcase.width, @showcase.height) / (2.0 * max(@bounds.radius, corners))
-}
-
-pub fn Viewer.color_at(self, point: (F64, F64)) -> TestColor {
-  @tab.color_at(canvas(), point.0, point.1)
-}
-
-// The spot whose top face has the column's dot, if it has one.
-pub fn deck(position: Game, column: Column) -> Spot {
-  position.crystal.top(column)?.spot else position.crystal.next_spot(column)
 }
