@@ -1,46 +1,47 @@
-import test_tabs { BrowserTab, wait }
-import ./hands { canvas, caption, open_for_two, play, sheen_at }
+import test_tabs { wait }
 import ./rules/opponent
+import ./testing/sight { color_near, sees_dot, sheen_at }
+import ./testing/viewer { Viewer, canvas, desktop, on_column }
 
 with test_tabs
 
 test "clicks grow gold and azure cubes in turn, on the seed and over its rim" {
-  tab = open_for_two()
-  expect (sheen_at(tab, 3, 1), sheen_at(tab, -5, 2)) == ("silver", "air")
-  play(tab, [(3, 1), (-5, 2)])
-  expect (sheen_at(tab, 3, 1), sheen_at(tab, -5, 2)) == ("gold", "azure")
+  person = Viewer.for_two(desktop, []).from_above()
+  expect (sheen_at(person, 3, 1), sheen_at(person, -5, 2)) == ("silver", "air")
+  person.play([(3, 1), (-5, 2)])
+  expect (sheen_at(person, 3, 1), sheen_at(person, -5, 2)) == ("gold", "azure")
 }
 
 test "a move against the rim rule is explained, and doesn't use up the turn" {
-  tab = open_for_two()
-  play(tab, [(0, 0)])
-  expect caption(tab) == "The center never grows."
-  play(tab, [(2, 2)])
-  expect caption(tab) == "There’s no exposed edge here for a cube to grow on."
-  play(tab, [(1, 0), (1, 0)])
-  expect caption(tab) == "This terrace can’t rise any higher here. Try nearer the rim."
-  expect (sheen_at(tab, 2, 2), sheen_at(tab, 1, 0)) == ("silver", "gold")
+  person = Viewer.for_two(desktop, []).from_above()
+  person.play([(0, 0)])
+  expect person.caption() == "The center never grows."
+  person.play([(2, 2)])
+  expect person.caption() == "There’s no exposed edge here for a cube to grow on."
+  person.play([(1, 0), (1, 0)])
+  expect person.caption() == "This terrace can’t rise any higher here. Try nearer the rim."
+  expect (sheen_at(person, 2, 2), sheen_at(person, 1, 0)) == ("silver", "gold")
 }
 
 test "a double click grows just one cube" {
-  tab = open_for_two()
-  hands.hover(tab, 4, 0)
-  tab.double_click(canvas())
-  hands.hover(tab, 0, 0)
+  person = Viewer.for_two(desktop, []).from_above()
+  person.hover(on_column(4, 0))
+  person.tab.double_click(canvas())
+  person.hover(on_column(0, 0))
   wait(2s)
-  expect sheen_at(tab, 4, 0) == "gold"
+  expect sheen_at(person, 4, 0) == "gold"
 }
 
 test "a double click that closes the rules doesn't grow a cube behind them" {
-  tab = open_for_two()
-  tab.click("How to play")
-  tab.double_click("Got it")
-  expect hands.cubes_left(tab) == ["24", "24"]
+  person = Viewer.for_two(desktop, []).from_above()
+  person.tab.click("How to play")
+  person.tab.double_click("Got it")
+  expect person.cubes_left() == ["24", "24"]
 
   // Nor is the second click kept for later.
   wait(1s)
-  tab.click("Turn left")
-  expect hands.cubes_left(tab) == ["24", "24"]
+  person.tab.click("Turn left")
+  expect person.cubes_left() == ["24", "24"]
 }
 
 test "a double click on any button that goes away does no more than one click" {
@@ -51,162 +52,158 @@ test "a double click on any button that goes away does no more than one click" {
     ("New game", "Start", 0),
     ("Hint", "Place it", 1),
   )
-  tab = open_for_two()
-  tab.scroll_by(canvas(), 0.0, -100.0)
-  tab.click(opener)
-  if button == "Start" { tab.type("Seed number", "") }
+  person = Viewer.for_two(desktop, []).from_above()
+  person.tab.scroll_by(canvas(), 0.0, -100.0)
+  person.tab.click(opener)
+  if button == "Start" { person.tab.type("Seed number", "") }
   wait(1s)
-  tab.double_click(button)
-  expect hands.saved(tab).columns.size == cubes
+  person.tab.double_click(button)
+  expect person.saved().columns.size == cubes
 
   // There was a move to make under that button.
   wait(1s)
-  tab.pointer_down()
-  tab.pointer_up()
-  expect hands.saved(tab).columns.size == cubes + 1
+  person.tab.pointer_down()
+  person.tab.pointer_up()
+  expect person.saved().columns.size == cubes + 1
 }
 
 test "holding Enter on the Hint button doesn't play the hint" {
   set_time_limit(120s)
-  tab = open_for_two()
-  tab.focus("Hint")
-  tab.key_down("enter")
+  person = Viewer.for_two(desktop, []).from_above()
+  person.tab.focus("Hint")
+  person.tab.key_down("enter")
   wait(1s)
-  tab.key_repeat("enter")
-  tab.key_up("enter")
-  expect hands.cubes_left(tab) == ["24", "24"]
-  tab.press("enter")
-  expect hands.cubes_left(tab) == ["23", "24"]
+  person.tab.key_repeat("enter")
+  person.tab.key_up("enter")
+  expect person.cubes_left() == ["24", "24"]
+  person.tab.press("enter")
+  expect person.cubes_left() == ["23", "24"]
 }
 
 test "a drag grows nothing, even if it ends where it began" {
-  tab = open_for_two()
-  hands.hover(tab, 4, 0)
-  tab.pointer_down()
-  hands.hover(tab, 3, 0)
-  hands.hover(tab, 4, 0)
-  tab.pointer_up()
-  play(tab, [(0, 4)])
-  expect (sheen_at(tab, 4, 0), sheen_at(tab, 0, 4)) == ("silver", "gold")
+  person = Viewer.for_two(desktop, []).from_above()
+  person.hover(on_column(4, 0))
+  person.tab.pointer_down()
+  person.hover(on_column(3, 0))
+  person.hover(on_column(4, 0))
+  person.tab.pointer_up()
+  person.play([(0, 4)])
+  expect (sheen_at(person, 4, 0), sheen_at(person, 0, 4)) == ("silver", "gold")
 }
 
 test "a finger aims with one tap, and places with a second on the same column" {
-  tab = open_for_two()
-  hands.tap(tab, 4, 0)
-  hands.tap(tab, 0, 4)
-  hands.tap(tab, 0, 4)
-  expect (sheen_at(tab, 4, 0), sheen_at(tab, 0, 4)) == ("silver", "gold")
+  person = Viewer.for_two(desktop, []).from_above()
+  person.tap(on_column(4, 0))
+  person.tap(on_column(0, 4))
+  person.tap(on_column(0, 4))
+  expect (sheen_at(person, 4, 0), sheen_at(person, 0, 4)) == ("silver", "gold")
 }
 
 test "a tap can be confirmed with a button, which is only offered for a legal move" {
-  tab = open_for_two()
-  hands.tap(tab, 2, 2)
-  expect not tab.is_visible("Place it")
-  hands.tap(tab, 2, 1)
-  tab.click("Place it")
-  expect hands.cubes_left(tab) == ["23", "24"]
+  person = Viewer.for_two(desktop, []).from_above()
+  person.tap(on_column(2, 2))
+  expect not person.tab.is_visible("Place it")
+  person.tap(on_column(2, 1))
+  person.tab.click("Place it")
+  expect person.cubes_left() == ["23", "24"]
 }
 
 test "the arrow keys follow the screen, however the crystal is turned" {
   set_time_limit(120s)
-  tab = open_for_two()
-  for _ in 0..each(0..4) { tab.press("q") }
+  person = Viewer.for_two(desktop, []).from_above()
+  for _ in 0..each(0..4) { person.tab.press("q") }
 
   wait(2s)
   for key in ["right", "right", "right", "down", "left", "up", "up", "enter", "enter"] {
-    tab.press(key)
+    person.tab.press(key)
   }
 
   wait(2s)
-  expect sheen_at(tab, 2, -1) == "gold"
-  expect hands.cubes_left(tab) == ["23", "24"]
+  expect sheen_at(person, 2, -1) == "gold"
+  expect person.cubes_left() == ["23", "24"]
 }
 
 test "a hint waits to be accepted, even if the mouse moves, and goes when the game changes" {
   set_time_limit(120s)
-  tab = open_for_two()
-  tab.click("Hint")
+  person = Viewer.for_two(desktop, []).from_above()
+  person.tab.click("Hint")
   wait(1s)
-  hands.hover(tab, 0, 0)
-  expect hands.cubes_left(tab) == ["24", "24"]
-  tab.click("Place it")
-  expect hands.cubes_left(tab) == ["23", "24"]
-  tab.press("h")
+  person.hover(on_column(0, 0))
+  expect person.cubes_left() == ["24", "24"]
+  person.tab.click("Place it")
+  expect person.cubes_left() == ["23", "24"]
+  person.tab.press("h")
   wait(1s)
-  expect tab.is_visible("Place it")
-  tab.press("ctrl+z")
-  expect hands.cubes_left(tab) == ["24", "24"]
-  expect not tab.is_visible("Place it")
+  expect person.tab.is_visible("Place it")
+  person.tab.press("ctrl+z")
+  expect person.cubes_left() == ["24", "24"]
+  expect not person.tab.is_visible("Place it")
 }
 
 test "a click that misses the cube being offered only moves the aim" {
-  tab = open_for_two()
-  tab.press("right")
-  play(tab, [(4, 0)])
-  expect hands.cubes_left(tab) == ["24", "24"]
-  play(tab, [(4, 0)])
-  expect hands.cubes_left(tab) == ["23", "24"]
-}
-
-fn has_dot(tab: BrowserTab, x: Int, y: Int) -> Bool {
-  color = hands.color_at(tab, F64(x), F64(y))
-  min(color.r, min(color.g, color.b)) > 200
+  person = Viewer.for_two(desktop, []).from_above()
+  person.tab.press("right")
+  person.play([(4, 0)])
+  expect person.cubes_left() == ["24", "24"]
+  person.play([(4, 0)])
+  expect person.cubes_left() == ["23", "24"]
 }
 
 test "a dot goes when its face loses its edge, and a cube that can be capped is framed" {
-  tab = open_for_two()
-  expect has_dot(tab, 3, 0) and has_dot(tab, 5, 0) and not has_dot(tab, 3, 3)
-  play(tab, [(2, 0)])
-  expect not has_dot(tab, 3, 0) and has_dot(tab, 3, 1)
-  expect hands.color_at(tab, 2.44, 0.0).g < 100
-  play(tab, [(-2, 0)])
-  expect hands.color_at(tab, 2.44, 0.0).g > 150
+  person = Viewer.for_two(desktop, []).from_above()
+  expect sees_dot(person, on_column(3, 0)) and sees_dot(person, on_column(5, 0))
+  expect not sees_dot(person, on_column(3, 3))
+  person.play([(2, 0)])
+  expect not sees_dot(person, on_column(3, 0)) and sees_dot(person, on_column(3, 1))
+  expect color_near(person, on_column(2, 0), 0.44, 0.0).g < 100
+  person.play([(-2, 0)])
+  expect color_near(person, on_column(2, 0), 0.44, 0.0).g > 150
 }
 
 test "the glassy cube shows where the next one would go, in its player's sheen" {
-  tab = open_for_two()
-  hands.hover(tab, 1, 0)
+  person = Viewer.for_two(desktop, []).from_above()
+  person.hover(on_column(1, 0))
   wait(1s)
-  expect [0, 1, 2].map(x => sheen_at(tab, x, 0)) == ["silver", "gold", "silver"]
-  tab.hover("Hint")
+  expect [0, 1, 2].map(x => sheen_at(person, x, 0)) == ["silver", "gold", "silver"]
+  person.tab.hover("Hint")
   wait(1s)
-  expect sheen_at(tab, 1, 0) == "silver"
+  expect sheen_at(person, 1, 0) == "silver"
 }
 
 test "a hint that arrives after an undo is dropped" {
   set_time_limit(120s)
-  tab = open_for_two()
-  play(tab, [(4, 0)])
-  tab.press("h")
-  tab.press("ctrl+z")
+  person = Viewer.for_two(desktop, []).from_above()
+  person.play([(4, 0)])
+  person.tab.press("h")
+  person.tab.press("ctrl+z")
   wait(1s)
-  expect not tab.is_visible("Place it")
+  expect not person.tab.is_visible("Place it")
 }
 
 test "a hint that's asked for just after an undo is given" {
   set_time_limit(120s)
-  tab = open_for_two()
-  play(tab, [(4, 0)])
-  for key in ["h", "ctrl+z", "h"] { tab.press(key) }
+  person = Viewer.for_two(desktop, []).from_above()
+  person.play([(4, 0)])
+  for key in ["h", "ctrl+z", "h"] { person.tab.press(key) }
   wait(1s)
-  expect tab.is_visible("Place it")
+  expect person.tab.is_visible("Place it")
 }
 
 test "however the game changes during a hint, asking again gives one for the game as it is" {
   set_time_limit(120s)
-  tab = open_for_two()
-  play(tab, [(4, 0)][..each(0, 1)])
-  tab.press("h")
+  person = Viewer.for_two(desktop, []).from_above()
+  person.play([(4, 0)][..each(0, 1)])
+  person.tab.press("h")
   match each("move", "undo", "new game") {
-    "move" => hands.click(tab, 0, 4)
-    "undo" => tab.press("ctrl+z")
-    else => hands.start(tab, "Two people")
+    "move" => person.click(on_column(0, 4))
+    "undo" => person.tab.press("ctrl+z")
+    else => person.start("Two people")
   }
 
-  asked = hands.saved(tab)
-  tab.press("h")
+  asked = person.saved()
+  person.tab.press("h")
   wait(1s)
-  tab.click("Place it")
-  expect hands.saved(tab).columns.get(asked.columns.size)
+  person.tab.click("Place it")
+  expect person.saved().columns.get(asked.columns.size)
     == opponent.choose(asked.position(), :ruthless, asked.setup.luck)
 }

@@ -5,7 +5,7 @@ import ./rules/grid { Spot }
 import ./rules/positions { forks, random_moves, sample_game, twin_flights, won_by_height }
 import ./rules/record { Setup }
 import ./testing/sight { bead_at, bead_number_at, color_near, light }
-import ./testing/viewer { Gesture, Viewer, column_at, desktop, phone }
+import ./testing/viewer { Gesture, Viewer, desktop, on_column, phone }
 
 with test_tabs
 
@@ -175,9 +175,9 @@ test "on seed 217, a move that changes no score still moves the foot's bead" {
   person =
     Viewer.for_two(desktop, [(2, 0), (-4, 0), (2, 1), (-4, 2)], seed_number: 217).from_above()
   expect beaded(person)[0] == [(2, 0), (2, 1)]
-  person.hover(column_at(1, 2))
+  person.hover(on_column(1, 2))
   expect person.caption() == "A cube at level 3. Neither score changes yet."
-  person.click(column_at(1, 2))
+  person.click(on_column(1, 2))
   person.rest()
   expect beaded(person)[0] == [(1, 2), (2, 1)]
   expect bead_number_at(person, Spot { x: 1, y: 2, level: 3 }) == "1"

@@ -1,6 +1,6 @@
 import test_tabs { wait }
-import ./hands { play }
 import ./rules/record { Seating }
+import ./testing/viewer { Viewer, desktop }
 
 with test_tabs, Speaker = Silence {}
 
@@ -18,38 +18,38 @@ fn heard() -> List<F64> {
 }
 
 test "a cube chimes just when the sound is on" {
-  tab = hands.open_for_two()
-  play(tab, [(3, 0)])
+  person = Viewer.for_two(desktop, []).from_above()
+  person.play([(3, 0)])
   expect heard() == [440.0]
-  tab.click("Mute")
-  play(tab, [(0, 2)])
+  person.tab.click("Mute")
+  person.play([(0, 2)])
   expect heard() == [440.0]
-  tab.click("Unmute")
-  play(tab, [(-4, 0)])
+  person.tab.click("Unmute")
+  person.play([(-4, 0)])
   expect heard() == [440.0, 523.0]
-  expect hands.saved(tab).columns.size == 3
+  expect person.saved().columns.size == 3
 }
 
 test "the page's opening cube chimes" {
-  tab = hands.open_against_page()
-  hands.start(tab, "The page goes first")
+  person = Viewer().from_above()
+  person.start("The page goes first")
   wait(2s)
-  expect hands.saved(tab).columns.size == 1
+  expect person.saved().columns.size == 1
   expect heard().size == 1
 }
 
 test "whoever goes first, each cube chimes once, or none does if the page is muted" {
   (seating, is_muted) = (each(Seating.all), each(false, true))
-  tab = hands.open_against_page()
-  if is_muted { tab.click("Mute") }
-  hands.start(tab, seating.title)
+  person = Viewer().from_above()
+  if is_muted { person.tab.click("Mute") }
+  person.start(seating.title)
   wait(2s)
-  play(tab, [(1, 0), (-1, 0)])
-  cubes = hands.saved(tab).columns.size
+  person.play([(1, 0), (-1, 0)])
+  cubes = person.saved().columns.size
   expect cubes >= 2 and heard().size == if is_muted { 0 } else { cubes }
 }
 
 test "the cubes chime in the game that a visitor finds, with no need to start one" {
-  play(hands.open_against_page(), [(1, 0)])
+  Viewer().from_above().play([(1, 0)])
   expect heard().size == 2
 }

@@ -3,7 +3,7 @@ import test_tabs
 import ./rules/grid { Column, Spot }
 import ./rules/positions { flaws_of_217, random_moves, sample_game, towers }
 import ./testing/sight { level_at, sees_dot }
-import ./testing/viewer { Viewer, column_at, desktop, phone }
+import ./testing/viewer { Viewer, desktop, on_column, phone }
 
 with test_tabs
 
@@ -82,6 +82,6 @@ test "flaws and spurs show their levels, and a flaw has no dot" {
   person = Viewer.for_two(each(desktop, phone), [], seed_number: 217).from_above()
   expect flaws_of_217.map(((x, y)) => level_at(person, x, y)) == ["1", "2", "2", "3", "3", "3"]
   expect [(4, -2), (-2, -1), (5, -3)].map(((x, y)) => level_at(person, x, y)) == ["5", "4", "4"]
-  expect not flaws_of_217.any(((x, y)) => sees_dot(person, column_at(x, y)))
-  expect sees_dot(person, column_at(1, -2))
+  expect not flaws_of_217.any(((x, y)) => sees_dot(person, on_column(x, y)))
+  expect sees_dot(person, on_column(1, -2))
 }

@@ -3,7 +3,7 @@ import test_tabs { wait }
 import ./rules/grid { Column, Spot }
 import ./rules/opponent
 import ./rules/record { Setup }
-import ./testing/viewer { Viewer, canvas, column_at, deck, desktop }
+import ./testing/viewer { Viewer, canvas, deck, desktop, on_column }
 
 with test_tabs
 
@@ -34,7 +34,7 @@ test "wherever a tap aims on a phone, it plays nothing" {
   points = [0.25, 0.7, 0.95].flat_map(down => [0.1, 0.4, 0.7, 0.85].map(across => (across, down)))
   for (across, down) in points {
     // The center is refused, so choosing it takes Place it out of the way.
-    person.tap(column_at(0, 0))
+    person.tap(on_column(0, 0))
     person.tap_at((across * box.width, down * box.height))
     expect person.saved().columns == []
     if person.tab.is_visible("Place it") { aimed += 1 }

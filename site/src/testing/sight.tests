@@ -2,7 +2,7 @@
 import test_tabs { TestColor }
 import ../rules/grid { Column, Spot }
 import ./digits
-import ./viewer { Viewer }
+import ./viewer { Viewer, on_column }
 
 // A bead is white where its step is a legal move.
 pub type Bead = missing | dark | white
@@ -25,6 +25,13 @@ pub fn glance(person: Viewer) -> List<TestColor> {
 pub fn sees_dot(person: Viewer, spot: Spot) -> Bool {
   color = person.color_at(person.top_of(spot))
   color.a > 128 and min(color.r, min(color.g, color.b)) > 200
+}
+
+// From above, the sheen of a column's top, or "air". This looks beside any mark that's on it.
+pub fn sheen_at(person: Viewer, x: Int, y: Int) -> Text {
+  color = color_near(person, on_column(x, y), 0.17, -0.31)
+  if color.a < 255 { return "air" }
+  if color.r > color.b + 90 { "gold" } else if color.b > color.r + 120 { "azure" } else { "silver" }
 }
 
 // This looks beside the bead's number.

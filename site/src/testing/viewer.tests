@@ -29,7 +29,7 @@ pub type Viewer { pub readonly tab: BrowserTab, projection: Projection }
 pub fn canvas() -> Text { css("canvas") }
 
 // Stands for a column in the view from above, where its level makes no difference.
-pub fn column_at(x: Int, y: Int) -> Spot { Spot { x, y, level: 0 } }
+pub fn on_column(x: Int, y: Int) -> Spot { Spot { x, y, level: 0 } }
 
 // The spot whose top face has the column's dot, if it has one.
 pub fn deck(position: Game, column: Column) -> Spot {
@@ -110,6 +110,8 @@ pub fn Viewer.saved(self) -> Record {
 }
 
 pub fn Viewer.caption(self) -> Text { @tab.texts(css(".caption p")).join("") }
+
+pub fn Viewer.report(self) -> List<Text> { @tab.texts(css(".report > *")) }
 
 pub fn Viewer.cubes_left(self) -> List<Text> {
   @tab.texts(css(".supplies :first-child")).map(text => text.replace(" cubes left", ""))
@@ -212,4 +214,12 @@ pub fn Viewer.tap_at(self, point: (F64, F64)) {
   @tab.finger_down(canvas(), point.0, point.1)
   @tab.finger_up()
   wait(1s)
+}
+
+// Clicks these columns from above, and leaves the page time to answer each.
+pub fn Viewer.play(self, moves: [(Int, Int)]) {
+  for (x, y) in moves {
+    @click(on_column(x, y))
+    wait(1500ms)
+  }
 }
