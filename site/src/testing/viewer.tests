@@ -1,4 +1,4 @@
-// Someone at the page, for every page test to use. They turn the crystal, and keep track of where
+// Someone at the page, for page tests to use. They play, turn the crystal, and keep track of where
 // things should then be. What they see on the canvas is in sight.tests.
 import json
 import test_tabs { BoundingBox, BrowserTab, TestColor, css, open_blank_tab, open_tab, wait }
@@ -112,6 +112,13 @@ pub fn Viewer.saved(self) -> Record {
 pub fn Viewer.caption(self) -> Text { @tab.texts(css(".caption p")).join("") }
 
 pub fn Viewer.report(self) -> List<Text> { @tab.texts(css(".report > *")) }
+
+pub fn Viewer.seed_name(self) -> Text { @tab.texts(css(".seed-name")).join("") }
+
+// What the open New game dialog has in its fields.
+pub fn Viewer.choices(self) -> List<Text> {
+  ["Seed number", "Seed crystal", "The page’s strength", "Players"].map(field => @tab.value(field))
+}
 
 pub fn Viewer.cubes_left(self) -> List<Text> {
   @tab.texts(css(".supplies :first-child")).map(text => text.replace(" cubes left", ""))
