@@ -2,19 +2,7 @@
 // A stylus taps as a finger does. Stet's page tests have no stylus.
 import assert from "node:assert/strict";
 import { setTimeout as sleep } from "node:timers/promises";
-import { ask, close, open, send, texts, twoFrames } from "./support/chromium.mjs";
-
-const moves = async () => (await ask("JSON.parse(localStorage.game).columns")).map(({ x, y }) => [x, y]);
-
-// Where the middle of a cube's top face is in the opening view, which is 15 cubes across.
-async function topOf(x, y, level) {
-  const box = await ask(`document.querySelector("#showcase").getBoundingClientRect().toJSON()`);
-  const [yaw, tilt] = [36, 56].map((degrees) => (degrees * Math.PI) / 180);
-  const right = x * Math.cos(yaw) - y * Math.sin(yaw);
-  const down = (x * Math.sin(yaw) + y * Math.cos(yaw)) * Math.sin(tilt) - (level - 4) * Math.cos(tilt);
-  const scale = Math.min(box.width, box.height) / 15;
-  return { x: box.x + box.width / 2 + right * scale, y: box.y + box.height / 2 + down * scale };
-}
+import { close, moves, open, send, texts, topOf, twoFrames } from "./support/chromium.mjs";
 
 async function pen(type, point, rest = {}) {
   await send("Input.dispatchMouseEvent", { type, pointerType: "pen", ...point, ...rest });

@@ -149,6 +149,19 @@ test "a click that misses the cube being offered only moves the aim" {
   expect person.cubes_left() == ["23", "24"]
 }
 
+test "a double click that misses the chosen cube only moves the aim, and a later click plays" {
+  person = Viewer.for_two(desktop, [])
+  dot = Spot { x: 0, y: 4, level: 4 }
+  person.tab.press("right")
+  expect person.caption().starts_with("A cube at level 2.")
+  person.hover(dot)
+  person.tab.double_click(canvas())
+  expect person.saved().columns == [] and person.caption().starts_with("A cube at level 5.")
+  wait(1s)
+  person.click(dot)
+  expect person.saved().columns == [Column { x: 0, y: 4 }]
+}
+
 test "a dot goes when its face loses its edge, and a cube that can be capped is framed" {
   person = Viewer.for_two(desktop, []).from_above()
   expect sees_dot(person, on_column(3, 0)) and sees_dot(person, on_column(5, 0))

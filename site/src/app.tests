@@ -13,6 +13,17 @@ test "the rules open and close, and the game's keys rest while they're open" {
   expect tab.is_visible("Place it")
 }
 
+test "the rules say how to play from the keyboard, and list each command once" {
+  tab = open_tab("/")
+  tab.click("How to play")
+  tab.click("Keyboard")
+  expect tab.has_text(css("details"), "Aim with the arrow keys, and press Enter to place a cube.")
+  expect tab.texts(css("details dt")) == [
+    "Turn left", "Turn right", "Turn a little left", "Turn a little right", "Look from higher up",
+    "Look from lower down", "Zoom in", "Zoom out", "View from above", "Hint", "Undo",
+  ]
+}
+
 test "on a phone, the scores and the whole crystal are on the first screen" {
   (width, height) = each((390, 800), (320, 660))
   tab = open_tab("/")

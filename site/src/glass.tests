@@ -5,6 +5,7 @@ import ./rules/game { Move }
 import ./rules/grid { Spot }
 import ./rules/opponent
 import ./rules/positions { sample_game }
+import ./rules/record { Setup }
 import ./testing/sight { color_near, light, sees_dot }
 import ./testing/viewer { Viewer, canvas, deck, desktop, phone }
 
@@ -163,4 +164,16 @@ test "a white bead stands for a dot, so it's dark behind a chosen cube" {
   person.rest()
   person.tap(cube.beside(:bottom))
   expect moves(person).size == 2 and color_near(person, step, -0.14, 0.0).r < 170
+}
+
+test "a tap on the chosen column's wall, well below the glassy cube, places that cube" {
+  var person = Viewer.on_touch_screen((390, 844))
+  person.load(Setup { seating: :two_people }, [(4, 4), (-4, 0)])
+  person.tap(Spot { x: 4, y: 4, level: 5 })
+  expect moves(person).size == 2
+
+  // This is on the silver south wall, at level 3.
+  box = person.tab.bounding_box(canvas())
+  person.tap_at((210.0 - box.x, 594.0 - box.y))
+  expect moves(person)[2..] == [gold_cube(Spot { x: 4, y: 4, level: 6 })]
 }

@@ -1,7 +1,8 @@
 import test_tabs
-import ./rules/grid { Column }
+import ./rules/grid { Column, Spot }
+import ./rules/positions { sample_game }
 import ./testing/sight { glance }
-import ./testing/viewer { Gesture, Viewer }
+import ./testing/viewer { Gesture, Viewer, desktop }
 
 with test_tabs
 
@@ -58,4 +59,42 @@ test "each arrow aims its own way on the screen, from any side and any height" {
       person.tab.press("ctrl+z")
     }
   }
+}
+
+test "the arrow keys stop at the fifth terrace, and Enter there only plays a legal move" {
+  person = Viewer.for_two(desktop, []).from_above()
+  for _ in 0..8 { person.tab.press("right") }
+  expect person.caption() == "A cube at level 4. Your staircase grows from 0 to 1."
+
+  refusal = "A cube here wouldn’t share a face with the crystal."
+  for _ in 0..8 { person.tab.press("down") }
+  expect person.caption() == refusal
+  person.tab.press("enter")
+  expect person.saved().columns == [] and person.caption() == refusal
+
+  for key in ["up", "enter"] { person.tab.press(key) }
+  expect person.saved().columns == [Column { x: 5, y: 4 }]
+}
+
+test "E undoes Q's turn" {
+  person = Viewer.for_two(desktop, sample_game)
+  opening = glance(person)
+  person.tab.press("q")
+  expect glance(person) != opening
+  person.tab.press("e")
+  expect glance(person) == opening
+}
+
+test "a new game keeps a quarter turn, and goes back to the opening tilt and zoom" {
+  set_time_limit(120s)
+  (person, after_q) = (Viewer(), Viewer(browser: "after q"))
+  for key in ["q", "s", "s", "+"] { person.tab.press(key) }
+  after_q.tab.press("q")
+  expect glance(person) != glance(after_q)
+  person.start("Two people")
+  expect glance(person) == glance(after_q)
+
+  // The seed looks the same from each side, but a quarter turn shows (4, 0) where (0, 4) was.
+  person.click(Spot { x: 0, y: 4, level: 4 })
+  expect person.saved().columns == [Column { x: 4, y: 0 }]
 }

@@ -114,3 +114,17 @@ test "after any two switches, the picture moves just if it's in the rainbow and 
     expect (middle(person) != first) == (is_lit and not is_still)
   }
 }
+
+test "Rainbow light goes with an Undo, and is back on when the crystal is finished again" {
+  set_time_limit(120s)
+  var person = Viewer.for_two(desktop, won_by_height)
+  expect person.caption() == "The crystal is finished. Drag to turn it in the light."
+  person.tab.click("Rainbow light")
+  expect person.tab.attribute("Rainbow light", "aria-pressed") == "false"
+  person.tab.click("Undo")
+  expect not person.tab.is_visible("Rainbow light")
+
+  person = person.from_above()
+  person.play(won_by_height[47..])
+  expect person.tab.attribute("Rainbow light", "aria-pressed") == "true"
+}

@@ -1,4 +1,5 @@
 import test_tabs { css, wait }
+import ./rules/grid { Spot }
 import ./rules/positions { sample_game }
 import ./testing/sight { Bead, bead_at, sheen_at }
 import ./testing/viewer { Viewer, desktop, on_column }
@@ -72,4 +73,16 @@ test "on seed 217, spurs score nothing, and a preview tells of a new top level o
   expect person.caption() == "A cube at level 3. Your staircase ends at level 3, not 2."
   person.play([(0, 2)])
   expect person.tab.texts(css(".gold li")) == ["3"]
+}
+
+test "spent caps are struck through, a fourth is refused, and Undo gives one back" {
+  person = Viewer.for_two(desktop, [(4, 0), (4, 0), (4, 2), (4, 2), (0, 4), (0, 4), (-4, 0)])
+  expect person.tab.texts(css(".azure .spent")) == ["0 caps"]
+  person.click(Spot { x: -4, y: 0, level: 5 })
+  expect person.saved().columns.size == 7
+  expect person.caption() == "That would be a cap, and you have none left."
+
+  for _ in 0..2 { person.tab.click("Undo") }
+  expect person.tab.texts(css(".azure .supplies span")) == ["22 cubes left", "1 cap"]
+  expect person.tab.texts(css(".spent")) == []
 }

@@ -53,15 +53,27 @@ export async function ask(expression) {
 export const twoFrames = () => ask("new Promise(done => requestAnimationFrame(() => requestAnimationFrame(done)))");
 export const texts = (selector) => ask(`[...document.querySelectorAll("${selector}")].map(e => e.textContent)`);
 
-// Opens the page on a touch screen of this size, with a new game for two people.
-export async function open(width, height) {
+export const moves = async () => (await ask("JSON.parse(localStorage.game).columns")).map(({ x, y }) => [x, y]);
+
+// Where the middle of a cube's top face is in the opening view, which is 15 cubes across.
+export async function topOf(x, y, level) {
+  const box = await ask(`document.querySelector("#showcase").getBoundingClientRect().toJSON()`);
+  const [yaw, tilt] = [36, 56].map((degrees) => (degrees * Math.PI) / 180);
+  const right = x * Math.cos(yaw) - y * Math.sin(yaw);
+  const down = (x * Math.sin(yaw) + y * Math.cos(yaw)) * Math.sin(tilt) - (level - 4) * Math.cos(tilt);
+  const scale = Math.min(box.width, box.height) / 15;
+  return { x: box.x + box.width / 2 + right * scale, y: box.y + box.height / 2 + down * scale };
+}
+
+// Opens the page in a window of this size, with a new game for two people.
+export async function open(width, height, { hasTouch = true } = {}) {
   sessionId = undefined;
   const { browserContextId } = await send("Target.createBrowserContext");
   const { targetId } = await send("Target.createTarget", { url: "about:blank", browserContextId });
   ({ sessionId } = await send("Target.attachToTarget", { targetId, flatten: true }));
   await send("Page.enable");
-  await send("Emulation.setDeviceMetricsOverride", { width, height, deviceScaleFactor: 1, mobile: true });
-  await send("Emulation.setTouchEmulationEnabled", { enabled: true });
+  await send("Emulation.setDeviceMetricsOverride", { width, height, deviceScaleFactor: 1, mobile: hasTouch });
+  await send("Emulation.setTouchEmulationEnabled", { enabled: hasTouch });
   const setup = { seed: "large", seating: "two_people", strength: "keen", luck: 0 };
   const game = JSON.stringify({ setup, columns: [] });
   await send("Page.addScriptToEvaluateOnNewDocument", { source: `localStorage.game = '${game}'` });
