@@ -15,13 +15,24 @@ const spin_tilt = 46.0
 // From above, a drag may stray this many pixels up before it tilts the view.
 const upward_slack = 20.0
 
+// From above, a drag only turns the crystal at first, and `strayed` is how many pixels it has gone
+// down meanwhile. A drag that's tilting goes on doing so, even if it comes back to the top.
+data Drag { is_tilting: Bool = false, strayed: F64 = 0.0 }
+
+type MotionKind = scroll | drag | pinch
+
+table kind_of(pointer_count: Int) -> MotionKind {
+  0    => :scroll
+  1    => :drag
+  else => :pinch
+}
+
 // The camera glides from where it's shown toward its goal.
 var shown = Camera {}
 var goal = Camera {}
 var is_spinning = false
 
-// How far a drag from above has gone down from where it began. It's none once the drag has tilted.
-var strayed: F64? = none
+var drag = Drag {}
 
 // The size of the canvas, in CSS pixels.
 pub var width = 0.0
@@ -72,35 +83,42 @@ fn steer(toward: Camera) {
   @is_spinning = false
 }
 
-pub fn begin_drag() { @strayed = 0.0 }
+pub fn begin_drag() { @drag = Drag {} }
 
-// The crystal stays under a hand that's dragging it, so this doesn't glide. But a glide to the view
-// from above goes on, unless a drag tilts the crystal.
 pub fn follow(motion: gestures.Motion) {
   // From above, or on the way there, a pinch or a scroll neither tilts nor turns the view.
-  claim if old @goal.tilt == camera.overhead and motion.pointer_count != 1 {
+  spec is_pinch_or_scroll = motion.pointer_count != 1
+  claim if old @goal.tilt == camera.overhead and is_pinch_or_scroll {
     @goal.tilt == camera.overhead and identical(@goal.yaw, old @goal.yaw)
   }
 
-  if @goal.tilt != camera.overhead {
-    @strayed = none
-  } else if motion.pointer_count != 1 {
-    // A finger that outlasts a pinch is a drag from above.
-    if @strayed is none { begin_drag() }
-    (@shown, @goal) = (@shown.zoomed(motion.scale), @goal.zoomed(motion.scale))
-    return
+  match kind_of(motion.pointer_count) {
+    :pinch | :scroll if @is_overhead => zoom_from_above(motion.scale)
+    :drag if @is_overhead and not @drag.is_tilting => drag_from_above(motion.dx, motion.dy)
+    else => move_freely(motion.dx, motion.dy, motion.scale)
   }
+}
 
-  (around, down) = (-motion.dx * degrees_per_pixel, (@strayed else 0.0) + motion.dy)
-  if @strayed is not none and down >= -upward_slack {
-    @strayed = down
-    @shown = @shown.turned(around, 0.0)
-    @goal.yaw = @shown.yaw
-  } else {
-    @strayed = none
-    @shown = @shown.turned(around, down * degrees_per_pixel).zoomed(motion.scale)
-    steer(@shown)
-  }
+// The crystal stays under the hand that moves it, so this ends any glide.
+fn move_freely(right: F64, down: F64, factor: F64) {
+  @drag = Drag { is_tilting: true }
+  @shown = @shown.turned(-right * degrees_per_pixel, down * degrees_per_pixel).zoomed(factor)
+  steer(@shown)
+}
+
+// A glide to the view from above goes on, unless the drag strays far enough to tilt the crystal.
+fn drag_from_above(right: F64, down: F64) {
+  @drag.strayed += down
+  if @drag.strayed < -upward_slack { return move_freely(right, @drag.strayed, 1.0) }
+  @shown = @shown.turned(-right * degrees_per_pixel, 0.0)
+  @goal.yaw = @shown.yaw
+}
+
+fn zoom_from_above(factor: F64) {
+  (@shown, @goal) = (@shown.zoomed(factor), @goal.zoomed(factor))
+
+  // A finger that outlasts a pinch has to stray before it tilts, like any drag from above.
+  @drag.is_tilting = false
 }
 
 pub fn turn_left() { steer(@goal.turned(quarter_turn, 0.0)) }
