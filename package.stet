@@ -5,10 +5,11 @@ limits site
   may connect to self
 
   // The rules, the opponent and the session that calls them may not ask how the view is turned.
-  only site/src/aim, site/src/buttons, site/src/keys, site/src/lamp, site/src/new_game, site/src/stage may use site/src/turntable.stet
+  only site/src/aim, site/src/buttons, site/src/keys, site/src/lamp, site/src/new_game, site/src/pointer, site/src/stage may use site/src/turntable.stet
 
   // Nor may they ask a module that can.
-  only site/src/buttons, site/src/keys, site/src/stage may use site/src/aim.stet
+  only site/src/buttons, site/src/keys, site/src/pointer, site/src/stage may use site/src/aim.stet
+  only site/src/stage may use site/src/pointer.stet
   only site/src/buttons, site/src/stage may use site/src/lamp.stet, site/src/new_game.stet
   only site/src/app, site/src/stage may use site/src/buttons.stet, site/src/stage.stet
   only site/src/app, site/src/help may use site/src/keys.stet

@@ -1,5 +1,5 @@
-// Where the next cube is being aimed. A mouse aims by hovering and places with a click. A finger
-// or a stylus aims with one tap and places with another, even if the stylus can hover.
+// Where the next cube is being aimed. The aim follows a hovering mouse, until a tap, an arrow key
+// or a hint chooses a column.
 import ./picture/camera { Point }
 import ./picture/pieces
 import ./picture/scene { Cursor }
@@ -24,7 +24,7 @@ pub live column: Column? = match @target {
 
 pub live cursor = @column.map(aimed => scene.cursor_at(session.current, aimed)) else Cursor.hidden
 
-live is_chosen = @column is not none and @target is :chosen(_)
+pub live is_chosen = @column is not none and @target is :chosen(_)
 
 // The glassy cube, unless it's only following the mouse.
 pub live chosen_cube: Spot? = if @is_chosen and @cursor is :ghost(cube) { cube.spot } else { none }
@@ -36,13 +36,9 @@ task drop_stale_choice {
   if @target is :chosen(_) { clear() }
 }
 
-fn column_at(point: Point) -> Column? {
+pub fn column_at(point: Point) -> Column? {
   spot = try pieces.spot_at(@visible_pieces, turntable.lens, point)
   spot.column()
-}
-
-pub fn is_on_chosen_cube(point: Point) -> Bool {
-  @chosen_cube is some(cube) and pieces.is_on_ghost(cube, turntable.lens, point)
 }
 
 pub fn clear() { @target = :nothing }
@@ -53,37 +49,9 @@ pub fn hover(point: Point?) {
   @target = if point is some(at) { :under_mouse(at) } else { :nothing }
 }
 
-pub fn click(point: Point) {
-  // A click on the chosen cube plays that cube's column, whatever is behind it. So does a tap.
-  claim if old @chosen_cube is some(cube) and pieces.is_on_ghost(cube, old turntable.lens, point) {
-    any session.play(played) returned _ { played == cube.column() }
-  }
-
-  // Hovering has shown nothing in that case, so a click that misses the hint mustn't place a cube.
-  if @is_chosen { return tap(point, @chosen_cube) }
-  @target = :under_mouse(point)
-  place()
-}
-
-// `offered` is the cube that was chosen when the touch began. A hint may have come since.
-pub fn tap(point: Point, offered: Spot?) {
-  claim if offered is some(cube) and offered == old @chosen_cube {
-    if pieces.is_on_ghost(cube, old turntable.lens, point) {
-      any session.play(played) returned _ { played == cube.column() }
-    }
-  }
-
-  if confirms(point, offered) { return place() }
-  tapped = column_at(point) else return clear()
-  @target = :chosen(tapped)
-}
-
-fn confirms(point: Point, offered: Spot?) -> Bool {
-  // What would be placed is the cube that was chosen before the touch began.
-  claim if result { offered is some(cube) and @column == cube.column() }
-
-  cube = offered else return false
-  offered == @chosen_cube and (is_on_chosen_cube(point) or column_at(point) == cube.column())
+// Off the crystal, this drops the aim.
+pub fn choose_at(point: Point) {
+  @target = if column_at(point) is some(found) { :chosen(found) } else { :nothing }
 }
 
 // Moves the aim along whichever of the crystal's rows run closest to that way on the screen. With

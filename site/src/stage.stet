@@ -1,32 +1,19 @@
-// The canvas, and what the pointer does there.
+// The canvas, the loop that paints it, and its caption.
 import browser
 import page { Rect }
-import extra/gestures
-import ./buttons { ViewButtons }
-import ./turntable
 import ./aim
-import ./picture/camera { Point }
+import ./buttons { ViewButtons }
+import ./lamp
 import ./picture/highlight
 import ./picture/pieces
-import ./lamp
-import ./rules/grid { Spot }
-import ./session
-import ./words
 import ./picture/scene { Scene }
+import ./pointer { PlaceButton }
+import ./session
+import ./turntable
+import ./words
 
 // A hidden tab gets no frames, and shouldn't leap ahead when it's shown again.
 const longest_frame_ms = 250.0
-
-var pointers = gestures.Pointers.new()
-
-// The browser also reports a click after a drag or a tap.
-var is_mouse_click = false
-
-// A tap can only place the cube that was chosen when it began.
-var chosen_at_press: Spot? = none
-
-// A drag drops the aim, unless it starts on the chosen cube.
-var drag_keeps_aim = false
 
 live highlights = highlight.of(session.current)
 
@@ -84,43 +71,10 @@ fn animate(canvas: HTMLCanvasElement) {
   }
 }
 
-fn press_pointer(event: PointerEvent) {
-  @pointers.press(event)
-  turntable.begin_drag()
-  @chosen_at_press = aim.chosen_cube
-  @drag_keeps_aim = aim.is_on_chosen_cube(Point { x: event.x, y: event.y })
-}
-
-fn move_pointer(event: PointerEvent) {
-  if @pointers.move(event) is some(motion) {
-    if not @drag_keeps_aim { aim.clear() }
-    turntable.follow(motion)
-  } else if not event.touch {
-    aim.hover(Point { x: event.x, y: event.y })
-  }
-}
-
-fn lift_pointer(event: PointerEvent) {
-  // The click that follows a finger or a stylus is never taken for a mouse's.
-  claim if event.touch or event.pen { not @is_mouse_click }
-
-  stayed_put = @pointers.lift(event)
-  is_touch = event.touch or event.pen
-  if stayed_put and is_touch { aim.tap(Point { x: event.x, y: event.y }, @chosen_at_press) }
-  @is_mouse_click = stayed_put and not is_touch
-}
-
-// Only the first click in a row counts. The others would make the next player's move for them, or
-// one that's behind a button that has just gone.
-fn click(event: PointerEvent) {
-  if @is_mouse_click and event.click_count == 1 { aim.click(Point { x: event.x, y: event.y }) }
-  @is_mouse_click = false
-}
-
 pub view Stage() {
   <section class="stage" class.rainbow={lamp.is_rainbow}>
     <div id="showcase"></div>
-    <div role="presentation" on.click={click(event)}>
+    <div role="presentation" on.click={pointer.click(event)}>
       <canvas
         class.aiming={aim.cursor is :ghost(_)}
         id="crystal"
@@ -130,12 +84,12 @@ pub view Stage() {
         on.keydown.enter={if not event.repeat { aim.place() }}
         on.keydown.escape={aim.clear()}
         on.mount={await animate(element)}
-        on.pointerdown={if event.button == 0 { press_pointer(event) }}
-        on.pointermove={move_pointer(event)}
-        on.pointerup={lift_pointer(event)}
-        on.pointerleave={aim.hover(none)}
-        on.pointercancel={@pointers.cancel(event)}
-        on.wheel.prevent={turntable.follow(gestures.wheel(event, always_zooms: true))}
+        on.pointerdown={pointer.press(event)}
+        on.pointermove={pointer.move(event)}
+        on.pointerup={pointer.lift(event)}
+        on.pointerleave={pointer.leave()}
+        on.pointercancel={pointer.cancel(event)}
+        on.wheel.prevent={pointer.scroll(event)}
       ></canvas>
     </div>
     <ViewButtons/>
@@ -144,18 +98,4 @@ pub view Stage() {
       if aim.chosen_cube is some(cube) { <PlaceButton key={cube}/> }
     </div>
   </section>
-}
-
-// A tap's click goes to whatever is under the finger once it has lifted. So each chosen cube gets a
-// new button, which only takes a click that began on it, or one from the keyboard.
-view PlaceButton() {
-  var is_pressed = false
-
-  <button
-    class="primary small"
-    on.pointerdown={@is_pressed = true}
-    on.click={if @is_pressed or event.click_count == 0 { aim.place() }}
-  >
-    "Place it"
-  </button>
 }
