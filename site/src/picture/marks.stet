@@ -15,12 +15,13 @@ pub fn paint_opening(pen: CanvasRenderingContext2D, opening: Opening, lens: Lens
   deck = mesh.outline(lens, opening.deck, :top)
   trace_shape(pen, shrunk(deck, 0.88))
   match opening.kind {
-    :ledge => {}
+    :plain => {}
     :cap => stroke(pen, warning, 0.05 * lens.scale)
-    :overhang => stroke(pen, light.white.css(opacity: 0.12 * (1.0 - slant(lens))), 1.0)
+    :overhang(wall) => {
+      stroke(pen, light.white.css(opacity: 0.12 * (1.0 - slant(lens))), 1.0)
+      paint_ledge(pen, opening.deck, wall, lens)
+    }
   }
-
-  if opening.wall is some(wall) { paint_ledge(pen, opening.deck, wall, lens) }
 
   trace_shape(pen, shrunk(deck, 0.13))
   pen.fill_style = light.white.css(opacity: 0.8)

@@ -5,12 +5,12 @@ import ../rules/grid { Column, Side, Spot }
 import ./camera { Lens, Point }
 import ./mesh { Face }
 
-pub type OpeningKind = ledge | cap | overhang
+// An overhang's mark is on a ledge, which juts out from the cube on its `wall` side.
+pub type OpeningKind = plain | cap | overhang(wall: Side)
 
 // The mark for a legal move, which is drawn on top of `deck`. That's the cube that the new one
-// would stand on, or for an overhang, the empty spot itself. An overhang's mark juts out from the
-// cube on its `wall` side.
-pub data Opening { deck: Spot, kind: OpeningKind, wall: Side? = none }
+// would stand on, or for an overhang, the empty spot itself.
+pub data Opening { deck: Spot, kind: OpeningKind }
 
 pub type Piece = face(Face) | opening(Opening)
 
@@ -34,11 +34,12 @@ pub spec fn show_crystal(pieces: [Piece], crystal: Crystal) -> Bool {
 spec fn marks_a_move(opening: Opening, game: Game) -> Bool {
   column = opening.deck.column() else return false
   (crystal, deck) = (game.crystal, opening.deck)
-  wall = if opening.kind == :overhang { wall_beside(crystal, deck) } else { none }
-  game.refusal(column) is none and opening.wall == wall and match opening.kind {
-    :ledge => crystal.is_uncovered(deck, :silver) or crystal.is_uncovered(deck, game.turn().sheen)
+  game.refusal(column) is none and match opening.kind {
+    :plain => crystal.is_uncovered(deck, :silver) or crystal.is_uncovered(deck, game.turn().sheen)
     :cap => crystal.is_uncovered(deck, game.turn().rival().sheen)
-    :overhang => crystal.top(column) is none and deck == crystal.next_spot(column)
+    :overhang(wall) => crystal.top(column) is none
+      and deck == crystal.next_spot(column)
+      and wall_beside(crystal, deck) == wall
   }
 }
 
@@ -74,17 +75,22 @@ pub fn of(game: Game, shows_openings: Bool) -> List<Piece> {
 }
 
 fn opening_at(game: Game, column: Column) -> Opening {
+  proved require game.refusal(column) is none
   claim result.deck.column() == column
-  claim if game.refusal(column) is none { marks_a_move(result, game) }
+  claim marks_a_move(result, game)
   claim every other: Opening {
     if marks_a_move(other, game) and other.deck.column() == column { other == result }
   }
 
   match game.crystal.top(column) {
-    some(cube) => Opening { deck: cube.spot, kind: if game.is_cap(column) { :cap } else { :ledge } }
+    some(cube) => Opening { deck: cube.spot, kind: if game.is_cap(column) { :cap } else { :plain } }
     none => {
       deck = game.crystal.next_spot(column)
-      Opening { deck, kind: :overhang, wall: wall_beside(game.crystal, deck) }
+      wall = wall_beside(game.crystal, deck)
+
+      // Every new cube shares a face with the crystal, so there's always a wall.
+      prove wall is not none
+      Opening { deck, kind: :overhang(wall else never) }
     }
   }
 }

@@ -21,19 +21,22 @@ test "the marks are on the lips of the terraces, around the rim, and on a rival'
   all = of(played([(3, 3)]), true)
   kinds =
     all.filter_map(piece => if piece is :opening(opening) { some(opening.kind) } else { none })
-  expect OpeningKind.all.map(kind => kinds.count(other => other == kind)) == [4 + 12 + 23, 1, 28]
+  expect kinds.count(kind => kind == :plain) == 4 + 12 + 23
+  expect kinds.count(kind => kind == :cap) == 1
+  expect kinds.count(kind => kind is :overhang(_)) == 28
 }
 
 test "an overhang's ledge juts out from the rim or, at a corner, from its neighbor" {
   game = played([(4, 3)])
-  walls = [(4, 2), (0, -4), (4, 4), (3, 0)].map(((x, y)) => opening_at(game, Column { x, y }).wall)
-  expect walls == [some(:west), some(:south), some(:north), none]
+  kinds = [(4, 2), (0, -4), (4, 4), (3, 0)].map(((x, y)) => opening_at(game, Column { x, y }).kind)
+  expect kinds == [:overhang(:west), :overhang(:south), :overhang(:north), :plain]
 }
 
 test "every overhang has a wall to jut from" (luck: u16, cubes: u8, number: SeedNumber?) {
   game = played_at_random(Funnel.all[luck % 2], luck, cubes % 48, number: number)
-  for opening in game.legal_columns().map(column => opening_at(game, column)) {
-    expect (opening.wall is some(wall) and wall.rise == 0) == (opening.kind == :overhang)
+  for column in game.legal_columns() {
+    juts = opening_at(game, column).kind is :overhang(wall) and wall.rise == 0
+    expect juts == (game.crystal.top(column) is none)
   }
 }
 

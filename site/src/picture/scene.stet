@@ -85,17 +85,17 @@ fn Scene.paint_piece(self, pen: CanvasRenderingContext2D, piece: Piece) {
 fn Scene.label_piece(self, pen: CanvasRenderingContext2D, piece: Piece) {
   claim if piece is :face(face) and face.side == :top { marks.paint_level(face: face) called }
   claim before marks.paint_level(_, face, _, _) { piece == :face(face) and face.side == :top }
-  claim if piece is :opening(opening) and opening.kind == :overhang {
+  claim if piece is :opening(opening) and opening.kind is :overhang(_) {
     marks.paint_overhang_level(deck: opening.deck) called
   }
 
   claim before marks.paint_overhang_level(_, deck, _) {
-    piece is :opening(opening) and opening.deck == deck and opening.kind == :overhang
+    piece is :opening(opening) and opening.deck == deck and opening.kind is :overhang(_)
   }
 
   match piece {
     :face(face) if face.side == :top => marks.paint_level(pen, face, @lens, @lighting)
-    :opening(opening) if opening.kind == :overhang =>
+    :opening(opening) if opening.kind is :overhang(_) =>
       marks.paint_overhang_level(pen, opening.deck, @lens)
     else => {}
   }
