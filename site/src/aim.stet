@@ -7,7 +7,7 @@ import ./rules/grid { Column, Side, Spot }
 import ./session
 import ./turntable
 
-type Target = nothing | under_mouse(Point) | chosen(Column)
+type Target = nothing | under_mouse(Point) | chosen_column(Column)
 
 var target = Target.nothing
 
@@ -19,21 +19,21 @@ pub live column: Column? = match @target {
   _ if not session.awaits_person => none
   :nothing => none
   :under_mouse(point) => column_at(point)
-  :chosen(chosen) => chosen
+  :chosen_column(aimed) => aimed
 }
 
 pub live cursor = @column.map(aimed => scene.cursor_at(session.current, aimed)) else Cursor.hidden
 
-pub live is_chosen = @column is not none and @target is :chosen(_)
+pub live has_chosen_column = @column is not none and @target is :chosen_column(_)
 
 // The glassy cube, unless it's only following the mouse.
-pub live chosen_cube: Spot? = if @is_chosen and @cursor is :ghost(cube) { cube.spot } else { none }
+pub live chosen_cube: Spot? = if @has_chosen_column and @cursor is :glassy_cube(cube) { cube.spot } else { none }
 
 task drop_stale_choice {
   restart on session.current, session.setup
 
   suggest.stop()
-  if @target is :chosen(_) { clear() }
+  if @target is :chosen_column(_) { clear() }
 }
 
 pub fn column_at(point: Point) -> Column? {
@@ -45,13 +45,13 @@ pub fn clear() { @target = :nothing }
 
 // A hint stays put while the mouse travels to it.
 pub fn hover(point: Point?) {
-  if @is_chosen { return }
+  if @has_chosen_column { return }
   @target = if point is some(at) { :under_mouse(at) } else { :nothing }
 }
 
 // Off the crystal, this drops the aim.
 pub fn choose_at(point: Point) {
-  @target = if column_at(point) is some(found) { :chosen(found) } else { :nothing }
+  @target = if column_at(point) is some(found) { :chosen_column(found) } else { :nothing }
 }
 
 // Moves the aim along whichever of the crystal's rows run closest to that way on the screen. With
@@ -75,8 +75,8 @@ pub action suggest() {
 }
 
 // The canvas takes the focus, so that Enter then places the cube.
-fn choose(chosen: Column) {
-  @target = :chosen(chosen)
+fn choose(column: Column) {
+  @target = :chosen_column(column)
   Window.focus("crystal")
 }
 

@@ -83,14 +83,14 @@ fn pick(point: Point, device: Device) {
   // the cube was chosen before the touch began.
   spec may_place = device == :mouse or old (@latest.chosen_cube == aim.chosen_cube)
   claim if may_place and old aim.chosen_cube is some(cube) {
-    if pieces.is_on_ghost(cube, old turntable.lens, point) {
+    if pieces.is_on_glassy_cube(cube, old turntable.lens, point) {
       any session.play(played) returned _ { played == cube.column() }
     }
   }
 
   if confirms(point, device) {
     aim.place()
-  } else if device.taps or aim.is_chosen {
+  } else if device.taps or aim.has_chosen_column {
     // While a column is chosen, hovering shows nothing, so even a click has to aim first.
     aim.choose_at(point)
   } else {
@@ -114,7 +114,7 @@ fn confirms(point: Point, device: Device) -> Bool {
 }
 
 fn is_on_chosen_cube(point: Point) -> Bool {
-  aim.chosen_cube is some(cube) and pieces.is_on_ghost(cube, turntable.lens, point)
+  aim.chosen_cube is some(cube) and pieces.is_on_glassy_cube(cube, turntable.lens, point)
 }
 
 // A tap's click goes to whatever is under the finger once it has lifted. So each chosen cube gets a

@@ -76,7 +76,7 @@ pub view Stage() {
     <div id="showcase"></div>
     <div role="presentation" on.click={pointer.click(event)}>
       <canvas
-        class.aiming={aim.cursor is :ghost(_)}
+        class.aiming={aim.cursor is :glassy_cube(_)}
         id="crystal"
         tabindex="0"
         role="application"

@@ -29,7 +29,7 @@ pub fn Highlight.paint(
   pen: CanvasRenderingContext2D,
   drawn: [Piece],
   lens: Lens,
-  chosen: Spot?,
+  chosen_cube: Spot?,
 ) {
   // Each step gets one bead, and they count from 1 at the foot.
   claim paint_bead.calls.size == @steps.size
@@ -37,7 +37,7 @@ pub fn Highlight.paint(
     number == paint_bead.calls.size + 1
       and @steps.get(number - 1) is some(step)
       and identical(at, lens.top_of(step))
-      and is_white == covers_a_dot(step, drawn, lens, chosen)
+      and is_white == covers_a_dot(step, drawn, lens, chosen_cube)
   }
 
   color = light.tint(@sheen).mix(light.white, 0.6)
@@ -55,7 +55,7 @@ pub fn Highlight.paint(
 
   for i, point in points {
     pen.global_alpha = opacities[i]
-    is_white = covers_a_dot(@steps[i], drawn, lens, chosen)
+    is_white = covers_a_dot(@steps[i], drawn, lens, chosen_cube)
     paint_bead(pen, point, max(0.21 * lens.scale, 7.0), color, i + 1, is_white)
   }
 
@@ -63,13 +63,13 @@ pub fn Highlight.paint(
 }
 
 // A bead that covers a dot stands in for it. No dot shows through another column's chosen cube.
-fn covers_a_dot(step: Spot, drawn: [Piece], lens: Lens, chosen: Spot?) -> Bool {
+fn covers_a_dot(step: Spot, drawn: [Piece], lens: Lens, chosen_cube: Spot?) -> Bool {
   spec has_dot = any opening: Opening { opening.deck == step and drawn.has(:opening(opening)) }
   claim if result { has_dot }
-  claim if chosen is none { result == has_dot }
+  claim if chosen_cube is none { result == has_dot }
 
-  if chosen is some(cube) and cube.column() != step.column() {
-    if pieces.is_on_ghost(cube, lens, lens.top_of(step)) { return false }
+  if chosen_cube is some(cube) and cube.column() != step.column() {
+    if pieces.is_on_glassy_cube(cube, lens, lens.top_of(step)) { return false }
   }
 
   drawn.any(piece => piece is :opening(opening) and opening.deck == step)

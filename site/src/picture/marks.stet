@@ -9,9 +9,9 @@ import ./pieces { Opening }
 
 const warning = "#ff4f8b"
 
-pub fn paint_opening(pen: CanvasRenderingContext2D, opening: Opening, lens: Lens, chosen: Spot?) {
+pub fn paint_opening(pen: CanvasRenderingContext2D, opening: Opening, lens: Lens, chosen_cube: Spot?) {
   pen.save()
-  mask_chosen_cube(pen, opening.deck, lens, chosen)
+  mask_chosen_cube(pen, opening.deck, lens, chosen_cube)
   deck = mesh.outline(lens, opening.deck, :top)
   trace_shape(pen, shrunk(deck, 0.88))
   match opening.kind {
@@ -48,8 +48,8 @@ fn paint_ledge(pen: CanvasRenderingContext2D, deck: Spot, wall: Side, lens: Lens
 }
 
 // A tap on the chosen cube can't reach another column, so no other column's mark is painted there.
-fn mask_chosen_cube(pen: CanvasRenderingContext2D, deck: Spot, lens: Lens, chosen: Spot?) {
-  cube = chosen else return
+fn mask_chosen_cube(pen: CanvasRenderingContext2D, deck: Spot, lens: Lens, chosen_cube: Spot?) {
+  cube = chosen_cube else return
   if cube.column() == deck.column() { return }
 
   // Clipping is slow, and a cube and a mark that are this far apart can't overlap.
@@ -65,7 +65,7 @@ fn mask_chosen_cube(pen: CanvasRenderingContext2D, deck: Spot, lens: Lens, chose
 }
 
 // A glassy cube, to show where the next one would go.
-pub fn paint_ghost(pen: CanvasRenderingContext2D, spot: Spot, color: Color, lens: Lens) {
+pub fn paint_glassy_cube(pen: CanvasRenderingContext2D, spot: Spot, color: Color, lens: Lens) {
   for side in Side.all {
     if not lens.sees(side) { continue }
     trace_shape(pen, mesh.outline(lens, spot, side))

@@ -147,8 +147,8 @@ pub fn spot_at(pieces: [Piece], lens: Lens, point: Point) -> Spot? {
 }
 
 // The glassy cube is painted over the whole crystal, so every part of it is in sight.
-pub fn is_on_ghost(ghost: Spot, lens: Lens, point: Point) -> Bool {
-  mesh.silhouette(lens, ghost).any(outline => encloses(outline, point))
+pub fn is_on_glassy_cube(cube: Spot, lens: Lens, point: Point) -> Bool {
+  mesh.silhouette(lens, cube).any(outline => encloses(outline, point))
 }
 
 fn Piece.hides(self, lens: Lens, point: Point) -> Bool { self is :face(_) and @covers(lens, point) }

@@ -10,12 +10,12 @@ import ./light { Lighting }
 import ./marks
 import ./pieces { Piece }
 
-pub type Cursor = hidden | ghost(Cube) | refused(deck: Spot)
+pub type Cursor = hidden | glassy_cube(Cube) | refused(deck: Spot)
 
 pub fn cursor_at(game: Game, column: Column) -> Cursor {
-  // There's a ghost just if the move is legal, and it's the cube that the move would add.
+  // There's a glassy cube just if the move is legal, and it's the cube that the move would add.
   claim match result {
-    :ghost(cube) => game.after(column) is some(next)
+    :glassy_cube(cube) => game.after(column) is some(next)
       and next.crystal.holds(cube)
       and not game.crystal.has(cube.spot)
     :refused(deck) => game.refusal(column) is not none and deck.column() == column
@@ -23,7 +23,7 @@ pub fn cursor_at(game: Game, column: Column) -> Cursor {
   }
 
   spot = game.crystal.next_spot(column)
-  if game.refusal(column) is none { return :ghost(Cube { spot, sheen: game.turn().sheen }) }
+  if game.refusal(column) is none { return :glassy_cube(Cube { spot, sheen: game.turn().sheen }) }
   :refused(game.crystal.top(column)?.spot else spot)
 }
 
@@ -62,7 +62,7 @@ pub fn Scene.paint(self, pen: CanvasRenderingContext2D) {
 
   match @cursor {
     :hidden => {}
-    :ghost(cube) => marks.paint_ghost(pen, cube.spot, light.tint(cube.sheen), @lens)
+    :glassy_cube(cube) => marks.paint_glassy_cube(pen, cube.spot, light.tint(cube.sheen), @lens)
     :refused(deck) => marks.paint_cross(pen, deck, @lens)
   }
 
