@@ -1,6 +1,7 @@
 // Paints the faces of cubes.
 import browser
 import ./camera { Lens, Point }
+import ./drawing { stroke, trace_line, trace_shape }
 import ./light { Color, Lighting }
 import ./mesh { Face, Fold }
 
@@ -66,7 +67,7 @@ fn paint_glint(pen: CanvasRenderingContext2D, at: Point, size: F64) {
 // A player's cube has a little hopper etched into each face.
 fn paint_growth_lines(pen: CanvasRenderingContext2D, points: [Point]) {
   for size in [0.7, 0.4] {
-    trace_shape(pen, shrunk(points, size))
+    trace_shape(pen, mesh.shrunk(points, size))
     pen.fill_style = "rgb(90 0 110 / 0.09)"
     pen.fill()
     stroke(pen, light.white.css(opacity: 0.22), 1.0)
@@ -90,40 +91,4 @@ fn trace_folds(pen: CanvasRenderingContext2D, face: Face, points: [Point], kind:
     pen.move_to(points[i].x, points[i].y)
     pen.line_to(points[(i + 1) % 4].x, points[(i + 1) % 4].y)
   }
-}
-
-pub fn shrunk(points: [Point], size: F64) -> List<Point> {
-  middle = points[0].mix(points[2], 0.5)
-  points.map(point => middle.mix(point, size))
-}
-
-pub fn trace_line(pen: CanvasRenderingContext2D, points: [Point]) {
-  pen.begin_path()
-  for point in points { pen.line_to(point.x, point.y) }
-}
-
-pub fn trace_shape(pen: CanvasRenderingContext2D, points: [Point]) {
-  trace_line(pen, points)
-  pen.close_path()
-}
-
-pub fn stroke(pen: CanvasRenderingContext2D, color: Str, width: F64) {
-  pen.stroke_style = color
-  pen.line_width = width
-  pen.stroke()
-}
-
-fn font(size: F64) -> Text { "600 {size.round()}px system-ui, sans-serif" }
-
-pub fn width_of(pen: CanvasRenderingContext2D, text: Str, size: F64) -> F64 {
-  pen.font = font(size)
-  pen.measure_text(text).width
-}
-
-// Writes digits, centered on a point.
-pub fn write(pen: CanvasRenderingContext2D, text: Str, at: Point, size: F64, color: Str) {
-  pen.font = font(size)
-  pen.text_align = :center
-  pen.fill_style = color
-  pen.fill_text(text, at.x, at.y + 0.36 * size)
 }

@@ -6,7 +6,7 @@ import ../rules/game { Game, Player }
 import ../rules/grid { Spot }
 import ../rules/stairs
 import ./camera { Lens, Point }
-import ./facets { stroke, trace_line }
+import ./drawing { stroke, trace_line }
 import ./light { Color }
 import ./pieces { Opening, Piece }
 
@@ -83,7 +83,7 @@ fn paint_bead(
   number: Int,
   is_white: Bool,
 ) {
-  claim any facets.write(_, text, _, _, _) returned _ { text == "{number}" }
+  claim any drawing.write(_, text, _, _, _) returned _ { text == "{number}" }
 
   (ink, paper) = if is_white { (light.night, light.white) } else { (color, light.night) }
   pen.begin_path()
@@ -91,5 +91,5 @@ fn paint_bead(
   pen.fill_style = paper.css()
   pen.fill()
   stroke(pen, ink.css(), radius / 6.0)
-  facets.write(pen, "{number}", at, 1.25 * radius, ink.css())
+  drawing.write(pen, "{number}", at, 1.25 * radius, ink.css())
 }

@@ -2,7 +2,7 @@
 import browser
 import ../rules/grid { Side, Spot }
 import ./camera { Lens, Point }
-import ./facets { shrunk, stroke, trace_line, trace_shape }
+import ./drawing { stroke, trace_line, trace_shape }
 import ./light { Color, Lighting }
 import ./mesh { Face }
 import ./pieces { Opening }
@@ -13,7 +13,7 @@ pub fn paint_opening(pen: CanvasRenderingContext2D, opening: Opening, lens: Lens
   pen.save()
   mask_chosen_cube(pen, opening.deck, lens, chosen_cube)
   deck = mesh.outline(lens, opening.deck, :top)
-  trace_shape(pen, shrunk(deck, 0.88))
+  trace_shape(pen, mesh.shrunk(deck, 0.88))
   match opening.kind {
     :plain => {}
     :cap => stroke(pen, warning, 0.05 * lens.scale)
@@ -23,7 +23,7 @@ pub fn paint_opening(pen: CanvasRenderingContext2D, opening: Opening, lens: Lens
     }
   }
 
-  trace_shape(pen, shrunk(deck, 0.13))
+  trace_shape(pen, mesh.shrunk(deck, 0.13))
   pen.fill_style = light.white.css(opacity: 0.8)
   pen.fill()
   pen.restore()
@@ -76,7 +76,7 @@ pub fn paint_glassy_cube(pen: CanvasRenderingContext2D, spot: Spot, color: Color
 }
 
 pub fn paint_cross(pen: CanvasRenderingContext2D, deck: Spot, lens: Lens) {
-  ends = shrunk(mesh.outline(lens, deck, :top), 0.5)
+  ends = mesh.shrunk(mesh.outline(lens, deck, :top), 0.5)
   for i in 0..2 {
     trace_line(pen, [ends[i], ends[i + 2]])
     stroke(pen, warning, 3.0)
@@ -119,14 +119,14 @@ fn paint_label(
   ink: Color,
   paper: Color,
 ) {
-  claim facets.write.calls.size == 1
-  claim before facets.write(_, written, _, _, _) { written == text }
+  claim drawing.write.calls.size == 1
+  claim before drawing.write(_, written, _, _, _) { written == text }
 
   size = max(0.24 * lens.scale, 9.0)
-  (width, height) = (facets.width_of(pen, text, size) + 0.2 * size, 1.1 * size)
+  (width, height) = (drawing.width_of(pen, text, size) + 0.2 * size, 1.1 * size)
   pen.begin_path()
   pen.round_rect(at.x - width / 2.0, at.y - height / 2.0, width, height, 0.25 * size)
   pen.fill_style = paper.css()
   pen.fill()
-  facets.write(pen, text, at, size, ink.css())
+  drawing.write(pen, text, at, size, ink.css())
 }

@@ -29,6 +29,12 @@ pub fn outline(lens: Lens, spot: Spot, side: Side) -> List<Point> {
   corners(spot, side).map(corner => lens.project(corner))
 }
 
+// A face's outline, at this share of its size and with the same middle.
+pub fn shrunk(points: [Point], size: F64) -> List<Point> {
+  middle = points[0].mix(points[2], 0.5)
+  points.map(point => middle.mix(point, size))
+}
+
 // One face of a ledge, which is level with the top of its spot and is thickest against its wall.
 pub fn ledge_outline(lens: Lens, spot: Spot, wall: Side, side: Side) -> List<Point> {
   top = camera.center(spot).toward(:top, 0.5)
