@@ -27,7 +27,10 @@ pub live cursor = @column.map(aimed => scene.cursor_at(session.current, aimed)) 
 pub live has_chosen_column = @column is not none and @target is :chosen_column(_)
 
 // The glassy cube, unless it's only following the mouse.
-pub live chosen_cube: Spot? = if @has_chosen_column and @cursor is :glassy_cube(cube) { cube.spot } else { none }
+pub live chosen_cube: Spot? = match @cursor {
+  :glassy_cube(cube) if @has_chosen_column => cube.spot
+  else => none
+}
 
 task drop_stale_choice {
   restart on session.current, session.setup

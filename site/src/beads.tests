@@ -96,7 +96,7 @@ test "a bead of either sheen is marked just if its column is a legal move, at an
   person.make(:keys(2 * round, round % 2))
   person.rest()
   position = person.saved().position()
-  steps = Player.all.flat_map(player => position.newest_staircase(player))
+  steps = Player.all.flat_map(player => position.beaded_staircase(player))
   expect steps.filter(step => bead_at(person, step) == :white)
     == steps.filter(step => position.legal_columns().any(column => step.column() == column))
 }

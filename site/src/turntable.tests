@@ -24,7 +24,7 @@ test "after a drag, a tilt and a zoom, the dots are still just the legal moves" 
 
   position = person.saved().position()
   expect position.moves.size == 5
-  beaded = Player.all.flat_map(player => position.newest_staircase(player))
+  beaded = Player.all.flat_map(player => position.beaded_staircase(player))
   columns = grid.all_columns().filter(column => not beaded.has(deck(position, column)))
   expect columns.filter(column => sees_dot(person, deck(position, column)))
     == columns.filter(column => position.refusal(column) is none)

@@ -21,7 +21,7 @@ pub fn of(game: Game) -> List<Highlight> {
   claim game.may_highlight(result[0].steps, :gold) and game.may_highlight(result[1].steps, :azure)
   claim game.follows_newest(result[0].steps, :gold) and game.follows_newest(result[1].steps, :azure)
 
-  Player.all.map(player => Highlight { sheen: player.sheen, steps: game.newest_staircase(player) })
+  Player.all.map(player => Highlight { sheen: player.sheen, steps: game.beaded_staircase(player) })
 }
 
 pub fn Highlight.paint(

@@ -192,8 +192,9 @@ pub spec fn Game.may_highlight(self, steps: [Spot], player: Player) -> Bool {
     }
 }
 
-// Of the staircases that may be highlighted, one through the newest cube that's on any of them.
-pub fn Game.newest_staircase(self, player: Player) -> List<Spot> uses nothing {
+// The staircase to highlight with beads. Of those that may be highlighted, it's one through the
+// newest cube that's on any of them.
+pub fn Game.beaded_staircase(self, player: Player) -> List<Spot> uses nothing {
   claim @may_highlight(result, player)
   claim @follows_newest(result, player)
 
@@ -207,12 +208,19 @@ pub fn Game.newest_staircase(self, player: Player) -> List<Spot> uses nothing {
   best = @staircase(player)
   for move in reverse @moves {
     steps = stairs.longest_through(@crystal, player.sheen, move.spot)
-    if steps.size == best.size and (@moves_left() > 0 or summit(steps) == summit(best)) {
-      return steps
-    }
+    if @is_as_good(steps, best) { return steps }
   }
 
+  // This is only reached before the first move. After that, the loop comes to a step of `best` or,
+  // if that's empty, takes the empty staircase that it finds first.
   []
+}
+
+// During play, any staircase of the best one's length will do for the beads. On a finished crystal
+// it has to end as high too, since the result goes by that.
+fn Game.is_as_good(self, steps: [Spot], best: [Spot]) -> Bool {
+  is_as_long = steps.size == best.size
+  if @moves_left() > 0 { is_as_long } else { is_as_long and summit(steps) == summit(best) }
 }
 
 // Whether each cube on a staircase that may be highlighted is one of these steps, or is older than

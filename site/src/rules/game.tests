@@ -100,7 +100,7 @@ test "every seed has an opening move whose mirror image isn't a move" {
 // The columns of Gold's beads and of Azure's, from the foot up.
 fn beads(moves: [(Int, Int)], number: SeedNumber? = none) -> List<List<(Int, Int)>> {
   game = played(moves, seed: Seed { funnel: :large, number })
-  Player.all.map(player => game.newest_staircase(player).map(step => (step.x, step.y)))
+  Player.all.map(player => game.beaded_staircase(player).map(step => (step.x, step.y)))
 }
 
 test "among single cubes, each player's bead moves to their newest, even if that's lower" {
@@ -154,7 +154,7 @@ test "after each move, the beaded staircase agrees with trying every path" (
     game.play(played_move.spot.column() else panic("the move was legal"))
     for player in Player.all {
       paths = stairs.all_staircases(game.crystal, player.sheen)
-      found = game.newest_staircase(player)
+      found = game.beaded_staircase(player)
       rank = paths.map(path => rank_of(path, game)).max()
       expect if paths.is_empty() {
         found == []
