@@ -1,4 +1,5 @@
-// The light on the crystal: the glow of the newest cube, and the rainbow at the end of a game.
+// The light on the crystal: the glow of the newest cube, the highlighted staircases, and the
+// rainbow at the end of a game.
 import ./picture/camera
 import ./picture/highlight
 import ./picture/light { Lighting }
@@ -13,7 +14,7 @@ var seconds_in_rainbow = 0.0
 var wants_rainbow = true
 
 live newest = session.current.moves.last()?.spot
-live steps = highlight.of(session.current).flat_map(shown => shown.steps)
+live highlights = highlight.of(session.current)
 
 pub live is_rainbow = session.outcome is not none and @wants_rainbow
 
@@ -22,7 +23,7 @@ pub live lighting = Lighting {
   heat: @heat,
   rainbow: @rainbow,
   seconds: @seconds_in_rainbow,
-  steps: @steps,
+  highlights: @highlights,
 }
 
 task light_each_move {

@@ -8,14 +8,13 @@ import ./picture/highlight
 import ./picture/pieces
 import ./picture/scene { Scene }
 import ./pointer { PlaceButton }
+import ./rules/stairs
 import ./session
 import ./turntable
 import ./words
 
 // A hidden tab gets no frames, and shouldn't leap ahead when it's shown again.
 const longest_frame_ms = 250.0
-
-live highlights = highlight.of(session.current)
 
 live caption = match aim.column {
   some(column) => words.preview(session.current, column)
@@ -24,10 +23,15 @@ live caption = match aim.column {
   none => "Choose a dot to grow a cube. Drag to turn the crystal."
 }
 
+// All that goes on the canvas. Scene.paint claims that it paints each piece and each highlight.
 fn current_scene() -> Scene {
+  // The highlighted staircase is a longest one, counted in whole cubes.
+  claim every staircase in result.lighting.highlights {
+    stairs.is_longest(staircase.steps, session.current.crystal, staircase.sheen)
+  }
+
   // What's shown comes from the game alone. The view only leaves out the pieces that face away.
-  claim result.highlights == highlight.of(session.current)
-  claim result.lighting.steps == result.highlights.flat_map(shown => shown.steps)
+  claim result.lighting.highlights == highlight.of(session.current)
   claim result.pieces
     == pieces.back_to_front(pieces.of(session.current, session.awaits_person), result.lens)
   claim result.shows_levels == turntable.is_overhead
@@ -39,7 +43,6 @@ fn current_scene() -> Scene {
     lens: turntable.lens,
     lighting: lamp.lighting,
     pieces: aim.visible_pieces,
-    highlights: @highlights,
     cursor: aim.cursor,
     chosen_cube: aim.chosen_cube,
     shows_levels: turntable.is_overhead,

@@ -2,14 +2,15 @@
 import ../rules/crystal { Sheen }
 import ../rules/grid { Spot }
 import ./camera { Lens, Vector }
+import ./highlight { Highlight }
 import ./mesh { Face }
 
 // Each part goes from 0 to 255.
 pub data Color { red: F64, green: F64, blue: F64 }
 
 // `heat` and `rainbow` go from 0 to 1. The newest cube starts white hot. Rainbow light drifts with
-// the `seconds`, and colors everything but the flaws and the beaded `steps`.
-pub data Lighting { newest: Spot?, heat: F64, rainbow: F64, seconds: F64, steps: List<Spot> }
+// the `seconds`, and colors everything but the flaws and the steps of the `highlights`.
+pub data Lighting { newest: Spot?, heat: F64, rainbow: F64, seconds: F64, highlights: List<Highlight> }
 
 pub const white = rgb(0xffffff)
 pub const night = rgb(0x0b0818)
@@ -64,12 +65,18 @@ pub fn color_at(face: Face, at: Vector, lens: Lens, lighting: Lighting) -> Color
   slant = camera.normal(face.side).dot(lens.right)
   phase = 0.15 * at.z + 0.05 * at.dot(lens.right) + 0.03 * at.dot(lens.up) + 0.14 * slant
   var film = tint(face.sheen, phase: phase)
-  if lighting.rainbow > 0.0 and not lighting.steps.has(face.spot) {
+  if lighting.rainbow > 0.0 and not lighting.spares(face.spot) {
     film = film.mix(cycle(rainbow_film, phase + 0.04 * lighting.seconds), lighting.rainbow)
   }
 
   color = shadow.mix(film, brightness(face, at, slant))
   if face.spot == lighting.newest { color.mix(white, lighting.heat) } else { color }
+}
+
+fn Lighting.spares(self, spot: Spot) -> Bool {
+  claim result == @highlights.flat_map(staircase => staircase.steps).has(spot)
+
+  @highlights.any(staircase => staircase.steps.has(spot))
 }
 
 // The lamp is above the viewer's left shoulder. The seed darkens toward the bottom of the hollow,

@@ -3,9 +3,9 @@ import browser
 import ../rules/crystal { Cube }
 import ../rules/game { Game }
 import ../rules/grid { Column, Spot }
+import ./beads
 import ./camera { Lens }
 import ./facets
-import ./highlight { Highlight }
 import ./light { Lighting }
 import ./marks
 import ./pieces { Piece }
@@ -35,7 +35,6 @@ pub data Scene {
   lens: Lens,
   lighting: Lighting,
   pieces: List<Piece>,
-  highlights: List<Highlight>,
   cursor: Cursor,
   chosen_cube: Spot?,
   shows_levels: Bool,
@@ -45,9 +44,9 @@ pub fn Scene.paint(self, pen: CanvasRenderingContext2D) {
   // Every piece is painted, in order. So is every highlight, whatever the view.
   claim Scene.paint_piece.calls.size == @pieces.size
   claim before Scene.paint_piece(_, _, piece) { @pieces.get(Scene.paint_piece.calls.size) == piece }
-  claim Highlight.paint.calls.size == @highlights.size
-  claim before Highlight.paint(staircase, _, drawn, lens, _) {
-    @highlights.get(Highlight.paint.calls.size) == staircase
+  claim beads.paint.calls.size == @lighting.highlights.size
+  claim before beads.paint(_, staircase, drawn, lens, _) {
+    @lighting.highlights.get(beads.paint.calls.size) == staircase
       and drawn == @pieces
       and identical(lens, @lens)
   }
@@ -58,7 +57,7 @@ pub fn Scene.paint(self, pen: CanvasRenderingContext2D) {
 
   @clear(pen)
   for piece in @pieces { @paint_piece(pen, piece) }
-  for staircase in @highlights { staircase.paint(pen, @pieces, @lens, @chosen_cube) }
+  for staircase in @lighting.highlights { beads.paint(pen, staircase, @pieces, @lens, @chosen_cube) }
 
   match @cursor {
     :hidden => {}
