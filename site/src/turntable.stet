@@ -1,8 +1,8 @@
 // How the crystal is turned. Neither the rules nor the opponent can see any of this.
 import page { Rect }
 import extra/gestures
-import ./picture/camera { Bounds, Camera }
-import ./picture/mesh
+import ./picture/camera { Camera }
+import ./picture/fit { Bounds }
 import ./session
 
 const degrees_per_pixel = 0.4
@@ -41,12 +41,12 @@ pub var height = 0.0
 // The part of the canvas that an unzoomed crystal is fitted to.
 var showcase = Rect { x: 0.0, y: 0.0, width: 0.0, height: 0.0 }
 
-live spread = @goal.spread()
-live needed_bounds = mesh.bounds(session.current.crystal, session.setup.funnel, spread: @spread)
+// The spread seldom changes, and the bounds are only worked out again when it or the crystal does.
+live spread = fit.spread_for(@goal)
+live needed_bounds = fit.bounds(session.current.crystal, session.setup.funnel, spread: @spread)
 var bounds = @needed_bounds
 
-pub live lens =
-  @shown.lens(@bounds, @showcase.width, @showcase.height).shifted(@showcase.x, @showcase.y)
+pub live lens = fit.lens(@shown, @bounds, @showcase)
 
 pub live is_overhead = @goal.tilt == camera.overhead
 

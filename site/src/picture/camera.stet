@@ -15,9 +15,6 @@ pub const overhead = 90.0
 
 pub const from_above = Camera { yaw: 0.0, tilt: overhead, zoom: 1.15 }
 
-// A ball around the crystal's axis that has to stay in view. A ball fits however it's turned.
-pub data Bounds { level: F64, radius: F64 }
-
 // A camera that has been fitted to a canvas. It has no perspective.
 pub data Lens { right: Vector, up: Vector, toward_eye: Vector, origin: Point, scale: F64 }
 
@@ -57,15 +54,6 @@ pub fn Camera.zoomed(self, factor: F64) -> Camera {
   Camera { ..self, zoom: (@zoom * factor).clamp(0.7, 2.2) }
 }
 
-// The view from above is framed closely, so it has to allow for the corners of a turned crystal.
-// This is how many times wider they make it. It comes in over the last few degrees of tilt, so that
-// an unsteady drag doesn't make the view jump.
-pub fn Camera.spread(self) -> F64 {
-  yaw = @yaw.to_radians()
-  steepness = max(1.0 - (overhead - @tilt) / 8.0, 0.0)
-  1.0 + steepness * (yaw.cos().abs() + yaw.sin().abs() - 1.0)
-}
-
 pub fn Camera.approach(self, goal: Camera, share: F64) -> Camera {
   Camera {
     yaw: ease(@yaw, goal.yaw, share),
@@ -79,20 +67,16 @@ pub fn ease(from: F64, goal: F64, share: F64) -> F64 {
   if (goal - from).abs() < 0.005 { goal } else { from + (goal - from) * share }
 }
 
-pub fn Camera.lens(self, bounds: Bounds, width: F64, height: F64) -> Lens {
+// The lattice's origin is drawn at `origin`, and a cube is `scale` pixels wide. fit.stet finds both.
+pub fn Camera.lens(self, origin: Point, scale: F64) -> Lens {
   (yaw, tilt) = (@yaw.to_radians(), @tilt.to_radians())
-  scale = @zoom * min(width, height) / (2.0 * bounds.radius)
   Lens {
     right: Vector { x: yaw.cos(), y: -yaw.sin(), z: 0.0 },
     up: Vector { x: -yaw.sin() * tilt.sin(), y: -yaw.cos() * tilt.sin(), z: tilt.cos() },
     toward_eye: Vector { x: yaw.sin() * tilt.cos(), y: yaw.cos() * tilt.cos(), z: tilt.sin() },
-    origin: Point { x: width / 2.0, y: height / 2.0 + bounds.level * tilt.cos() * scale },
+    origin,
     scale,
   }
-}
-
-pub fn Lens.shifted(self, right: F64, down: F64) -> Lens {
-  Lens { ..self, origin: Point { x: @origin.x + right, y: @origin.y + down } }
 }
 
 pub fn Lens.project(self, at: Vector) -> Point {

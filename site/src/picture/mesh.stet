@@ -1,7 +1,7 @@
 // The crystal's surface, as faces to draw.
-import ../rules/crystal { Crystal, Cube, Funnel, Sheen }
+import ../rules/crystal { Crystal, Cube, Sheen }
 import ../rules/grid { Side, Spot }
-import ./camera { Bounds, Lens, Point, Vector }
+import ./camera { Lens, Point, Vector }
 
 // How the surface goes on past an edge: it drops away, stays flat or meets a wall.
 pub type Fold = exposed | flat | walled
@@ -104,19 +104,4 @@ fn face_of(crystal: Crystal, cube: Cube, side: Side) -> Face {
 fn fold_at(crystal: Crystal, neighbor: Spot, side: Side) -> Fold {
   if not crystal.has(neighbor) { return :exposed }
   if crystal.has(neighbor.beside(side)) { :walled } else { :flat }
-}
-
-// This leaves room for the next terrace, so its dots are in view, and it seldom has to pull back.
-// It leaves more as `spread` grows, which comes from Camera.spread.
-pub fn bounds(crystal: Crystal, funnel: Funnel, spread: F64 = 1.0) -> Bounds {
-  level = F64(funnel.terraces) + 0.5
-  var radius = 0.0
-  for cube in crystal.cubes() {
-    at = camera.center(cube.spot)
-    next_terrace = min(max(at.x.abs(), at.y.abs()) + 1.0, F64(grid.radius))
-    radius = max(radius, (0.5 + spread) * next_terrace)
-    radius = max(radius, at.x.hypot(at.y).hypot(at.z - level) + 0.9)
-  }
-
-  Bounds { level, radius }
 }

@@ -107,7 +107,7 @@ fn wall_beside(crystal: Crystal, spot: Spot) -> Side? {
   walls.min_by(side => side.dx * spot.x + side.dy * spot.y)
 }
 
-fn Piece.spot(self) -> Spot {
+pub fn Piece.spot(self) -> Spot {
   match self {
     :face(face) => face.spot
     :opening(opening) => opening.deck

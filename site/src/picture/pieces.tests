@@ -1,13 +1,19 @@
+import page { Rect }
 import ../rules/crystal { Funnel }
 import ../rules/game { Game }
 import ../rules/grid { Column, Spot }
 import ../rules/positions { played, played_at_random }
 import ../rules/seeds { SeedNumber }
 import ./camera { Camera, Lens, Point }
-import ./mesh
+import ./fit
 
 fn lens_on(game: Game, camera: Camera) -> Lens {
-  camera.lens(mesh.bounds(game.crystal, :small), 600.0, 600.0)
+  fit.lens(camera, fit.bounds(game.crystal, :small), Rect {
+    x: 0.0,
+    y: 0.0,
+    width: 600.0,
+    height: 600.0,
+  })
 }
 
 test "from straight above, each of the seed's columns shows one face, lowest first" {
@@ -117,40 +123,4 @@ test "pointing at a dot that no cube hides picks that dot" (
     // In a few views, two dots are at the very same point, and either will do.
     expect (picked.x - point.x).hypot(picked.y - point.y) < 0.001
   }
-}
-
-test "every cube and dot is on the canvas, in each view that the buttons give" (
-  luck: u16,
-  cubes: u8,
-  quarters: u8,
-  number: SeedNumber?,
-) {
-  funnel = Funnel.all[luck % 2]
-  game = played_at_random(funnel, luck, cubes % 49, number: number)
-  for view in [Camera {}, camera.from_above] {
-    lens =
-      view.turned(90.0 * F64(quarters), 0.0).lens(mesh.bounds(game.crystal, funnel), 400.0, 400.0)
-    for piece in of(game, true) {
-      points = match piece {
-        :face(face) => mesh.outline(lens, face.spot, face.side)
-        :opening(opening) => [lens.top_of(opening.deck)]
-      }
-
-      expect points.all(point => 0.0 <= point.x <= 400.0 and 0.0 <= point.y <= 400.0)
-    }
-  }
-}
-
-test "from above, each column with a level is wholly on the canvas, however it's turned" (
-  luck: u16,
-  cubes: u8,
-  yaw: u16,
-  number: SeedNumber?,
-) {
-  funnel = Funnel.all[luck % 2]
-  game = played_at_random(funnel, luck, cubes % 49, number: number)
-  view = camera.from_above.turned(F64(yaw), 0.0)
-  lens = view.lens(mesh.bounds(game.crystal, funnel, spread: view.spread()), 400.0, 400.0)
-  points = of(game, true).flat_map(piece => mesh.outline(lens, piece.spot(), :top))
-  expect points.all(point => 0.0 <= point.x <= 400.0 and 0.0 <= point.y <= 400.0)
 }
