@@ -67,7 +67,8 @@ pub fn ease(from: F64, goal: F64, share: F64) -> F64 {
   if (goal - from).abs() < 0.005 { goal } else { from + (goal - from) * share }
 }
 
-// The lattice's origin is drawn at `origin`, and a cube is `scale` pixels wide. fit.stet finds both.
+// The lattice's origin is drawn at `origin`, and a cube is `scale` pixels wide. fit.stet finds
+// both.
 pub fn Camera.lens(self, origin: Point, scale: F64) -> Lens {
   (yaw, tilt) = (@yaw.to_radians(), @tilt.to_radians())
   Lens {

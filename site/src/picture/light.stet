@@ -10,7 +10,13 @@ pub data Color { red: F64, green: F64, blue: F64 }
 
 // `heat` and `rainbow` go from 0 to 1. The newest cube starts white hot. Rainbow light drifts with
 // the `seconds`, and colors everything but the flaws and the steps of the `highlights`.
-pub data Lighting { newest: Spot?, heat: F64, rainbow: F64, seconds: F64, highlights: List<Highlight> }
+pub data Lighting {
+  newest: Spot?,
+  heat: F64,
+  rainbow: F64,
+  seconds: F64,
+  highlights: List<Highlight>,
+}
 
 pub const white = rgb(0xffffff)
 pub const night = rgb(0x0b0818)

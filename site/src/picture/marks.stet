@@ -9,7 +9,12 @@ import ./pieces { Opening }
 
 const warning = "#ff4f8b"
 
-pub fn paint_opening(pen: CanvasRenderingContext2D, opening: Opening, lens: Lens, chosen_cube: Spot?) {
+pub fn paint_opening(
+  pen: CanvasRenderingContext2D,
+  opening: Opening,
+  lens: Lens,
+  chosen_cube: Spot?,
+) {
   pen.save()
   mask_chosen_cube(pen, opening.deck, lens, chosen_cube)
   deck = mesh.outline(lens, opening.deck, :top)

@@ -57,7 +57,9 @@ pub fn Scene.paint(self, pen: CanvasRenderingContext2D) {
 
   @clear(pen)
   for piece in @pieces { @paint_piece(pen, piece) }
-  for staircase in @lighting.highlights { beads.paint(pen, staircase, @pieces, @lens, @chosen_cube) }
+  for staircase in @lighting.highlights {
+    beads.paint(pen, staircase, @pieces, @lens, @chosen_cube)
+  }
 
   match @cursor {
     :hidden => {}
