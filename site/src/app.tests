@@ -1,4 +1,5 @@
 import test_tabs { css, open_tab, role }
+import ./testing/viewer { Viewer, on_column }
 
 with test_tabs
 
@@ -70,4 +71,26 @@ test "the legend explains flaws, and the rules explain flaws and spurs" {
   tab.click("How to play")
   expect tab.has_text(role(:dialog), "A flaw is a dark, cracked column on which nothing grows")
   expect tab.has_text(role(:dialog), "A spur is an extra silver cube.")
+}
+
+test "README.md's example goes as it says" {
+  set_time_limit(120s)
+  var person = Viewer(address: "/?seed=217&terraces=4")
+  person.tab.type("Players", "Two people")
+  person.tab.click("Start")
+  person = person.from_above()
+  for (player, x, y, caption) in [
+    ("Gold", 2, 0, "A cube at level 3. Your staircase grows from 0 to 1."),
+    ("Azure", -4, 0, "A cube at level 5. Your staircase grows from 0 to 1."),
+    ("Gold", 2, 1, "A cube at level 4. Your staircase grows from 1 to 2."),
+    ("Azure", 0, -2, "Nothing grows on a flaw."),
+    ("Azure", 2, 0, "A cap at level 4. Their staircase drops from 2 to 1."),
+  ] {
+    person.hover(on_column(x, y))
+    expect person.tab.is_visible("{player} to move") and person.caption() == caption
+    person.play([(x, y)])
+  }
+
+  expect person.tab.texts(css(".score")) == ["1 step", "1 step"]
+  expect person.tab.texts(css(".azure .supplies span")) == ["22 cubes left", "2 caps"]
 }
